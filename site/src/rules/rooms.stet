@@ -1,0 +1,79 @@
+// The rooms that a machine can be built in.
+import ./grid { Area, Square, whole_room }
+import ./parts { Part }
+
+pub table Furniture | width: Int | height: Int {
+  bed               | 2          | 2
+  window            | 2          | 2
+  clock             | 1          | 1
+  painting          | 2          | 1
+  bookcase          | 2          | 3
+  porthole          | 1          | 1
+  mast              | 1          | 5
+}
+
+pub data Furnishing { kind: Furniture, x: Int, y: Int }
+
+pub fn Furnishing.area(self) -> Area {
+  Area { x: @x, y: @y, width: @kind.width, height: @kind.height }
+}
+
+pub table Room | label: Str  | blurb: Str {
+  cottage      | "Cottage"   | "Room to wander"
+  bookshop     | "Bookshop"  | "Narrow aisles"
+  houseboat    | "Houseboat" | "Mind the mast"
+}
+
+const cottage_furniture: List<Furnishing> = [
+  Furnishing { kind: :bed, x: 0, y: 6 },
+  Furnishing { kind: :window, x: 6, y: 0 },
+  Furnishing { kind: :clock, x: 13, y: 0 },
+  Furnishing { kind: :painting, x: 0, y: 0 },
+]
+
+const bookshop_furniture: List<Furnishing> = [
+  Furnishing { kind: :bed, x: 0, y: 6 },
+  Furnishing { kind: :bookcase, x: 4, y: 5 },
+  Furnishing { kind: :bookcase, x: 8, y: 0 },
+  Furnishing { kind: :window, x: 0, y: 0 },
+  Furnishing { kind: :clock, x: 13, y: 0 },
+]
+
+const houseboat_furniture: List<Furnishing> = [
+  Furnishing { kind: :bed, x: 0, y: 6 },
+  Furnishing { kind: :mast, x: 7, y: 3 },
+  Furnishing { kind: :porthole, x: 2, y: 2 },
+  Furnishing { kind: :porthole, x: 5, y: 2 },
+  Furnishing { kind: :porthole, x: 10, y: 2 },
+  Furnishing { kind: :window, x: 12, y: 0 },
+  Furnishing { kind: :clock, x: 0, y: 0 },
+]
+
+pub fn Room.furniture(self) -> [Furnishing] {
+  match self {
+    :cottage => cottage_furniture
+    :bookshop => bookshop_furniture
+    :houseboat => houseboat_furniture
+  }
+}
+
+// The top left square of the stand that holds the egg, where the mallet goes.
+pub fn Room.egg_corner(self) -> Square {
+  match self {
+    :cottage => Square { x: 10, y: 6 }
+    :bookshop => Square { x: 11, y: 6 }
+    :houseboat => Square { x: 12, y: 6 }
+  }
+}
+
+pub fn Room.egg_stand(self) -> Area {
+  Area { x: @egg_corner().x, y: @egg_corner().y, width: 2, height: 2 }
+}
+
+// Every machine begins with this, beside the bed.
+pub const alarm = Part { device: :alarm_clock, corner: Square { x: 2, y: 6 }, is_turned: true }
+
+// Whether an area is inside the room and clear of its furniture.
+pub fn Room.has_space_for(self, area: Area) -> Bool {
+  whole_room.encloses(area) and not @furniture().any(item => item.area().overlaps(area))
+}
