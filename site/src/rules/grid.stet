@@ -3,6 +3,10 @@
 pub const columns = 14
 pub const rows = 8
 
+// A part that's being tried may stick out of the room, but never by as much as a room's width.
+pub type Position = Int where -columns <= it <= 2 * columns
+pub type Length = Int where 1 <= it <= columns
+
 pub table Direction | dx: Int | dy: Int {
   left              | -1      | 0
   right             | 1       | 0
@@ -10,14 +14,14 @@ pub table Direction | dx: Int | dy: Int {
   down              | 0       | 1
 }
 
-pub data Square { x: Int, y: Int }
+pub data Square { x: Position, y: Position }
 
 pub fn Square.next(self, direction: Direction) -> Square {
   Square { x: @x + direction.dx, y: @y + direction.dy }
 }
 
 // A rectangle of squares, whose top left one is (x, y).
-pub data Area { x: Int, y: Int, width: Int = 1, height: Int = 1 }
+pub data Area { x: Position, y: Position, width: Length = 1, height: Length = 1 }
 
 pub const whole_room = Area { x: 0, y: 0, width: columns, height: rows }
 

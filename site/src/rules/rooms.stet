@@ -1,5 +1,5 @@
 // The rooms that a machine can be built in.
-import ./grid { Area, Square, whole_room }
+import ./grid { Area, Position, Square, whole_room }
 import ./parts { Part }
 
 pub table Furniture | width: Int | height: Int {
@@ -12,7 +12,7 @@ pub table Furniture | width: Int | height: Int {
   mast              | 1          | 5
 }
 
-pub data Furnishing { kind: Furniture, x: Int, y: Int }
+pub data Furnishing { kind: Furniture, x: Position, y: Position }
 
 pub fn Furnishing.area(self) -> Area {
   Area { x: @x, y: @y, width: @kind.width, height: @kind.height }

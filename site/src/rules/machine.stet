@@ -1,0 +1,148 @@
+// A machine is a chain of parts in a room. This file keeps the rules about what may be added to it.
+import ./devices { Device }
+import ./grid { Square, whole_room }
+import ./parts { Facing, Part }
+import ./rooms { Room, alarm }
+
+pub const steps_to_breakfast = 40
+
+pub type Machine { pub readonly room: Room, pub readonly parts: List<Part> }
+  claim 1 <= @parts.size <= steps_to_breakfast and @parts[0] == alarm
+  // Every device takes exactly what the one before it makes, in the square where that arrives.
+  claim every i in 1..@parts.size { @parts[i].device.takes == @parts[i - 1].device.makes }
+  claim every i in 1..@parts.size { @parts[i].area().has(@parts[i - 1].target()) }
+  // No device is used more often than its stock allows.
+  claim every device: Device { @parts.count(part => part.device == device) <= device.stock }
+  // No part overlaps another, a wall, the furniture or the egg.
+  claim every later in 0..@parts.size {
+    every earlier in 0..later { not @parts[earlier].area().overlaps(@parts[later].area()) }
+  }
+  claim every part in @parts { suits(@room, part) }
+
+// A mallet goes on the egg's stand, and any other part has to keep off it.
+fn suits(room: Room, part: Part) -> Bool {
+  if part.device.cracks_egg() { return part.area() == room.egg_stand() }
+  room.has_space_for(part.area()) and not room.egg_stand().overlaps(part.area())
+}
+
+pub fn Machine.new(room: Room) -> Machine {
+  claim result.room == room and result.parts.size == 1
+
+  Machine { room, parts: [alarm] }
+}
+
+pub fn Machine.last(self) -> Part { @parts[@parts.size - 1] }
+
+pub fn Machine.stock_left(self, device: Device) -> Int {
+  claim result >= 0
+
+  device.stock - @parts.count(part => part.device == device)
+}
+
+// Whether the chain has reached the egg, so that only a mallet can come next.
+pub fn Machine.is_at_egg(self) -> Bool { @room.egg_stand().has(@last().target()) }
+
+// The squares that nothing stands on yet.
+pub fn Machine.free_squares(self) -> List<Square> {
+  whole_room.squares().filter(square => @is_open(square) and not @room.egg_stand().has(square))
+}
+
+// Whether an action could still be sent into a square, which may be part of the egg's stand.
+fn Machine.is_open(self, square: Square) -> Bool {
+  is_furnished = @room.furniture().any(item => item.area().has(square))
+  whole_room.has(square) and not is_furnished and not @parts.any(part => part.area().has(square))
+}
+
+pub fn Machine.allows(self, part: Part) -> Bool {
+  @parts.size < steps_to_breakfast
+    and part.device.takes == @last().device.makes
+    and part.area().has(@last().target())
+    and @stock_left(part.device) > 0
+    and suits(@room, part)
+    and not @parts.any(other => other.area().overlaps(part.area()))
+    and (part.device.cracks_egg() or @is_open(part.target()))
+}
+
+// The parts that could be bolted on next.
+pub fn Machine.offers(self) -> List<Part> {
+  claim every part in result { @allows(part) }
+
+  @candidates().filter(part => @allows(part))
+}
+
+// Each way to put a device on the end of the chain, whether or not there's room for it.
+fn Machine.candidates(self) -> List<Part> {
+  last = @last()
+  var candidates = List<Part>()
+  for device in Device.all {
+    if device.takes != last.device.makes { continue }
+    if device.cracks_egg() {
+      candidates.push(Part { device, corner: @room.egg_corner() })
+    } else {
+      candidates.append(placements(device, last))
+    }
+  }
+
+  candidates
+}
+
+// A device carries on the way that the action was going. If that's up or down, it can face either
+// way.
+fn placements(device: Device, last: Part) -> List<Part> {
+  var parts = List<Part>()
+  for facing in Facing.all {
+    is_reversed = facing != last.facing
+    if is_reversed and not last.is_turned { continue }
+    parts.push(Part.with_inlet(last.target(), device, facing, false))
+
+    // A narrow device that turns ends up in the same place whichever way it faces.
+    if is_reversed and device.shape.width == 1 { continue }
+    parts.push(Part.with_inlet(last.target(), device, facing, true))
+  }
+
+  parts
+}
+
+// Returns false, and changes nothing, if the part isn't allowed.
+pub fn Machine.bolt(edit self, part: Part) -> Bool {
+  claim result == old @allows(part) and @room == old @room
+  claim if result { @parts == old @parts + [part] } else { identical(self, old self) }
+
+  if not @allows(part) { return false }
+  @parts.push(part)
+  true
+}
+
+// Takes off every part after the first `size`, which puts them back in stock.
+pub fn Machine.cut_back(edit self, size: Int) {
+  require 1 <= size <= @parts.size
+  claim @parts == (old @parts)[..size] and @room == old @room
+
+  @parts.truncate(size)
+}
+
+// These say what a player would see if the rules were broken, without the tests that the code uses.
+
+pub proof fn no_square_is_shared(machine: Machine, first: Size, second: Size, square: Square) {
+  require first < second < machine.parts.size
+  claim not (machine.parts[first].area().has(square) and machine.parts[second].area().has(square))
+}
+
+pub proof fn an_offer_is_in_stock(machine: Machine, part: Part) {
+  require machine.offers().has(part)
+  claim machine.parts.count(other => other.device == part.device) < part.device.stock
+  claim part.device.takes == machine.parts[machine.parts.size - 1].device.makes
+}
+
+pub proof fn an_offer_covers_only_free_squares(machine: Machine, part: Part, square: Square) {
+  require machine.offers().has(part) and part.area().has(square)
+  claim whole_room.has(square)
+  claim every other in machine.parts { not other.area().has(square) }
+  claim every item in machine.room.furniture() { not item.area().has(square) }
+  claim machine.room.egg_stand().has(square) == part.device.cracks_egg()
+}
+
+pub proof fn nothing_follows_the_crack(machine: Machine, step: Size) {
+  require step < machine.parts.size and machine.parts[step].device.cracks_egg()
+  claim step == machine.parts.size - 1
+}
