@@ -42,6 +42,15 @@ pub fn Machine.stock_left(self, device: Device) -> Int {
 // Whether the chain has reached the egg, so that only a mallet can come next.
 pub fn Machine.is_at_egg(self) -> Bool { @room.egg_stand().has(@last().target()) }
 
+pub fn Machine.serves_breakfast(self) -> Bool {
+  @parts.size == steps_to_breakfast and @last().device.cracks_egg()
+}
+
+pub fn Machine.grew_from(self, start: Machine) -> Bool {
+  size = start.parts.size
+  @room == start.room and size <= @parts.size and @parts[..size] == start.parts
+}
+
 // The squares that nothing stands on yet.
 pub fn Machine.free_squares(self) -> List<Square> {
   whole_room.squares().filter(square => @is_open(square) and not @room.egg_stand().has(square))
@@ -111,6 +120,13 @@ pub fn Machine.bolt(edit self, part: Part) -> Bool {
   if not @allows(part) { return false }
   @parts.push(part)
   true
+}
+
+// A copy of the machine, with one of its offers bolted on.
+pub fn Machine.with_part(self, part: Part) -> Machine {
+  var grown = self
+  if not grown.bolt(part) { panic("the part isn't on offer") }
+  grown
 }
 
 // Takes off every part after the first `size`, which puts them back in stock.

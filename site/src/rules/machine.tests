@@ -52,56 +52,56 @@ test "the offers are all the moves that a slow model finds, once each" (
 
 test "the first offers all take the alarm's ring" {
   expect Machine(:cottage).offers().map(described) == [
-    "parrot 1,5", "parrot 3,5", "parrot 2,4",
-    "onion 1,5", "onion 3,5",
-    "cat 0,5", "cat 4,5", "cat 3,6",
-    "hamster 0,4", "hamster 1,3", "hamster 4,4", "hamster 3,3",
+    "parrot 4,6", "parrot 3,5",
+    "onion 4,6", "onion 3,7",
+    "cat 5,6", "cat 4,7",
+    "hamster 5,5", "hamster 4,4",
   ]
 }
 
 test "a part is refused if it takes the wrong action or misses the one that's sent" {
   var machine = Machine(:cottage)
-  expect not machine.bolt(Part { device: :kettle, corner: Square { x: 2, y: 5 } })
+  expect not machine.bolt(Part { device: :kettle, corner: Square { x: 3, y: 6 } })
   expect not machine.bolt(Part { device: :parrot, corner: Square { x: 3, y: 5 } })
-  expect not machine.bolt(Part { device: :ring_mallet, corner: Square { x: 2, y: 4 } })
+  expect not machine.bolt(Part { device: :ring_mallet, corner: Square { x: 3, y: 6 } })
   expect machine.parts == [alarm]
 }
 
-test "a device runs out, and comes back when it's unbolted" {
+// Three parrots and three trumpets in a row, which stop one square short of the egg.
+fn duets() -> Machine {
   var machine = Machine(:cottage)
-  for x in [2, 4, 6] {
-    expect machine.bolt(Part { device: :parrot, corner: Square { x, y: 5 } })
-    expect machine.bolt(Part { device: :trumpet, corner: Square { x: x + 1, y: 5 } })
+  for x in [3, 5, 7] {
+    expect machine.bolt(Part { device: :parrot, corner: Square { x, y: 6 } })
+    expect machine.bolt(Part { device: :trumpet, corner: Square { x: x + 1, y: 6 } })
   }
 
+  machine
+}
+
+test "a device runs out, and comes back when it's unbolted" {
+  var machine = duets()
   expect machine.stock_left(:parrot) == 0
-  expect Set.of(machine.offers().map(part => part.device.name))
-    == Set.of(["onion", "cat", "hamster"])
+  expect machine.offers().map(described) == ["onion 10,6", "onion 9,7"]
   machine.cut_back(5)
   expect machine.stock_left(:parrot) == 1
   expect machine.offers().any(part => part.device == :parrot)
 }
 
 test "at the egg, the one offer is the mallet for the action that arrives" {
-  var machine = Machine(:cottage)
-  for x in [2, 4, 6] {
-    expect machine.bolt(Part { device: :parrot, corner: Square { x, y: 5 } })
-    expect machine.bolt(Part { device: :trumpet, corner: Square { x: x + 1, y: 5 } })
-  }
-
-  expect machine.bolt(Part { device: :cat, corner: Square { x: 8, y: 5 } })
+  var machine = duets()
   expect not machine.is_at_egg()
-  expect machine.bolt(Part { device: :xylophone, corner: Square { x: 10, y: 5 }, is_turned: true })
+  expect machine.bolt(Part { device: :onion, corner: Square { x: 9, y: 6 } })
   expect machine.is_at_egg()
-  mallet = Part { device: :ring_mallet, corner: Square { x: 10, y: 6 } }
+  mallet = Part { device: :drip_mallet, corner: Square { x: 10, y: 6 } }
   expect machine.offers() == [mallet]
   expect machine.bolt(mallet)
   expect machine.offers().is_empty()
+  expect not machine.serves_breakfast()
 }
 
 test "each part uses up its own squares" {
   var machine = Machine(:cottage)
   expect machine.free_squares().size == 96
-  expect machine.bolt(Part { device: :hamster, corner: Square { x: 2, y: 4 } })
+  expect machine.bolt(Part { device: :hamster, corner: Square { x: 3, y: 5 } })
   expect machine.free_squares().size == 92
 }

@@ -33,9 +33,9 @@ const cottage_furniture: List<Furnishing> = [
 
 const bookshop_furniture: List<Furnishing> = [
   Furnishing { kind: :bed, x: 0, y: 6 },
-  Furnishing { kind: :bookcase, x: 4, y: 5 },
-  Furnishing { kind: :bookcase, x: 8, y: 0 },
-  Furnishing { kind: :window, x: 0, y: 0 },
+  Furnishing { kind: :bookcase, x: 6, y: 5 },
+  Furnishing { kind: :bookcase, x: 9, y: 0 },
+  Furnishing { kind: :window, x: 2, y: 1 },
   Furnishing { kind: :clock, x: 13, y: 0 },
 ]
 
@@ -71,7 +71,7 @@ pub fn Room.egg_stand(self) -> Area {
 }
 
 // Every machine begins with this, beside the bed.
-pub const alarm = Part { device: :alarm_clock, corner: Square { x: 2, y: 6 }, is_turned: true }
+pub const alarm = Part { device: :alarm_clock, corner: Square { x: 2, y: 6 } }
 
 // Whether an area is inside the room and clear of its furniture.
 pub fn Room.has_space_for(self, area: Area) -> Bool {

@@ -1,0 +1,118 @@
+// A game is a machine that's built while it runs, against the clock.
+import ./machine { Machine }
+import ./parts { Part }
+import ./reel { Reel }
+import ./rooms { Room }
+import ./run { Run, ticks_per_step }
+
+// A device runs for long enough to show every offer, and then for some spare flicks.
+pub table Pace | label: Str      | blurb: Str          | flick_ms: Int | spare_flicks: Int {
+  sunday       | "Lazy Sunday"   | "The machine waits" | 1500          | 6
+  weekday      | "Weekday"       | "Keep it moving"    | 1100          | 7
+  late         | "Late for work" | "Blink and miss it" | 600           | 4
+}
+
+// How long a device runs when there's nothing to choose after it.
+const last_run_ms = 2400
+
+// A device does its trick at once, and then its action crawls to the edge for these last ticks.
+const crawl_ticks = 200
+
+pub type Game {
+  pub readonly run: Run,
+  pub readonly pace: Pace,
+  pub readonly reel: Reel = Reel(),
+  // The number of times that the player has unbolted something or been given advice.
+  pub readonly helps: Int = 0,
+  // How long the last part has been running.
+  waited_ms: Int = 0,
+}
+
+pub fn Game.new(room: Room, pace: Pace) -> Game {
+  var run = Run(Machine(room))
+  run.play_to(1)
+  Game { run, pace }
+}
+
+// Whether the action has yet to reach the part that was just bolted on.
+pub fn Game.is_handing_over(self) -> Bool { @run.steps() < @run.machine.parts.size }
+
+pub fn Game.offers(self) -> List<Part> {
+  claim result.is_empty() or result == @run.machine.offers()
+
+  if @is_handing_over() or @run.playhead == @run.last_tick() { [] } else { @run.machine.offers() }
+}
+
+pub fn Game.offer_in(self, slot: Int) -> Part? {
+  claim (result is none) == @offers().is_empty()
+  claim if result is some(part) { @run.machine.offers().has(part) }
+
+  offers = @offers()
+  if offers.is_empty() { none } else { offers[slot.floor_mod(offers.size)] }
+}
+
+// The part that a press would bolt on.
+pub fn Game.lit(self) -> Part? { @offer_in(@reel.lit_slot()) }
+
+// The alarm always waits, so that a player has time to look round the room.
+fn Game.is_timed(self) -> Bool { @pace != :sunday and @run.machine.parts.size > 1 }
+
+fn Game.allowed_ms(self) -> Int {
+  count = @run.machine.offers().size
+  if count == 0 { last_run_ms } else { @pace.flick_ms * (count + @pace.spare_flicks) }
+}
+
+// The percentage of the time that's left for this choice, or none if there's no hurry.
+pub fn Game.percent_left(self) -> Int? {
+  if not @is_timed() or @offers().is_empty() { return none }
+  100 - 100 * @waited_ms / @allowed_ms()
+}
+
+pub fn Game.tick(edit self, ms: u16) {
+  claim @run.machine == old @run.machine and @run.playhead >= old @run.playhead
+
+  start = @run.last_tick() - ticks_per_step
+  if @is_handing_over() {
+    @run.play_to(min(@run.playhead + 3 * Int(ms) / 2, start + 1))
+    return
+  }
+
+  allowed = @allowed_ms()
+  is_patient = not @is_timed() and not @offers().is_empty()
+  @waited_ms = min(@waited_ms + ms, if is_patient { allowed * 2 / 3 } else { allowed })
+  crawled = ticks_per_step - crawl_ticks + crawl_ticks * @waited_ms / allowed
+  @run.play_to(start + min(@waited_ms / 2, crawled))
+  @reel.tick(ms, @pace.flick_ms)
+}
+
+// Bolts on the part that's lit, if there is one.
+pub fn Game.press(edit self) -> Bool {
+  claim result == (old @lit() is not none) and @run.playhead == old @run.playhead
+  claim if old @lit() is some(part) { @run.machine.parts == old @run.machine.parts + [part] }
+  claim if not result { @run.machine == old @run.machine }
+
+  part = @lit() else return false
+  if not @run.bolt(part) { return false }
+  @start_choice()
+  true
+}
+
+pub fn Game.hold_at(edit self, slot: Int) {
+  if not @offers().is_empty() { @reel.hold_at(slot) }
+}
+
+pub fn Game.point_at(edit self, slot: Int?) {
+  if not @offers().is_empty() { @reel.point_at(slot) }
+}
+
+// Goes back to when the machine had `size` parts, which counts as a help.
+pub fn Game.back_up(edit self, size: Int) {
+  @run.rewind(size)
+  @helps += 1
+  @start_choice()
+}
+
+fn Game.start_choice(edit self) {
+  @reel = Reel()
+  @waited_ms = 0
+}

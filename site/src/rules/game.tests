@@ -1,0 +1,105 @@
+fn Game.pass(edit self, ms: Int) {
+  for _ in 0..ms / 20 { @tick(20) }
+}
+
+// A game in which the parrot has been bolted on, and has just fired.
+fn at_step_two(pace: Pace) -> Game {
+  var game = Game(:cottage, pace)
+  expect game.press()
+  while game.is_handing_over() { game.tick(20) }
+  game
+}
+
+test "the alarm rings until the first choice is made" {
+  var game = Game(:cottage, each(Pace.all))
+  game.pass(60_000)
+  expect game.run.steps() == 1 and game.run.outcome() is none and game.percent_left() is none
+}
+
+test "a part that's bolted on isn't a step until the action reaches it" {
+  var game = Game(:cottage, :weekday)
+  expect game.press()
+  expect game.run.machine.parts.size == 2 and game.run.steps() == 1
+  expect not game.press()
+  game.pass(700)
+  expect game.run.machine.parts.size == 2 and game.run.steps() == 2
+}
+
+test "every offer is lit before the machine stalls" {
+  var game = at_step_two(each(Pace.weekday, Pace.late))
+  offers = game.offers()
+  var seen = Set<Part>()
+  while game.lit() is some(part) {
+    seen.add(part)
+    game.tick(20)
+  }
+
+  expect seen == Set.of(offers)
+  expect game.run.outcome() == :stalled and game.run.steps() == 2
+  expect not game.press()
+}
+
+test "seven offers on a weekday allow 15.4 seconds" {
+  var game = at_step_two(:weekday)
+  expect game.offers().size == 7 and game.percent_left() == 100
+  game.pass(7700)
+  expect game.percent_left() == 50
+  game.pass(7680)
+  expect game.run.outcome() is none
+  game.pass(20)
+  expect game.run.outcome() == :stalled
+}
+
+test "on a Sunday the machine waits" {
+  var game = at_step_two(:sunday)
+  game.pass(120_000)
+  expect game.run.outcome() is none and game.press()
+}
+
+test "steering holds the reel until the next choice, and pointing holds it for as long as it lasts" {
+  var game = at_step_two(:sunday)
+  offers = game.offers()
+  game.point_at(2)
+  game.pass(4000)
+  expect game.lit() == offers[2]
+  game.point_at(none)
+  game.pass(1500)
+  expect game.lit() == offers[1]
+
+  game.hold_at(-1)
+  game.pass(4000)
+  expect game.lit() == offers.last()
+  expect game.press() and not game.reel.is_held
+}
+
+test "backing up after a stall starts the choice afresh, and counts as a help" {
+  var game = at_step_two(:late)
+  game.pass(20_000)
+  game.back_up(2)
+  expect game.run.outcome() is none and game.percent_left() == 100 and game.helps == 1
+}
+
+type Move = wait(u16) | press | steer(i8) | point(i8) | unbolt
+
+test "whatever a player does, at most one part is waiting to fire" (
+  room: Room,
+  pace: Pace,
+  moves: List<Move>,
+) {
+  var game = Game(room, pace)
+  for move in moves {
+    match move {
+      :wait(ms) => game.tick(ms)
+      :press => _ = game.press()
+      :steer(slot) => game.hold_at(slot)
+      :point(slot) => game.point_at(slot)
+      :unbolt => game.back_up(max(1, game.run.machine.parts.size - 1))
+    }
+
+    expect 0 <= game.run.machine.parts.size - game.run.steps() <= 1
+    expect 0 <= (game.percent_left() else 0) <= 100
+    count = game.offers().size
+    shown = game.reel.slots(count).filter_map(slot => game.offer_in(slot))
+    expect Set.of(shown) == Set.of(game.offers()) and shown.size == count
+  }
+}

@@ -1,0 +1,43 @@
+import ./rooms { Room }
+
+fn plan_for(room: Room) -> Machine { finish(Machine(room)) else panic("no plan") }
+
+// Tries every way to go on, and rules none out early.
+fn can_finish_slowly(machine: Machine) -> Bool {
+  machine.serves_breakfast()
+    or machine.offers().any(part => can_finish_slowly(machine.with_part(part)))
+}
+
+test "every room can be finished" {
+  plan = plan_for(each(Room.all))
+  expect plan.parts.size == 40
+  expect plan.parts.find_where(part => part.device.cracks_egg()) == 39
+}
+
+test "near the end, the quick check agrees with trying everything" {
+  plan = plan_for(each(Room.all))
+  for size in 34..40 {
+    var machine = copy plan
+    machine.cut_back(size)
+    expect can_finish(machine)
+    for part in machine.offers() {
+      expect can_finish(machine.with_part(part)) == can_finish_slowly(machine.with_part(part))
+    }
+  }
+}
+
+test "a machine that has gone wrong is rescued from an earlier step" {
+  var stuck = Machine(each(Room.all))
+  while stuck.offers().first() is some(part) { stuck = stuck.with_part(part) }
+  expect finish(stuck) is none
+
+  (kept, plan) = rescue(stuck) else panic("no rescue")
+  expect kept < stuck.parts.size
+  expect plan.serves_breakfast() and plan.parts[..kept] == stuck.parts[..kept]
+}
+
+test "a machine that can still be finished is rescued where it is" {
+  var machine = plan_for(:cottage)
+  machine.cut_back(37)
+  expect rescue(machine).map(found => found.0) == 37
+}

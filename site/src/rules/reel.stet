@@ -1,0 +1,35 @@
+// The reel flicks through the offers, like a fruit machine's. Its slots are numbered without end,
+// and the offers repeat along them.
+
+pub type Reel {
+  // The slot that's in the middle.
+  pub readonly middle: Int = 0,
+  // The slot under the mouse, which is lit in place of the middle one.
+  pub readonly pointed: Int? = none,
+  // Once a player has steered the reel, it stops flicking.
+  pub readonly is_held: Bool = false,
+  dwell_ms: Int = 0,
+}
+
+pub fn Reel.new() -> Reel { Reel {} }
+
+pub fn Reel.lit_slot(self) -> Int { @pointed else @middle }
+
+pub fn Reel.tick(edit self, ms: Int, flick_ms: Int) {
+  if @is_held or @pointed is not none { return }
+  @dwell_ms += ms
+  if @dwell_ms >= flick_ms {
+    @dwell_ms -= flick_ms
+    @middle += 1
+  }
+}
+
+pub fn Reel.hold_at(edit self, slot: Int) { self = Reel { middle: slot, is_held: true } }
+
+pub fn Reel.point_at(edit self, slot: Int?) { @pointed = slot }
+
+// One slot for each offer, round the middle one.
+pub fn Reel.slots(self, offer_count: Int) -> List<Int> {
+  first = @middle - (offer_count - 1) / 2
+  List.filled_by(offer_count, i => first + i)
+}
