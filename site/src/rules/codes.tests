@@ -1,0 +1,22 @@
+test "any machine is read back from its code" (room: Room, choices: List<u8>) {
+  var machine = Machine(room)
+  for choice in choices {
+    offers = machine.offers()
+    if offers.is_empty() { break }
+    machine = machine.with_part(offers[Int(choice) % offers.size])
+  }
+
+  expect decode(encode(machine)) == machine
+}
+
+test "any letters at all are either refused or read exactly" (letters: Text) {
+  code = "cottage-{letters}"
+  if decode(code) is some(machine) { expect encode(machine) == code }
+}
+
+test "a code names each part by its place among the offers" {
+  machine = decode("cottage-ca") else panic("refused")
+  expect machine.parts.map(part => part.device.name) == ["alarm_clock", "onion", "umbrella"]
+}
+
+expect decode(each("", "cottage", "castle-a", "cottage-z", "cottage-A", "cottage-é")) is none
