@@ -1,0 +1,19 @@
+/* The room. */
+.stage { display: block }
+
+.room-cottage { --wall: #f3dfb4; --motif: #e3c78e }
+.room-bookshop { --wall: #cfe0c3; --motif: #b5cca6 }
+.room-houseboat { --wall: #cbe1e8; --motif: #aecdd8 }
+
+.stage .brickwork { fill: #5a3a2b; stroke: none }
+.stage .wall { fill: var(--wall); stroke-width: 4 }
+.stage .motif { stroke: var(--motif) }
+.stage .grid-lines { stroke-width: 1.5; stroke-dasharray: 2 8; opacity: 0.35 }
+
+.stage .hour-hand { stroke-width: 5 }
+.stage .minute-hand { stroke: #dc4f3e; stroke-width: 3.5 }
+
+.stage .sleeper { transition: translate 0.3s cubic-bezier(0.3, 1.8, 0.6, 1) }
+.stage .sleeper.awake { translate: 4px -20px }
+.stage .snore { stroke: #34507a; stroke-width: 3.5; opacity: 0.7 }
+.stage .outside { fill: color-mix(in oklab, #a9dcf7 var(--daylight), #2f2b63) }
