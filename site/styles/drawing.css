@@ -24,6 +24,7 @@
 .drawing .navy { fill: #34507a }
 .drawing .blue { fill: #4b94dd }
 .drawing .sky { fill: #c4e5f7 }
+.drawing .aqua { fill: #a5e6df }
 .drawing .teal { fill: #3aa6a0 }
 .drawing .mint { fill: #b5dcc6 }
 .drawing .green { fill: #62a84b }
@@ -37,3 +38,30 @@
 .drawing .stitch { stroke: #fffdf7; stroke-width: 1.6; stroke-dasharray: 4 5 }
 .drawing .stars { stroke: #fff6c9; stroke-width: 4 }
 .drawing .flash { stroke: #f28a2e; stroke-width: 3.5 }
+
+/* A part's mounting. */
+.drawing .plate { fill: var(--paper); stroke: #b99a6b; stroke-width: 1.6 }
+.drawing .bolts { stroke: #b99a6b; stroke-width: 5 }
+.drawing .shelf { fill: #d9a566; stroke-width: 1.6 }
+.drawing .running .plate { fill: #fff1bd; stroke: #f28a2e; stroke-width: 4 }
+
+/* Each action has its own kind of conduit, drawn as three strokes along one curve. */
+.conduit { stroke-linecap: butt }
+.conduit-roll .casing { stroke: #a8382a; stroke-width: 11 }
+.conduit-roll .core { stroke: #ffe3d9; stroke-width: 7 }
+.conduit-roll .spent { stroke: #f5b3a4; stroke-width: 7 }
+.conduit-pull .casing { stroke: #2f5d24; stroke-width: 5 }
+.conduit-pull .core { stroke: #8bc973; stroke-width: 2.6; stroke-dasharray: 4 2 }
+.conduit-pull .spent { stroke: #62a84b; stroke-width: 2.6 }
+.conduit-puff .casing { stroke: #1f7772; stroke-width: 10 }
+.conduit-puff .core { stroke: #a5e6df; stroke-width: 7; stroke-dasharray: 3.5 1.5 }
+.conduit-puff .spent { stroke: #3aa6a066; stroke-width: 7 }
+.conduit-drip .casing { stroke: #2c5f9c; stroke-width: 8 }
+.conduit-drip .core { stroke: #eef8ff; stroke-width: 5 }
+.conduit-drip .spent { stroke: #6db0f0; stroke-width: 5 }
+.conduit-spark .casing { stroke: var(--ink); stroke-width: 4.5 }
+.conduit-spark .core { stroke: #f9a73e; stroke-width: 2.4; stroke-dasharray: 3 3 }
+.conduit-spark .spent { stroke: #8d8280; stroke-width: 3 }
+.conduit-ring .casing { stroke: #e6d6f5; stroke-width: 9 }
+.conduit-ring .core { stroke: #7c48b3; stroke-width: 4; stroke-dasharray: 0 7; stroke-linecap: round }
+.conduit-ring .spent { stroke: #9a6bc955; stroke-width: 9 }

@@ -17,3 +17,7 @@
 .stage .sleeper.awake { translate: 4px -20px }
 .stage .snore { stroke: #34507a; stroke-width: 3.5; opacity: 0.7 }
 .stage .outside { fill: color-mix(in oklab, #a9dcf7 var(--daylight), #2f2b63) }
+
+.stage .goal .plate { fill: #fff3c4; stroke: #e09a12; stroke-width: 4 }
+.stage .step-number circle { fill: var(--ink); stroke: none }
+.stage .step-number text { fill: var(--paper); stroke: none; font: 700 13px var(--font-sans); text-anchor: middle }

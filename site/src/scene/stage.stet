@@ -1,19 +1,40 @@
 // The room and the machine in it.
 import ../art/egg { EggStand }
+import ../rules/parts { Part }
 import ../rules/run { Run }
 import ./backdrop { Backdrop }
 import ./layout { room_height, room_width, shift_to }
+import ./mounted { Mounted, Plate }
 
 pub view Stage(run: Run) {
-  live room = run.machine.room
+  live machine = run.machine
+  live room = @machine.room
 
   <svg
     class="stage drawing room-{@room.name}"
     viewBox="0 0 {room_width} {room_height}"
     role="img"
-    aria-label="The {@room.name}, with a machine of {run.machine.parts.size.with_noun("device", "devices")}"
+    aria-label="The {@room.name}, with a machine of {@machine.parts.size.with_noun("device", "devices")}"
   >
     <Backdrop room={@room} steps={run.steps()} is_awake={run.outcome() == :breakfast}/>
-    <g transform={shift_to(@room.egg_corner())}><EggStand t={0.0}/></g>
+    if not @machine.last().device.cracks_egg() {
+      <g class="goal">
+        <Plate area={@room.egg_stand()}/>
+        <g transform={shift_to(@room.egg_corner())}><EggStand t={0.0}/></g>
+      </g>
+    }
+    <g class="machine">
+      for i, part in @machine.parts key i {
+        <Mounted part={part} before={@machine.parts.get(i - 1)} progress={run.progress(i)}/>
+      }
+    </g>
+    for i, part in run.fired() key i { <StepNumber part={part} number={i + 1}/> }
   </svg>
+}
+
+view StepNumber(part: Part, number: Int) {
+  <g class="step-number" transform={shift_to(part.corner)}>
+    <circle cx="12" cy="12" r="11"/>
+    <text x="12" y="16.5">"{number}"</text>
+  </g>
 }
