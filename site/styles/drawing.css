@@ -38,6 +38,10 @@
 .drawing .stitch { stroke: #fffdf7; stroke-width: 1.6; stroke-dasharray: 4 5 }
 .drawing .stars { stroke: #fff6c9; stroke-width: 4 }
 .drawing .flash { stroke: #f28a2e; stroke-width: 3.5 }
+.drawing .pips, .drawing .laces { stroke: #fffdf7; stroke-width: 2.6 }
+.drawing .twine-edge { stroke: #2f5d24; stroke-width: 4 }
+.drawing .twine { stroke: #8bc973; stroke-width: 1.8 }
+.drawing .water { stroke: #4b94dd; stroke-dasharray: 4 4 }
 
 /* A part's mounting. */
 .drawing .plate { fill: var(--paper); stroke: #b99a6b; stroke-width: 1.6 }

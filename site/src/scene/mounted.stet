@@ -1,5 +1,5 @@
 // One part as it's drawn in the room, on its plate and with its leads.
-import ../art/egg { EggStand }
+import ../art/contraption { Contraption }
 import ../art/motion { span }
 import ../art/tokens { Token }
 import ../rules/devices { Action }
@@ -37,7 +37,7 @@ pub view Mounted(part: Part, before: Part? = none, progress: Int = 0) {
       <Conduit action={part.device.makes} lead={lead} spent={@departure}/>
     }
     <g transform="{shift_to(part.corner)}{mirror(part)}">
-      if part.device.cracks_egg() { <EggStand t={@trick}/> }
+      <g class="contraption"><Contraption device={part.device} t={@trick}/></g>
     </g>
     if @inward is some(lead) {
       <Carried action={part.device.takes} lead={lead} share={@arrival}/>
