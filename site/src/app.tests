@@ -11,3 +11,8 @@ test "the showpiece is drawn as forty parts, joined by thirty-nine leads in two 
   tab = open_tab("/")
   expect tab.count(css(".machine .part")) == 40 and tab.count(css(".machine .conduit")) == 78
 }
+
+test "every device has a drawing" with test_tabs {
+  tab = open_tab("/")
+  expect tab.count(css(".contraption")) == 40 and tab.count(css(".contraption:empty")) == 0
+}

@@ -41,6 +41,8 @@
 .drawing .pips, .drawing .laces { stroke: #fffdf7; stroke-width: 2.6 }
 .drawing .twine-edge { stroke: #2f5d24; stroke-width: 4 }
 .drawing .twine { stroke: #8bc973; stroke-width: 1.8 }
+.drawing .stem { stroke: #3f8231; stroke-width: 5 }
+.drawing .trellis { stroke: #c9ad80; stroke-width: 3 }
 .drawing .water { stroke: #4b94dd; stroke-dasharray: 4 4 }
 
 /* A part's mounting. */

@@ -27,5 +27,5 @@ pub table anchors(device: Device) -> ((Int, Int), (Int, Int)) {
   :onion        => ((18, 34), (84, 84))
   :cat          => ((28, 26), (184, 80))
   :hamster      => ((18, 156), (178, 26))
-  else          => ((30, 30), (124, 96))
+  else          => ((26, 48), (124, 96))
 }
