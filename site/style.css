@@ -1,11 +1,25 @@
 @import "stet/look";
 @import "./styles/drawing.css";
 @import "./styles/scene.css";
+@import "./styles/page.css";
+@import "./styles/workbench.css";
 
 @palette { color: #c8432f; gray: warm }
 
 :root {
   --ink: #33241f;
   --paper: #fffaf0;
+  --cream: #f7ead0;
   --yolk: #ffc533;
+  --cocoa: #3a251d;
+  --radius: 10px;
+  --font-heading: "Iowan Old Style", "Palatino Linotype", Georgia, "Liberation Serif", serif;
 }
+
+.action-roll { --action: #dc4f3e }
+.action-pull { --action: #58a340 }
+.action-puff { --action: #2fb5ad }
+.action-drip { --action: #4b8be0 }
+.action-spark { --action: #f28a2e }
+.action-ring { --action: #9a6bc9 }
+.action-crack { --action: var(--yolk) }

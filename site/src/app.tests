@@ -1,18 +1,138 @@
-import test_tabs { css, open_tab }
+import test_tabs { css, wait }
+import ./helpers {
+  hasty_letters, headline, lit_offer, new_game, offers, play, step_count, winning_letters,
+}
 
-test "the cottage is drawn with its furniture and a whole egg" with test_tabs {
-  tab = open_tab("/")
+with test_tabs
+
+test "a game opens with the alarm ringing, and offers what takes a ring" {
+  tab = new_game()
   expect tab.count(css(".stage .furniture")) == 4
   expect tab.count(css(".stage .egg")) == 1 and tab.count(css(".egg.cracked")) == 0
+  expect step_count(tab) == "Step 1 of 40"
+  expect tab.texts(css(".free-squares")) == ["96 squares free"]
+  expect offers(tab).sorted()
+    == ["Cat", "Cat", "Hamster", "Hamster", "Onion", "Onion", "Parrot", "Parrot"]
 }
 
-test "the showpiece is drawn as forty parts, joined by thirty-nine leads in two halves"
-    with test_tabs {
-  tab = open_tab("/")
-  expect tab.count(css(".machine .part")) == 40 and tab.count(css(".machine .conduit")) == 78
+test "the offers flick past, and a press bolts on the one that's lit" {
+  tab = new_game()
+  expect lit_offer(tab) == "Parrot, sends a puff right, 3 left"
+  wait(1400ms)
+  expect lit_offer(tab) == "Parrot, sends a puff up, 3 left"
+  expect tab.attribute(css(".next-square"), "transform") == "translate(300 500)"
+  wait(3300ms)
+  expect lit_offer(tab) == "Cat, sends a roll right, 3 left"
+  expect tab.attribute(css(".ghost-part .part"), "data-device") == "cat"
+
+  tab.click("Bolt it on")
+  expect tab.count(css(".machine .part[data-device=cat]")) == 1
+  expect tab.texts(css(".free-squares")) == ["94 squares free"]
+  expect step_count(tab) == "Step 1 of 40"
+  wait(900ms)
+  expect step_count(tab) == "Step 2 of 40" and tab.count(css(".machine .fired")) == 2
+  expect tab.texts(css(".now-running figcaption")) == ["Cat roll"]
+  expect Set.of(offers(tab)) == Set.of(["Bellows", "Xylophone", "Dominoes", "Bucket"])
 }
 
-test "every device has a drawing" with test_tabs {
-  tab = open_tab("/")
-  expect tab.count(css(".contraption")) == 40 and tab.count(css(".contraption:empty")) == 0
+test "a double press, or a key that's held down, bolts on one part" {
+  tab = new_game()
+  tab.double_click("Bolt it on")
+  wait(900ms)
+  tab.key_down("space")
+  wait(900ms)
+  tab.key_repeat("space")
+  tab.key_up("space")
+  expect tab.count(css(".machine .part")) == 3
+}
+
+test "the arrows steer the reel and stop it flicking" {
+  tab = new_game()
+  tab.press("left")
+  wait(5s)
+  expect lit_offer(tab) == "Hamster, sends a spark right and up, 2 left"
+  tab.click("Next offer")
+  expect lit_offer(tab) == "Parrot, sends a puff right, 3 left"
+}
+
+test "a card is lit while the mouse is on it, and a click bolts it on" {
+  tab = new_game()
+  tab.hover("Onion, sends a drip down, 3 left")
+  wait(5s)
+  expect lit_offer(tab) == "Onion, sends a drip down, 3 left"
+  tab.hover(css("h1"))
+  expect lit_offer(tab) == "Parrot, sends a puff right, 3 left"
+  tab.click("Onion, sends a drip right, 3 left")
+  expect tab.count(css(".machine .part[data-device=onion]")) == 1
+}
+
+test "a finger taps a card once to see it, and again to bolt it on" {
+  tab = new_game()
+  tab.tap("Onion, sends a drip right, 3 left")
+  wait(3s)
+  expect tab.count(css(".machine .part")) == 1
+  tab.tap("Onion, sends a drip right, 3 left")
+  expect tab.count(css(".machine .part[data-device=onion]")) == 1
+}
+
+test "a machine that's left alone stalls, and a late press does nothing" {
+  tab = new_game()
+  play(tab, "a")
+  wait(14s)
+  expect headline(tab) == ""
+  wait(2s)
+  expect headline(tab) == "The machine stalled"
+  expect tab.is_visible("Step 2 ran out with nothing bolted on to take its puff.")
+  tab.press("space")
+  expect headline(tab) == "The machine stalled" and tab.count(css(".machine .part")) == 2
+  tab.click("Start over")
+  expect step_count(tab) == "Step 1 of 40"
+}
+
+test "a pause stops the clock, the reel and the button" {
+  tab = new_game()
+  play(tab, "a")
+  tab.press("p")
+  lit = lit_offer(tab)
+  time_left = tab.attribute(css("meter"), "value")
+  wait(60s)
+  tab.press("right")
+  tab.click(css(".stage"))
+  expect lit_offer(tab) == lit and tab.attribute(css("meter"), "value") == time_left
+  expect tab.count(css(".machine .part")) == 2
+  tab.click("Paused. Carry on")
+  wait(2s)
+  expect lit_offer(tab) != lit and headline(tab) == ""
+}
+
+test "time doesn't run out while the tab is hidden" {
+  tab = new_game()
+  play(tab, "a")
+  tab.hide()
+  wait(5m)
+  tab.show()
+  wait(1s)
+  expect headline(tab) == ""
+}
+
+test "heading straight for the egg cracks it too soon" {
+  tab = new_game()
+  play(tab, hasty_letters)
+  expect offers(tab) == ["Sugar mallet"]
+  play(tab, "a")
+  wait(3s)
+  expect headline(tab) == "Cracked too soon" and step_count(tab) == "Step 9 of 40"
+  expect tab.count(css(".egg.cracked")) == 1 and tab.count(css(".sleeper.awake")) == 0
+}
+
+test "forty steps serve breakfast" {
+  set_time_limit(120s)
+  tab = new_game()
+  play(tab, winning_letters)
+  wait(3s)
+  expect headline(tab) == "Breakfast is served!" and step_count(tab) == "Step 40 of 40"
+  expect tab.count(css(".egg.cracked")) == 1 and tab.count(css(".sleeper.awake")) == 1
+  expect tab.count(css(".machine .fired")) == 40 and tab.count(css(".machine .conduit")) == 78
+  expect tab.count(css(".machine .contraption:empty")) == 0
+  expect tab.attribute(css(".minute-hand"), "transform") == "rotate(0 50 50)"
 }

@@ -19,5 +19,12 @@
 .stage .outside { fill: color-mix(in oklab, #a9dcf7 var(--daylight), #2f2b63) }
 
 .stage .goal .plate { fill: #fff3c4; stroke: #e09a12; stroke-width: 4 }
+.stage .goal text { fill: #9a5b00; stroke: none; font: italic 700 34px var(--font-heading); text-anchor: middle }
 .stage .step-number circle { fill: var(--ink); stroke: none }
 .stage .step-number text { fill: var(--paper); stroke: none; font: 700 13px var(--font-sans); text-anchor: middle }
+
+/* The offer that's lit, and where it leads. */
+.ghost-part .part { opacity: 0.8 }
+.stage .ghost-part .plate { fill: white; stroke: var(--ink); stroke-width: 4; stroke-dasharray: 10 8 }
+.next-square { fill: #ffffff55; stroke: #33241f80; stroke-dasharray: 3 8 }
+.exit-arrow { fill: var(--action); stroke-width: 3 }

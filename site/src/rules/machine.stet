@@ -124,7 +124,7 @@ pub fn Machine.bolt(edit self, part: Part) -> Bool {
 
 // A copy of the machine, with one of its offers bolted on.
 pub fn Machine.with_part(self, part: Part) -> Machine {
-  var grown = self
+  var grown = copy self
   if not grown.bolt(part) { panic("the part isn't on offer") }
   grown
 }

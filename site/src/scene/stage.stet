@@ -1,26 +1,35 @@
 // The room and the machine in it.
 import ../art/egg { EggStand }
+import ../rules/machine { steps_to_breakfast }
 import ../rules/parts { Part }
 import ../rules/run { Run }
 import ./backdrop { Backdrop }
+import ./ghost { Ghost }
 import ./layout { room_height, room_width, shift_to }
 import ./mounted { Mounted, Plate }
 
-pub view Stage(run: Run) {
+// The wall's thickness, which shows round the room.
+const margin = 10
+
+pub view Stage(run: Run, ghost: Part? = none, ...svg) {
   live machine = run.machine
   live room = @machine.room
 
   <svg
     class="stage drawing room-{@room.name}"
-    viewBox="0 0 {room_width} {room_height}"
+    viewBox="{-margin} {-margin} {room_width + 2 * margin} {room_height + 2 * margin}"
     role="img"
     aria-label="The {@room.name}, with a machine of {@machine.parts.size.with_noun("device", "devices")}"
+    ...
   >
     <Backdrop room={@room} steps={run.steps()} is_awake={run.outcome() == :breakfast}/>
     if not @machine.last().device.cracks_egg() {
       <g class="goal">
         <Plate area={@room.egg_stand()}/>
-        <g transform={shift_to(@room.egg_corner())}><EggStand t={0.0}/></g>
+        <g transform={shift_to(@room.egg_corner())}>
+          <EggStand t={0.0}/>
+          <text x="100" y="48">"Step {steps_to_breakfast}"</text>
+        </g>
       </g>
     }
     <g class="machine">
@@ -29,6 +38,7 @@ pub view Stage(run: Run) {
       }
     </g>
     for i, part in run.fired() key i { <StepNumber part={part} number={i + 1}/> }
+    if ghost is some(part) { <Ghost part={part} before={@machine.last()}/> }
   </svg>
 }
 

@@ -1,0 +1,33 @@
+// Steps and questions that the page tests share.
+import test_tabs { BrowserTab, css, open_tab, wait }
+
+pub fn new_game() -> BrowserTab {
+  tab = open_tab("/")
+  tab.set_frame_rate(10)
+  tab
+}
+
+// Plays the letters of a machine's code with the keyboard, and waits for each part to fire.
+pub fn play(tab: BrowserTab, letters: Str) {
+  for letter in letters.bytes {
+    for _ in 'a'..letter { tab.press("right") }
+    tab.press("space")
+    wait(900ms)
+  }
+}
+
+pub fn step_count(tab: BrowserTab) -> Text { tab.texts(css(".step-count")).join("") }
+
+pub fn lit_offer(tab: BrowserTab) -> Text? {
+  tab.attribute(css(".offer[aria-current=true]"), "aria-label")
+}
+
+pub fn offers(tab: BrowserTab) -> List<Text> { tab.texts(css(".offer strong")) }
+
+pub fn headline(tab: BrowserTab) -> Text { tab.texts(css(".dock h2")).join("") }
+
+// The letters for a whole machine in the cottage.
+pub const winning_letters = "aabfddaaabacadacccdegcbadeabcaaffejacea"
+
+// Three parrots and three trumpets in a row, and then an onion that drips on the egg's stand.
+pub const hasty_letters = "aaaaaaa"

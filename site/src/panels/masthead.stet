@@ -1,0 +1,42 @@
+// The bar along the top, with the step count.
+import icons { Icon }
+import ../rules/machine { steps_to_breakfast }
+import ../session
+
+pub view Masthead() {
+  <header class="masthead">
+    <h1>"Forty Steps to " <em>"Breakfast"</em></h1>
+    <StepCount/>
+    <div class="tools">
+      if session.screen == :building {
+        <button
+          class="icon"
+          aria-label={if session.is_paused { "Resume" } else { "Pause" }}
+          on.click={session.toggle_pause()}
+        >
+          <Icon name={if session.is_paused { icons.play } else { icons.pause }}/>
+        </button>
+      }
+    </div>
+  </header>
+}
+
+// A bead for each step, which takes the color of its action when it fires.
+view StepCount() {
+  live steps = session.shown.steps()
+  live free_squares = session.machine.free_squares().size
+
+  <div class="tally">
+    <p class="step-count">"Step " <b>"{@steps}"</b> " of {steps_to_breakfast}"</p>
+    <div class="beads" aria-hidden="true">
+      for i in 0..steps_to_breakfast {
+        if i < @steps {
+          <i class="action-{session.machine.parts[i].device.makes.name}"></i>
+        } else {
+          <i></i>
+        }
+      }
+    </div>
+    <p class="free-squares"><b>"{@free_squares}"</b> " squares free"</p>
+  </div>
+}

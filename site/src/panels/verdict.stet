@@ -1,0 +1,36 @@
+// The panel that says how a game ended.
+import ../rules/run { Outcome }
+import ../session
+
+table headline(outcome: Outcome) -> Str {
+  :breakfast => "Breakfast is served!"
+  :too_soon  => "Cracked too soon"
+  :too_late  => "Forty steps, and no egg"
+  :dead_end  => "A dead end"
+  :stalled   => "The machine stalled"
+}
+
+fn explanation(outcome: Outcome) -> Text {
+  steps = session.shown.steps()
+  sent = session.machine.last().device.makes.name
+  match outcome {
+    :breakfast => "The egg cracked on exactly the fortieth step."
+    :too_soon => "The egg cracked on step {steps}, and will be cold by the time anyone's up."
+    :too_late => "The fortieth step had to be the mallet."
+    :dead_end => "After step {steps}, nothing in stock that takes a {sent} would fit."
+    :stalled => "Step {steps} ran out with nothing bolted on to take its {sent}."
+  }
+}
+
+pub view Verdict(outcome: Outcome) {
+  <section class="dock verdict" class.won={outcome == :breakfast} aria-label="Result">
+    // The focus goes here and not to a button, so that a late press of Space does no harm.
+    <div tabindex="-1" autofocus>
+      <h2>{headline(outcome)}</h2>
+      <p class="explanation">{explanation(outcome)}</p>
+    </div>
+    <div class="row">
+      <button on.click={session.start()}>"Start over"</button>
+    </div>
+  </section>
+}

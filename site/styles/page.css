@@ -1,0 +1,54 @@
+/* The frame: a bar on top, the room with a panel beside it, and a dock below. */
+body { background: var(--cocoa) }
+
+.page {
+  display: grid;
+  grid-template:
+    "masthead masthead" auto
+    "theater aside" minmax(0, 1fr)
+    "dock dock" 11.25rem / minmax(0, 1fr) auto;
+  gap: 0.6rem;
+  height: 100dvh;
+  min-height: 36rem;
+  max-width: 120rem;
+  margin-inline: auto;
+  padding: 0.6rem 0.9rem 0.9rem;
+  background: none;
+  color: var(--ink);
+}
+
+.page p, .page figure { margin: 0 }
+.page [tabindex="-1"]:focus { outline: none }
+
+.masthead { grid-area: masthead; display: flex; align-items: center; gap: 2rem; min-height: 2.4rem; color: var(--cream) }
+.masthead h1 { margin: 0; font-size: 1.5rem; color: inherit; white-space: nowrap }
+.masthead em { color: var(--yolk) }
+.masthead .tools { display: flex; gap: 0.4rem; margin-inline-start: auto }
+.masthead .tools button { background: #ffffff1a; border-color: transparent; color: inherit }
+.masthead .tools button:hover { background: #ffffff33 }
+
+.tally { flex: 1; display: flex; align-items: center; gap: 1rem; white-space: nowrap }
+.tally b { display: inline-block; min-width: 2ch; text-align: center; font-size: 1.3rem; color: white }
+.beads { flex: 1; display: flex; align-items: center; gap: 2px }
+.beads i { flex: 1; height: 0.7rem; border-radius: 3px; background: var(--action, #ffffff24) }
+.beads i:nth-child(5n) { margin-inline-end: 4px }
+.beads i:last-child {
+  flex: 0 0 1rem;
+  height: 1.3rem;
+  border-radius: 50% / 60% 60% 40% 40%;
+  background: var(--action, var(--cream));
+}
+
+.theater { grid-area: theater; position: relative; overflow: hidden; border-radius: 14px }
+.theater .stage { position: absolute; inset: 0; width: 100%; height: 100% }
+.curtain { position: absolute; inset: 0; margin: auto; width: fit-content; height: 3.5rem; padding-inline: 2rem; font-size: 1.2rem; box-shadow: 0 0 0 100vmax #33241f66 }
+
+.dock { grid-area: dock; min-width: 0; padding: 0.6rem 0.9rem; border-radius: 14px; background: var(--cream) }
+.dock h2 { font-size: 1.9rem }
+
+.verdict { display: flex; align-items: center; justify-content: space-between; gap: 1rem 2rem; padding-inline: 2rem }
+.verdict.won { background: #ffe08a }
+.verdict p { margin-top: 0.3rem; font-size: 1.05rem }
+
+.action { display: inline-flex; align-items: center; gap: 0.1em; font-weight: 600; color: color-mix(in oklab, var(--action) 62%, black) }
+.action svg { width: 1.35em; height: 1.35em }

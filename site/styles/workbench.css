@@ -1,0 +1,45 @@
+/* The dock while a machine is being built. */
+.workbench { display: grid; grid-template: minmax(0, 1fr) / 10.5rem minmax(0, 1fr) 12rem; gap: 0.9rem }
+
+.now-running { display: grid; grid-template-rows: minmax(0, 1fr) auto; gap: 0.2rem }
+.now-running > svg { width: 100%; height: 100% }
+.now-running figcaption { display: flex; justify-content: center; gap: 0.4em; font-size: 0.85rem; font-weight: 600; color: inherit; white-space: nowrap }
+
+.chooser { display: grid; grid-template: 1rem minmax(0, 1fr) / auto minmax(0, 1fr) auto; gap: 0.25rem 0.3rem }
+.steer { height: 100%; width: 2rem; padding: 0 }
+
+.time-left { grid-column: 1 / -1; display: grid; align-items: center; text-align: center; font-size: 0.8rem; line-height: 1 }
+.time-left meter { width: 100%; height: 0.7rem }
+
+.reel { position: relative; overflow: hidden; border-radius: 10px; background: #dcc59b; box-shadow: inset 0 2px 6px #33241f40 }
+
+.offer {
+  --width: 6.5rem;
+  position: absolute;
+  inset-block: 0.45rem;
+  left: calc(50% - var(--width) / 2);
+  display: grid;
+  grid-template: minmax(0, 1fr) auto auto / minmax(0, 1fr);
+  gap: 0;
+  width: var(--width);
+  height: auto;
+  padding: 0.3rem 0.35rem;
+  border: 2px solid transparent;
+  border-radius: 9px;
+  background: #f6ecd6;
+  font-size: 0.8rem;
+  line-height: 1.2;
+  text-align: center;
+  white-space: nowrap;
+  translate: calc(var(--offset) * (100% + 0.45rem));
+  scale: 0.94;
+  transition: translate 0.16s ease-out, scale 0.16s, background 0.16s;
+}
+
+.offer[aria-current="true"] { border-color: var(--ink); background: white; scale: 1.04; box-shadow: 0 0 0 3px var(--yolk) }
+.offer > svg { width: 100%; height: 100% }
+.offer .details { display: flex; align-items: center; justify-content: space-between }
+.offer small { font-size: 0.72rem }
+
+.controls { display: grid; grid-template: minmax(0, 1fr) / 1fr 1fr; gap: 0.4rem }
+.bolt { grid-column: 1 / -1; height: auto; font-size: 1.25rem; touch-action: manipulation }
