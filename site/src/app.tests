@@ -1,4 +1,4 @@
-import test_tabs { css, wait }
+import test_tabs { becomes_true, css, wait }
 import ./helpers {
   hasty_letters, headline, lit_offer, new_game, offers, play, step_count, winning_letters,
 }
@@ -135,4 +135,20 @@ test "forty steps serve breakfast" {
   expect tab.count(css(".machine .fired")) == 40 and tab.count(css(".machine .conduit")) == 78
   expect tab.count(css(".machine .contraption:empty")) == 0
   expect tab.attribute(css(".minute-hand"), "transform") == "rotate(0 50 50)"
+}
+
+test "the cards warn of an early crack, and show the way in over the last few steps" {
+  tab = new_game()
+  play(tab, hasty_letters[..6])
+  expect lit_offer(tab) == "Onion, sends a drip right, 3 left. Too soon"
+
+  other = new_game()
+  play(other, winning_letters[..37])
+  expect other.texts(css(".flag")).size == offers(other).size
+  expect other.count(css(".outlook-on_time")) > 0 and other.count(css(".outlook-dead_end")) > 0
+  other.hover(css(".outlook-on_time"))
+  other.click(css(".outlook-on_time"))
+  wait(900ms)
+  other.click("Bolt it on")
+  expect becomes_true(5s, () => other.count(css(".sleeper.awake")) == 1)
 }

@@ -1,6 +1,7 @@
 // The panel for building: the device that's running, the reel of offers, and the button.
 import icons { Icon }
 import ../art/tokens { ActionChip }
+import ../rules/outlook { Outlook, outlook }
 import ../rules/parts { Part }
 import ../scene/ghost { ExitArrow }
 import ../scene/layout { framing }
@@ -99,13 +100,14 @@ view Reel() {
 view Card(slot: Int, part: Part, offset: Int, is_lit: Bool) {
   live device = part.device
   live left = session.machine.stock_left(@device)
+  live prospect = outlook(session.machine, part)
 
   <button
-    class="plain offer"
+    class="plain offer outlook-{@prospect.name}"
     style.--offset="{offset}"
     tabindex="-1"
     aria-current={is_lit}
-    aria-label={description(part, @left)}
+    aria-label="{description(part, @left)}{flag(@prospect).map(words => ". {words}") else ""}"
     on.pointermove={if not event.touch { session.point_at(slot) }}
     on.click={session.pick(slot)}
   >
@@ -113,6 +115,7 @@ view Card(slot: Int, part: Part, offset: Int, is_lit: Bool) {
       <Mounted part={part}/>
       if not @device.cracks_egg() { <ExitArrow part={part}/> }
     </svg>
+    if flag(@prospect) is some(words) { <span class="flag">{words}</span> }
     <strong>{@device.label}</strong>
     <span class="details"><ActionChip action={@device.makes}/><small>"{@left} left"</small></span>
   </button>
@@ -123,4 +126,11 @@ fn description(part: Part, left: Int) -> Text {
   if device.cracks_egg() { return "{device.label}, cracks the egg" }
   way = if part.is_turned and device.shape.width > 1 { "{part.facing.name} and " } else { "" }
   "{device.label}, sends a {device.makes.name} {way}{part.exit().name}, {left} left"
+}
+
+table flag(prospect: Outlook) -> Str? {
+  :open     => none
+  :on_time  => "On time!"
+  :too_soon => "Too soon"
+  :dead_end => "Dead end"
 }

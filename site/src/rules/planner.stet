@@ -43,6 +43,11 @@ pub fn can_finish(machine: Machine) -> Bool {
   machine.serves_breakfast() or machine.offers().any(part => can_finish(machine.with_part(part)))
 }
 
+// Whether a machine plainly can't be finished, because it's stuck, walled in or too far away.
+pub fn is_hopeless(machine: Machine) -> Bool {
+  not machine.serves_breakfast() and (promise_of(machine) is none or machine.offers().is_empty())
+}
+
 fn search(start: Machine) -> Machine? {
   // A little noise keeps the machines from all being alike. The seed is fixed so that the same
   // question always gets the same answer.
