@@ -3,6 +3,7 @@
 @import "./styles/scene.css";
 @import "./styles/page.css";
 @import "./styles/workbench.css";
+@import "./styles/stockroom.css";
 
 @palette { color: #c8432f; gray: warm }
 

@@ -1,5 +1,6 @@
 // Lays out the page, and listens to the keyboard.
 import ./panels/masthead { Masthead }
+import ./panels/stockroom { Stockroom }
 import ./panels/verdict { Verdict }
 import ./panels/workbench { Workbench }
 import ./scene/stage { Stage }
@@ -22,6 +23,7 @@ view Page() {
       :building => <Workbench/>
       :result => if session.shown.outcome() is some(outcome) { <Verdict outcome={outcome}/> }
     }
+    <Stockroom/>
   </main>
 }
 

@@ -152,3 +152,23 @@ test "the cards warn of an early crack, and show the way in over the last few st
   other.click("Bolt it on")
   expect becomes_true(5s, () => other.count(css(".sleeper.awake")) == 1)
 }
+
+test "the stockroom counts down, and what has run out isn't offered" {
+  tab = new_game()
+  expect tab.count(css(".bin")) == 24
+  expect tab.texts(css(".rack.wanted b")) == ["3", "3", "3", "2"]
+  expect tab.texts(css(".rack.next > .action")) == ["puff"]
+
+  play(tab, "aaa")
+  expect tab.texts(css(".rack.wanted > .action")) == ["puff"]
+  expect tab.texts(css(".bin[data-device=parrot] b")) == ["1"]
+  expect tab.texts(css(".bin[data-device=trumpet] b")) == ["2"]
+  expect lit_offer(tab) == "Trumpet, sends a ring right, 2 left"
+
+  play(tab, "aaa")
+  expect tab.texts(css(".rack.wanted b")) == ["0", "3", "3", "2"]
+  expect tab.count(css(".bin.sold-out")) == 2
+
+  // The cat and the hamster are in stock, but would cover the egg.
+  expect offers(tab) == ["Onion", "Onion"]
+}

@@ -6,7 +6,7 @@ body { background: var(--cocoa) }
   grid-template:
     "masthead masthead" auto
     "theater aside" minmax(0, 1fr)
-    "dock dock" 11.25rem / minmax(0, 1fr) auto;
+    "dock dock" 11.25rem / minmax(0, 1fr) clamp(17rem, 24vw, 24rem);
   gap: 0.6rem;
   height: 100dvh;
   min-height: 36rem;
@@ -42,6 +42,9 @@ body { background: var(--cocoa) }
 .theater { grid-area: theater; position: relative; overflow: hidden; border-radius: 14px }
 .theater .stage { position: absolute; inset: 0; width: 100%; height: 100% }
 .curtain { position: absolute; inset: 0; margin: auto; width: fit-content; height: 3.5rem; padding-inline: 2rem; font-size: 1.2rem; box-shadow: 0 0 0 100vmax #33241f66 }
+
+.aside { grid-area: aside; min-height: 0; overflow-y: auto; padding: 0.6rem 0.7rem; border-radius: 14px; background: var(--cream) }
+.aside h2 { margin: 0; font-size: 1.15rem }
 
 .dock { grid-area: dock; min-width: 0; padding: 0.6rem 0.9rem; border-radius: 14px; background: var(--cream) }
 .dock h2 { font-size: 1.9rem }

@@ -1,0 +1,45 @@
+// The panel that lists what's in stock, to plan ahead by.
+import widgets/tooltips
+import ../art/contraption { Contraption }
+import ../art/tokens { ActionChip, Token }
+import ../captions { caption }
+import ../rules/devices { Device, handed_on, successors }
+import ../rules/grid { Area }
+import ../scene/layout { framing }
+import ../session
+
+pub view Stockroom() {
+  live wanted = session.machine.last().device.makes
+  live wanted_next = session.game.lit().map(part => part.device.makes)
+
+  <aside class="aside stockroom" aria-label="Stockroom">
+    <header><h2>"Stockroom"</h2> <small>"what each takes, makes and has left"</small></header>
+    for action in handed_on {
+      <div class="rack action-{action.name}" class.wanted={action == @wanted} class.next={action == @wanted_next}>
+        <ActionChip action={action}/>
+        <ul aria-label="Takes a {action.name}">
+          for device in successors(action) { <Bin device={device}/> }
+        </ul>
+      </div>
+    }
+    <tooltips.Tooltips/>
+  </aside>
+}
+
+view Bin(device: Device) {
+  live left = session.machine.stock_left(device)
+  live area = Area { x: 0, y: 0, width: device.shape.width, height: device.shape.height }
+  live habits = "Makes a {device.makes.name}, and sends it ahead or {device.turn.name}."
+
+  <li class="bin" class.sold-out={@left == 0} data-device={device.name} data-tip="{device.label}. {caption(device)} {@habits}">
+    <span class="sr-only">"{device.label}. {@habits} Left in stock:"</span>
+    <svg class="drawing" viewBox={framing(@area)} aria-hidden="true">
+      <Contraption device={device} t={0.0}/>
+    </svg>
+    <span class="habits" aria-hidden="true">
+      <svg class="drawing" viewBox="-12 -12 24 24"><Token action={device.makes}/></svg>
+      if device.turn == :up { "↑" } else { "↓" }
+    </span>
+    <b>"{@left}"</b>
+  </li>
+}
