@@ -1,4 +1,5 @@
-// Lays out the page, and listens to the keyboard.
+// Lays out the page.
+import ./keys
 import ./panels/masthead { Masthead }
 import ./panels/stockroom { Stockroom }
 import ./panels/verdict { Verdict }
@@ -9,10 +10,10 @@ import ./session
 live ghost = if session.screen == :building { session.game.lit() } else { none }
 
 view Page() {
-  <main class="page light screen-{session.screen.name}" on.keydown={press_key(event)}>
+  <main class="page light screen-{session.screen.name}" on.keydown={keys.press(event)}>
     <Masthead/>
     <div class="theater">
-      <Stage run={session.shown} ghost={@ghost} on.click={session.bolt()}/>
+      <Stage run={session.shown} ghost={@ghost}/>
       if session.is_paused {
         <button class="primary curtain" on.click={session.toggle_pause()}>
           "Paused. Carry on"
@@ -25,17 +26,4 @@ view Page() {
     }
     <Stockroom/>
   </main>
-}
-
-fn press_key(event: KeyEvent) {
-  if session.screen != :building or event.ctrl or event.alt or event.meta { return }
-  match event.key.lower_ascii() {
-    "arrowleft" => session.steer(-1)
-    "arrowright" => session.steer(1)
-    " " => if not event.repeat { session.bolt() }
-    "p" | "escape" => if not event.repeat { session.toggle_pause() }
-    else => return
-  }
-
-  event.prevent_default()
 }

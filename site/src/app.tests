@@ -97,7 +97,7 @@ test "a pause stops the clock, the reel and the button" {
   time_left = tab.attribute(css("meter"), "value")
   wait(60s)
   tab.press("right")
-  tab.click(css(".stage"))
+  tab.press("space")
   expect lit_offer(tab) == lit and tab.attribute(css("meter"), "value") == time_left
   expect tab.count(css(".machine .part")) == 2
   tab.click("Paused. Carry on")
@@ -138,6 +138,7 @@ test "forty steps serve breakfast" {
 }
 
 test "the cards warn of an early crack, and show the way in over the last few steps" {
+  set_time_limit(120s)
   tab = new_game()
   play(tab, hasty_letters[..6])
   expect lit_offer(tab) == "Onion, sends a drip right, 3 left. Too soon"

@@ -11,7 +11,7 @@ import ./mounted { Mounted, Plate }
 // The wall's thickness, which shows round the room.
 const margin = 10
 
-pub view Stage(run: Run, ghost: Part? = none, ...svg) {
+pub view Stage(run: Run, ghost: Part? = none) {
   live machine = run.machine
   live room = @machine.room
 
@@ -20,7 +20,6 @@ pub view Stage(run: Run, ghost: Part? = none, ...svg) {
     viewBox="{-margin} {-margin} {room_width + 2 * margin} {room_height + 2 * margin}"
     role="img"
     aria-label="The {@room.name}, with a machine of {@machine.parts.size.with_noun("device", "devices")}"
-    ...
   >
     <Backdrop room={@room} steps={run.steps()} is_awake={run.outcome() == :breakfast}/>
     if not @machine.last().device.cracks_egg() {

@@ -1,0 +1,26 @@
+// The keys that work while a machine is being built.
+import widgets/shortcuts { Command }
+import ./session
+
+pub type Order = bolt | previous | next | pause
+
+pub const commands: List<Command<Order>> = [
+  Command { id: :bolt, label: "Bolt it on", keys: "space" },
+  Command { id: :previous, label: "Previous offer", keys: "left" },
+  Command { id: :next, label: "Next offer", keys: "right" },
+  Command { id: :pause, label: "Pause", keys: "p" },
+]
+
+var listener = shortcuts.Listener()
+
+pub fn press(event: KeyEvent) {
+  if session.screen != :building { return }
+  order = @listener.press(event, commands) else return
+  if event.repeat and order is not :previous | :next { return }
+  match order {
+    :bolt => session.bolt()
+    :previous => session.steer(-1)
+    :next => session.steer(1)
+    :pause => session.toggle_pause()
+  }
+}
