@@ -1,4 +1,6 @@
 // Lays out the page.
+import widgets/dialog
+import widgets/toasts
 import ./keys
 import ./panels/masthead { Masthead }
 import ./panels/stockroom { Stockroom }
@@ -13,7 +15,7 @@ view Page() {
   <main class="page light screen-{session.screen.name}" on.keydown={keys.press(event)}>
     <Masthead/>
     <div class="theater">
-      <Stage run={session.shown} ghost={@ghost}/>
+      <Stage run={session.shown} ghost={@ghost} advised={session.advised}/>
       if session.is_paused {
         <button class="primary curtain" on.click={session.toggle_pause()}>
           "Paused. Carry on"
@@ -25,5 +27,7 @@ view Page() {
       :result => if session.shown.outcome() is some(outcome) { <Verdict outcome={outcome}/> }
     }
     <Stockroom/>
+    <dialog.ConfirmDialog/>
+    <toasts.ToastList/>
   </main>
 }

@@ -2,12 +2,14 @@
 import widgets/shortcuts { Command }
 import ./session
 
-pub type Order = bolt | previous | next | pause
+pub type Order = bolt | previous | next | unbolt | ask_hen | pause
 
 pub const commands: List<Command<Order>> = [
   Command { id: :bolt, label: "Bolt it on", keys: "space" },
   Command { id: :previous, label: "Previous offer", keys: "left" },
   Command { id: :next, label: "Next offer", keys: "right" },
+  Command { id: :unbolt, label: "Unbolt the last", keys: "backspace" },
+  Command { id: :ask_hen, label: "Ask the hen", keys: "h" },
   Command { id: :pause, label: "Pause", keys: "p" },
 ]
 
@@ -21,6 +23,8 @@ pub fn press(event: KeyEvent) {
     :bolt => session.bolt()
     :previous => session.steer(-1)
     :next => session.steer(1)
+    :unbolt => session.unbolt()
+    :ask_hen => session.ask_hen()
     :pause => session.toggle_pause()
   }
 }

@@ -1,4 +1,7 @@
 // What the page is doing, and the things that a player can do to it.
+import widgets/dialog
+import widgets/toasts
+import ./rules/advice { Advice, advise }
 import ./rules/game { Game }
 
 pub type Screen = building | result
@@ -6,12 +9,18 @@ pub type Screen = building | result
 pub var screen = Screen.building
 pub var game = Game(:cottage, :weekday)
 pub var is_paused = false
+var advice: Advice? = none
 
 // The machine as it's drawn now.
 pub live shown = @game.run
 pub live machine = @shown.machine
 
-pub live is_choosing = @screen == :building and not @is_paused
+pub live is_choosing = @screen == :building and not @is_paused and not ask_hen.running
+pub live can_choose = @is_choosing and not @game.offers().is_empty()
+pub live can_unbolt = @is_choosing and @machine.parts.size > 1 and not @machine.serves_breakfast()
+
+// The parts that the hen would bolt on next.
+pub live advised = @advice.map(known => known.ahead_of(@machine)) else []
 
 // A hidden tab gets no frames, so a long gap counts as a short one.
 const longest_frame_ms = 100
@@ -34,6 +43,7 @@ fn advance(ms: u16) {
 
 pub fn start() {
   @game = Game(:cottage, :weekday)
+  @advice = none
   @is_paused = false
   @screen = :building
 }
@@ -57,4 +67,40 @@ pub fn point_at(slot: Int?) {
 // A finger can't hover, so the first tap on a card lights it and the second bolts it.
 pub fn pick(slot: Int) {
   if slot == @game.reel.lit_slot() { bolt() } else if @is_choosing { @game.hold_at(slot) }
+}
+
+pub fn unbolt() {
+  if @can_unbolt { @game.back_up(@machine.parts.size - 1) }
+}
+
+pub action ask_hen() {
+  skip if running
+
+  if @screen != :building or @is_paused or @game.offers().is_empty() { return }
+  answer = advise(@machine, @advice)
+  if answer.kept == @machine.parts.size or await agrees_to_back_up(answer.kept) { follow(answer) }
+}
+
+fn agrees_to_back_up(step: Int) -> Bool {
+  await dialog.confirm(
+    "The hen sees no way to breakfast from here",
+    detail: "She knows one from step {step}.",
+    accept: "Back up to step {step}",
+    decline: "Carry on regardless",
+  )
+}
+
+// Picks up a game that was lost, from a step that it can still be won from.
+pub fn recover() {
+  answer = advise(@game.run.machine, @advice)
+  follow(answer)
+  @screen = :building
+  toasts.show("The hen has set it going again from step {answer.kept}.")
+}
+
+fn follow(answer: Advice) {
+  @game.back_up(answer.kept)
+  @advice = answer
+  first = answer.ahead_of(@game.run.machine).first() else return
+  if @game.offers().find(first) is some(slot) { @game.hold_at(slot) }
 }

@@ -55,3 +55,5 @@ body { background: var(--cocoa) }
 
 .action { display: inline-flex; align-items: center; gap: 0.1em; font-weight: 600; color: color-mix(in oklab, var(--action) 62%, black) }
 .action svg { width: 1.35em; height: 1.35em }
+
+.toasts { --toasts-inset: 4.2rem auto auto 1.8rem }

@@ -28,3 +28,6 @@
 .stage .ghost-part .plate { fill: white; stroke: var(--ink); stroke-width: 4; stroke-dasharray: 10 8 }
 .next-square { fill: #ffffff55; stroke: #33241f80; stroke-dasharray: 3 8 }
 .exit-arrow { fill: var(--action); stroke-width: 3 }
+
+.hen-tracks rect { fill: #ffc53355; stroke: #e09a12 }
+.hen-tracks path { stroke: #c9740a; stroke-width: 6 }

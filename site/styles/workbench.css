@@ -41,9 +41,11 @@
 .offer .details { display: flex; align-items: center; justify-content: space-between }
 .offer small { font-size: 0.72rem }
 
-.flag { position: absolute; top: -0.35rem; left: 50%; translate: -50%; padding: 0.1rem 0.45rem; border-radius: 1rem; background: #a3291a; color: white; font-size: 0.72rem; font-weight: 700 }
+.flag { position: absolute; inset: auto 0 0; padding: 0.25rem; border-radius: 0 0 7px 7px; background: #a3291a; color: white; font-size: 0.72rem; font-weight: 700 }
 .outlook-on_time .flag { background: #24702c }
+.advised .flag { background: var(--yolk); color: var(--ink) }
 :is(.outlook-dead_end, .outlook-too_soon) > svg { opacity: 0.45 }
 
-.controls { display: grid; grid-template: minmax(0, 1fr) / 1fr 1fr; gap: 0.4rem }
+.controls { display: grid; grid-template: minmax(0, 1fr) auto / auto auto; gap: 0.4rem }
+.controls button:not(.bolt) { padding-inline: 0.5rem }
 .bolt { grid-column: 1 / -1; height: auto; font-size: 1.25rem; touch-action: manipulation }

@@ -15,7 +15,11 @@ pub view Stockroom() {
   <aside class="aside stockroom" aria-label="Stockroom">
     <header><h2>"Stockroom"</h2> <small>"what each takes, makes and has left"</small></header>
     for action in handed_on {
-      <div class="rack action-{action.name}" class.wanted={action == @wanted} class.next={action == @wanted_next}>
+      <div
+        class="rack action-{action.name}"
+        class.wanted={action == @wanted}
+        class.next={action == @wanted_next}
+      >
         <ActionChip action={action}/>
         <ul aria-label="Takes a {action.name}">
           for device in successors(action) { <Bin device={device}/> }
@@ -31,7 +35,12 @@ view Bin(device: Device) {
   live area = Area { x: 0, y: 0, width: device.shape.width, height: device.shape.height }
   live habits = "Makes a {device.makes.name}, and sends it ahead or {device.turn.name}."
 
-  <li class="bin" class.sold-out={@left == 0} data-device={device.name} data-tip="{device.label}. {caption(device)} {@habits}">
+  <li
+    class="bin"
+    class.sold-out={@left == 0}
+    data-device={device.name}
+    data-tip="{device.label}. {caption(device)} {@habits}"
+  >
     <span class="sr-only">"{device.label}. {@habits} Left in stock:"</span>
     <svg class="drawing" viewBox={framing(@area)} aria-hidden="true">
       <Contraption device={device} t={0.0}/>

@@ -14,11 +14,19 @@ fn explanation(outcome: Outcome) -> Text {
   steps = session.shown.steps()
   sent = session.machine.last().device.makes.name
   match outcome {
-    :breakfast => "The egg cracked on exactly the fortieth step."
+    :breakfast => "The egg cracked on exactly the fortieth step, {help_taken(session.game.helps)}."
     :too_soon => "The egg cracked on step {steps}, and will be cold by the time anyone's up."
     :too_late => "The fortieth step had to be the mallet."
     :dead_end => "After step {steps}, nothing in stock that takes a {sent} would fit."
     :stalled => "Step {steps} ran out with nothing bolted on to take its {sent}."
+  }
+}
+
+pub fn help_taken(helps: Int) -> Text {
+  if helps == 0 {
+    "with no help"
+  } else {
+    "with {helps.with_noun("helping hand", "helping hands")}"
   }
 }
 
@@ -30,6 +38,9 @@ pub view Verdict(outcome: Outcome) {
       <p class="explanation">{explanation(outcome)}</p>
     </div>
     <div class="row">
+      if outcome != :breakfast {
+        <button class="primary" on.click={session.recover()}>"Back up and carry on"</button>
+      }
       <button on.click={session.start()}>"Start over"</button>
     </div>
   </section>

@@ -9,7 +9,6 @@ import ../scene/mounted { Mounted }
 import ../session
 
 live offer_count = session.game.offers().size
-live can_choose = session.is_choosing and @offer_count > 0
 
 pub view Workbench() {
   <section class="dock workbench" aria-label="Workbench">
@@ -19,7 +18,7 @@ pub view Workbench() {
       <button
         class="steer"
         aria-label="Previous offer"
-        disabled={not @can_choose}
+        disabled={not session.can_choose}
         on.click={session.steer(-1)}
       >
         <Icon name={icons.chevron_left}/>
@@ -28,7 +27,7 @@ pub view Workbench() {
       <button
         class="steer"
         aria-label="Next offer"
-        disabled={not @can_choose}
+        disabled={not session.can_choose}
         on.click={session.steer(1)}
       >
         <Icon name={icons.chevron_right}/>
@@ -38,12 +37,16 @@ pub view Workbench() {
       <button
         class="primary bolt"
         aria-keyshortcuts="Space"
-        aria-disabled={not @can_choose}
+        aria-disabled={not session.can_choose}
         on.click={session.bolt()}
         autofocus
       >
         <Icon name={icons.wrench}/>
         "Bolt it on"
+      </button>
+      <button disabled={not session.can_unbolt} on.click={session.unbolt()}>"Unbolt"</button>
+      <button aria-disabled={not session.can_choose} on.click={session.ask_hen()}>
+        "Ask the hen"
       </button>
     </div>
   </section>
@@ -101,13 +104,16 @@ view Card(slot: Int, part: Part, offset: Int, is_lit: Bool) {
   live device = part.device
   live left = session.machine.stock_left(@device)
   live prospect = outlook(session.machine, part)
+  live is_advised = session.advised.first() == part
+  live note = if @is_advised { some("Hen's pick") } else { flag(@prospect) }
 
   <button
     class="plain offer outlook-{@prospect.name}"
+    class.advised={@is_advised}
     style.--offset="{offset}"
     tabindex="-1"
     aria-current={is_lit}
-    aria-label="{description(part, @left)}{flag(@prospect).map(words => ". {words}") else ""}"
+    aria-label="{description(part, @left)}{@note.map(words => ". {words}") else ""}"
     on.pointermove={if not event.touch { session.point_at(slot) }}
     on.click={session.pick(slot)}
   >
@@ -115,7 +121,7 @@ view Card(slot: Int, part: Part, offset: Int, is_lit: Bool) {
       <Mounted part={part}/>
       if not @device.cracks_egg() { <ExitArrow part={part}/> }
     </svg>
-    if flag(@prospect) is some(words) { <span class="flag">{words}</span> }
+    if @note is some(words) { <span class="flag">{words}</span> }
     <strong>{@device.label}</strong>
     <span class="details"><ActionChip action={@device.makes}/><small>"{@left} left"</small></span>
   </button>

@@ -1,7 +1,7 @@
 // The marks that show where a part would go.
 import ../rules/grid { Direction }
 import ../rules/parts { Part }
-import ./layout { shift_to }
+import ./layout { middle_of, shift_to, unit }
 import ./leads { handover_point }
 import ./mounted { Mounted }
 
@@ -21,6 +21,26 @@ pub view Ghost(part: Part, before: Part) {
       />
       <ExitArrow part={part}/>
     }
+  </g>
+}
+
+// A footprint on the squares where the hen would put a part, which points the way that it leads.
+pub view HenTracks(part: Part) {
+  live area = part.area()
+  live middle = middle_of(@area)
+
+  <g class="hen-tracks">
+    <rect
+      x={@area.x * unit + 6}
+      y={@area.y * unit + 6}
+      width={@area.width * unit - 12}
+      height={@area.height * unit - 12}
+      rx="9"
+    />
+    <path
+      d="M-18 0H20M-4 0L14-15M-4 0L14 15"
+      transform="translate({@middle.x} {@middle.y}) rotate({degrees(part.exit())})"
+    />
   </g>
 }
 

@@ -4,14 +4,14 @@ import ../rules/machine { steps_to_breakfast }
 import ../rules/parts { Part }
 import ../rules/run { Run }
 import ./backdrop { Backdrop }
-import ./ghost { Ghost }
+import ./ghost { Ghost, HenTracks }
 import ./layout { room_height, room_width, shift_to }
 import ./mounted { Mounted, Plate }
 
 // The wall's thickness, which shows round the room.
 const margin = 10
 
-pub view Stage(run: Run, ghost: Part? = none) {
+pub view Stage(run: Run, ghost: Part? = none, advised: List<Part> = []) {
   live machine = run.machine
   live room = @machine.room
 
@@ -37,6 +37,7 @@ pub view Stage(run: Run, ghost: Part? = none) {
       }
     </g>
     for i, part in run.fired() key i { <StepNumber part={part} number={i + 1}/> }
+    for i, part in advised key i { <HenTracks part={part}/> }
     if ghost is some(part) { <Ghost part={part} before={@machine.last()}/> }
   </svg>
 }

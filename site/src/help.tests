@@ -1,0 +1,78 @@
+// Unbolting, asking the hen and recovering a lost game.
+import test_tabs { becomes_true, css, wait }
+import ./helpers { hasty_letters, headline, lit_offer, new_game, play, step_count }
+
+with test_tabs
+
+test "unbolting gives back the step, the squares and the stock" {
+  tab = new_game()
+  expect tab.is_disabled("Unbolt")
+  play(tab, "e")
+  expect tab.texts(css(".bin[data-device=cat] b")) == ["2"]
+  tab.press("backspace")
+  expect step_count(tab) == "Step 1 of 40" and tab.count(css(".machine .part")) == 1
+  expect tab.texts(css(".bin[data-device=cat] b")) == ["3"]
+  expect tab.texts(css(".free-squares")) == ["96 squares free"]
+  tab.press("backspace")
+  expect tab.count(css(".machine .part")) == 1
+}
+
+test "a part can be unbolted before the action reaches it" {
+  tab = new_game()
+  play(tab, "a")
+  tab.press("space")
+  tab.click("Unbolt")
+  wait(1s)
+  expect step_count(tab) == "Step 2 of 40" and tab.count(css(".machine .part")) == 2
+}
+
+test "the hen lights her pick and leaves five tracks, which go if she's ignored" {
+  tab = new_game()
+  tab.click("Ask the hen")
+  expect tab.count(css(".hen-tracks")) == 5
+  expect (lit_offer(tab) else "").ends_with("Hen's pick")
+  play(tab, "a")
+  expect tab.count(css(".hen-tracks")) == 4 and tab.count(css(".advised")) == 1
+  tab.press("h")
+  tab.press("right")
+  tab.press("space")
+  expect tab.count(css(".hen-tracks")) == 0
+}
+
+test "when the hen sees no way, the clock stops while she asks about backing up" {
+  tab = new_game()
+  play(tab, hasty_letters)
+  tab.press("h")
+  wait(60s)
+  tab.click("Carry on regardless")
+  expect step_count(tab) == "Step 8 of 40" and headline(tab) == ""
+
+  tab.press("h")
+  tab.click("Back up to step 5")
+  expect step_count(tab) == "Step 5 of 40" and tab.count(css(".hen-tracks")) == 5
+}
+
+test "a stalled machine carries on from where it stopped" {
+  tab = new_game()
+  play(tab, "a")
+  wait(20s)
+  tab.click("Back up and carry on")
+  expect tab.is_visible("The hen has set it going again from step 2.")
+  expect step_count(tab) == "Step 2 of 40" and headline(tab) == ""
+}
+
+test "an early crack can be mended, and the hen then leads all the way to breakfast" {
+  set_time_limit(120s)
+  tab = new_game()
+  play(tab, hasty_letters + "a")
+  wait(3s)
+  tab.click("Back up and carry on")
+  expect tab.count(css(".egg.cracked")) == 0 and step_count(tab) == "Step 6 of 40"
+  for _ in 6..40 {
+    tab.press("h")
+    play(tab, "a")
+  }
+
+  expect becomes_true(60s, () => headline(tab) == "Breakfast is served!")
+  expect tab.is_visible("The egg cracked on exactly the fortieth step, with 35 helping hands.")
+}

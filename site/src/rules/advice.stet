@@ -1,0 +1,26 @@
+// The hen's advice, which is the next few parts of a machine that serves breakfast.
+import ./machine { Machine }
+import ./parts { Part }
+import ./planner
+
+const steps_advised = 5
+
+// The player keeps `kept` parts, and is shown the ones that follow them in the plan.
+pub type Advice { plan: Machine, pub readonly kept: Int }
+
+// The planner might not find its last plan again, so a player who has followed it stays on it.
+pub fn advise(machine: Machine, earlier: Advice?) -> Advice {
+  if earlier is some(advice) and advice.plan.grew_from(machine) {
+    return Advice { plan: advice.plan, kept: machine.parts.size }
+  }
+
+  (kept, plan) = planner.rescue(machine) else panic("every room can be finished from its alarm")
+  Advice { plan, kept }
+}
+
+// The advised parts that are still to come. There are none once the player has gone another way.
+pub fn Advice.ahead_of(self, machine: Machine) -> List<Part> {
+  size = machine.parts.size
+  until = min(@kept + steps_advised, @plan.parts.size)
+  if @kept <= size < until and @plan.grew_from(machine) { @plan.parts[size..until] } else { [] }
+}

@@ -1,0 +1,37 @@
+import ./rooms { Room }
+
+test "a player who wanders, and then only follows advice, gets breakfast" (
+  room: Room,
+  choices: (u8, u8, u8, u8, u8, u8),
+) {
+  var machine = Machine(room)
+  for choice in [choices.0, choices.1, choices.2, choices.3, choices.4, choices.5] {
+    offers = machine.offers()
+    if not offers.is_empty() {
+      machine = machine.with_part(offers[Int(choice) % offers.size])
+    }
+  }
+
+  var advice = advise(machine, none)
+  machine.cut_back(advice.kept)
+  while not machine.serves_breakfast() {
+    advice = advise(machine, advice)
+    expect advice.kept == machine.parts.size
+    ahead = advice.ahead_of(machine)
+    expect ahead.size == min(5, 40 - machine.parts.size)
+    for part in ahead { expect machine.bolt(part) }
+  }
+}
+
+test "advice runs out after five steps, and lapses if it's ignored" {
+  start = Machine(:cottage)
+  advice = advise(start, none)
+  var machine = copy start
+  for i, part in advice.ahead_of(start) {
+    machine = machine.with_part(part)
+    expect advice.ahead_of(machine).size == 4 - i
+  }
+
+  other = start.offers().first_where(part => part != machine.parts[1]) else panic("one offer")
+  expect advice.ahead_of(start.with_part(other)).is_empty()
+}
