@@ -4,6 +4,7 @@
 @import "./styles/page.css";
 @import "./styles/workbench.css";
 @import "./styles/stockroom.css";
+@import "./styles/story.css";
 
 @palette { color: #c8432f; gray: warm }
 
@@ -23,4 +24,4 @@
 .action-drip { --action: #4b8be0 }
 .action-spark { --action: #f28a2e }
 .action-ring { --action: #9a6bc9 }
-.action-crack { --action: var(--yolk) }
+.action-crack, .action-sunrise { --action: var(--yolk) }

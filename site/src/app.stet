@@ -4,18 +4,23 @@ import widgets/toasts
 import ./keys
 import ./panels/masthead { Masthead }
 import ./panels/stockroom { Stockroom }
+import ./panels/story { Story, Subtitles }
 import ./panels/verdict { Verdict }
 import ./panels/workbench { Workbench }
+import ./scene/camera { shot_of, wide_shot }
 import ./scene/stage { Stage }
 import ./session
 
 live ghost = if session.screen == :building { session.game.lit() } else { none }
 
+live is_filming = session.screen == :replay and not session.is_camera_fixed
+live shot = if @is_filming { shot_of(session.replay) } else { wide_shot }
+
 view Page() {
   <main class="page light screen-{session.screen.name}" on.keydown={keys.press(event)}>
     <Masthead/>
     <div class="theater">
-      <Stage run={session.shown} ghost={@ghost} advised={session.advised}/>
+      <Stage run={session.shown} shot={@shot} ghost={@ghost} advised={session.advised}/>
       if session.is_paused {
         <button class="primary curtain" on.click={session.toggle_pause()}>
           "Paused. Carry on"
@@ -24,9 +29,10 @@ view Page() {
     </div>
     match session.screen {
       :building => <Workbench/>
+      :replay => <Subtitles/>
       :result => if session.shown.outcome() is some(outcome) { <Verdict outcome={outcome}/> }
     }
-    <Stockroom/>
+    if session.screen == :building { <Stockroom/> } else { <Story/> }
     <dialog.ConfirmDialog/>
     <toasts.ToastList/>
   </main>

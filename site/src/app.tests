@@ -130,6 +130,8 @@ test "forty steps serve breakfast" {
   tab = new_game()
   play(tab, winning_letters)
   wait(3s)
+  expect tab.count(css(".subtitle")) == 1 and tab.count(css(".egg.cracked")) == 0
+  tab.click("Skip")
   expect headline(tab) == "Breakfast is served!" and step_count(tab) == "Step 40 of 40"
   expect tab.count(css(".egg.cracked")) == 1 and tab.count(css(".sleeper.awake")) == 1
   expect tab.count(css(".machine .fired")) == 40 and tab.count(css(".machine .conduit")) == 78
@@ -151,7 +153,7 @@ test "the cards warn of an early crack, and show the way in over the last few st
   other.click(css(".outlook-on_time"))
   wait(900ms)
   other.click("Bolt it on")
-  expect becomes_true(5s, () => other.count(css(".sleeper.awake")) == 1)
+  expect becomes_true(5s, () => other.is_visible("Skip"))
 }
 
 test "the stockroom counts down, and what has run out isn't offered" {

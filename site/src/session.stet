@@ -3,16 +3,21 @@ import widgets/dialog
 import widgets/toasts
 import ./rules/advice { Advice, advise }
 import ./rules/game { Game }
+import ./rules/machine { Machine }
+import ./rules/parts { Part }
+import ./rules/replay { Replay }
 
-pub type Screen = building | result
+pub type Screen = building | replay | result
 
 pub var screen = Screen.building
 pub var game = Game(:cottage, :weekday)
+pub var replay = Replay(Machine(:cottage))
 pub var is_paused = false
+pub var is_camera_fixed = false
 var advice: Advice? = none
 
 // The machine as it's drawn now.
-pub live shown = @game.run
+pub live shown = if @screen == :replay { @replay.run } else { @game.run }
 pub live machine = @shown.machine
 
 pub live is_choosing = @screen == :building and not @is_paused and not ask_hen.running
@@ -20,13 +25,17 @@ pub live can_choose = @is_choosing and not @game.offers().is_empty()
 pub live can_unbolt = @is_choosing and @machine.parts.size > 1 and not @machine.serves_breakfast()
 
 // The parts that the hen would bolt on next.
-pub live advised = @advice.map(known => known.ahead_of(@machine)) else []
+pub live advised: List<Part> = if @screen == :building and @advice is some(advice) {
+  advice.ahead_of(@machine)
+} else {
+  []
+}
 
 // A hidden tab gets no frames, so a long gap counts as a short one.
 const longest_frame_ms = 100
 
 task keep_time {
-  run while @is_choosing
+  run while @is_choosing or @screen == :replay
 
   var last_frame = await Window.next_frame()
   loop {
@@ -37,9 +46,24 @@ task keep_time {
 }
 
 fn advance(ms: u16) {
+  if @screen == :replay {
+    @replay.tick(ms)
+    if @replay.is_over() { end_replay() }
+    return
+  }
+
   @game.tick(ms)
-  if @game.run.outcome() is not none { @screen = :result }
+  outcome = @game.run.outcome() else return
+  if outcome == :breakfast { watch_replay() } else { @screen = :result }
 }
+
+pub fn watch_replay() {
+  @replay = Replay(@game.run.machine)
+  @is_camera_fixed = Window.matches_media("(prefers-reduced-motion: reduce)")
+  @screen = :replay
+}
+
+pub fn end_replay() { @screen = :result }
 
 pub fn start() {
   @game = Game(:cottage, :weekday)

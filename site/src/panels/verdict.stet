@@ -41,6 +41,7 @@ pub view Verdict(outcome: Outcome) {
       if outcome != :breakfast {
         <button class="primary" on.click={session.recover()}>"Back up and carry on"</button>
       }
+      <button on.click={session.watch_replay()}>"Watch the replay"</button>
       <button on.click={session.start()}>"Start over"</button>
     </div>
   </section>

@@ -4,20 +4,18 @@ import ../rules/machine { steps_to_breakfast }
 import ../rules/parts { Part }
 import ../rules/run { Run }
 import ./backdrop { Backdrop }
+import ./camera { Shot }
 import ./ghost { Ghost, HenTracks }
-import ./layout { room_height, room_width, shift_to }
+import ./layout { shift_to }
 import ./mounted { Mounted, Plate }
 
-// The wall's thickness, which shows round the room.
-const margin = 10
-
-pub view Stage(run: Run, ghost: Part? = none, advised: List<Part> = []) {
+pub view Stage(run: Run, shot: Shot, ghost: Part? = none, advised: List<Part> = []) {
   live machine = run.machine
   live room = @machine.room
 
   <svg
     class="stage drawing room-{@room.name}"
-    viewBox="{-margin} {-margin} {room_width + 2 * margin} {room_height + 2 * margin}"
+    viewBox={shot.view_box()}
     role="img"
     aria-label="The {@room.name}, with a machine of {@machine.parts.size.with_noun("device", "devices")}"
   >

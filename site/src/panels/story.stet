@@ -1,0 +1,36 @@
+// The panels that tell what a machine does, step by step.
+import ../art/tokens { ActionChip }
+import ../captions { caption }
+import ../session
+
+// The steps that have fired so far.
+pub view Story() {
+  <aside class="aside story" aria-label="The story so far">
+    <h2>"How to make breakfast"</h2>
+    <div class="scroll" tabindex="0" role="region" aria-label="Steps">
+      <ol>
+        for i, part in session.shown.fired() key i {
+          <li class="action-{part.device.makes.name}">{caption(part.device)}</li>
+        }
+      </ol>
+    </div>
+  </aside>
+}
+
+pub view Subtitles() {
+  live steps = session.shown.steps()
+
+  <section class="dock subtitles" aria-label="Replay">
+    <div tabindex="-1" autofocus>
+      if session.shown.fired().last() is some(part) {
+        <p class="subtitle"><b>"{@steps}"</b> " {caption(part.device)}"</p>
+        <p class="exchange">
+          <ActionChip action={part.device.takes}/> "→" <ActionChip action={part.device.makes}/>
+        </p>
+      } else {
+        <p class="subtitle">"And now the whole thing, in one shot."</p>
+      }
+    </div>
+    <button on.click={session.end_replay()}>"Skip"</button>
+  </section>
+}
