@@ -5,6 +5,7 @@
 @import "./styles/workbench.css";
 @import "./styles/stockroom.css";
 @import "./styles/story.css";
+@import "./styles/welcome.css";
 
 @palette { color: #c8432f; gray: warm }
 

@@ -6,6 +6,7 @@ import ./panels/masthead { Masthead }
 import ./panels/stockroom { Stockroom }
 import ./panels/story { Story, Subtitles }
 import ./panels/verdict { Verdict }
+import ./panels/welcome { Instructions, Setup }
 import ./panels/workbench { Workbench }
 import ./scene/camera { shot_of, wide_shot }
 import ./scene/stage { Stage }
@@ -13,7 +14,7 @@ import ./session
 
 live ghost = if session.screen == :building { session.game.lit() } else { none }
 
-live is_filming = session.screen == :replay and not session.is_camera_fixed
+live is_filming = session.screen == :replay and not session.is_motion_reduced
 live shot = if @is_filming { shot_of(session.replay) } else { wide_shot }
 
 view Page() {
@@ -21,19 +22,29 @@ view Page() {
     <Masthead/>
     <div class="theater">
       <Stage run={session.shown} shot={@shot} ghost={@ghost} advised={session.advised}/>
-      if session.is_paused {
-        <button class="primary curtain" on.click={session.toggle_pause()}>
-          "Paused. Carry on"
-        </button>
-      }
+      if session.is_paused { <Curtain/> }
     </div>
     match session.screen {
+      :title => <Setup/>
       :building => <Workbench/>
       :replay => <Subtitles/>
       :result => if session.shown.outcome() is some(outcome) { <Verdict outcome={outcome}/> }
     }
-    if session.screen == :building { <Stockroom/> } else { <Story/> }
+    match session.screen {
+      :title => <Instructions/>
+      :building => <Stockroom/>
+      :replay | :result => <Story/>
+    }
     <dialog.ConfirmDialog/>
     <toasts.ToastList/>
   </main>
+}
+
+view Curtain() {
+  <div class="curtain">
+    <h2>"Paused"</h2>
+    <button class="primary" autofocus on.click={session.toggle_pause()}>"Carry on"</button>
+    <button on.click={session.start()}>"Start over"</button>
+    <button on.click={session.go_to_title()}>"Change room or pace"</button>
+  </div>
 }

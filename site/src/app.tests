@@ -97,10 +97,10 @@ test "a pause stops the clock, the reel and the button" {
   time_left = tab.attribute(css("meter"), "value")
   wait(60s)
   tab.press("right")
-  tab.press("space")
+  tab.press_in("Bolt it on", "space")
   expect lit_offer(tab) == lit and tab.attribute(css("meter"), "value") == time_left
   expect tab.count(css(".machine .part")) == 2
-  tab.click("Paused. Carry on")
+  tab.click("Carry on")
   wait(2s)
   expect lit_offer(tab) != lit and headline(tab) == ""
 }

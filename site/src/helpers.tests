@@ -4,6 +4,7 @@ import test_tabs { BrowserTab, css, open_tab, wait }
 pub fn new_game() -> BrowserTab {
   tab = open_tab("/")
   tab.set_frame_rate(10)
+  tab.click("Set off the alarm")
   tab
 }
 

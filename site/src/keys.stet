@@ -17,7 +17,10 @@ var listener = shortcuts.Listener()
 
 pub fn press(event: KeyEvent) {
   if session.screen != :building { return }
-  order = @listener.press(event, commands) else return
+
+  // During a pause, Space is left for the button that has the focus.
+  live_commands = commands.filter(command => not session.is_paused or command.id == :pause)
+  order = @listener.press(event, live_commands) else return
   if event.repeat and order is not :previous | :next { return }
   match order {
     :bolt => session.bolt()

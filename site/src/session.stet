@@ -2,22 +2,25 @@
 import widgets/dialog
 import widgets/toasts
 import ./rules/advice { Advice, advise }
-import ./rules/game { Game }
-import ./rules/machine { Machine }
+import ./rules/game { Game, Pace }
 import ./rules/parts { Part }
 import ./rules/replay { Replay }
+import ./rules/rooms { Room }
+import ./showpieces { showpiece }
 
-pub type Screen = building | replay | result
+pub type Screen = title | building | replay | result
 
-pub var screen = Screen.building
-pub var game = Game(:cottage, :weekday)
-pub var replay = Replay(Machine(:cottage))
+pub var screen = Screen.title
+pub var room = Room.cottage
+pub var pace = Pace.weekday
+pub var game = Game(@room, @pace)
+pub var replay = Replay(showpiece(@room))
 pub var is_paused = false
-pub var is_camera_fixed = false
+pub var is_motion_reduced = asks_for_less_motion()
 var advice: Advice? = none
 
 // The machine as it's drawn now.
-pub live shown = if @screen == :replay { @replay.run } else { @game.run }
+pub live shown = if @screen is :title | :replay { @replay.run } else { @game.run }
 pub live machine = @shown.machine
 
 pub live is_choosing = @screen == :building and not @is_paused and not ask_hen.running
@@ -35,7 +38,7 @@ pub live advised: List<Part> = if @screen == :building and @advice is some(advic
 const longest_frame_ms = 100
 
 task keep_time {
-  run while @is_choosing or @screen == :replay
+  run while @is_choosing or @screen == :replay or (@screen == :title and not @is_motion_reduced)
 
   var last_frame = await Window.next_frame()
   loop {
@@ -46,12 +49,17 @@ task keep_time {
 }
 
 fn advance(ms: u16) {
-  if @screen == :replay {
-    @replay.tick(ms)
-    if @replay.is_over() { end_replay() }
-    return
-  }
+  if @screen == :building { advance_game(ms) } else { advance_replay(ms) }
+}
 
+// The title screen shows its machine over and over.
+fn advance_replay(ms: u16) {
+  @replay.tick(ms)
+  if not @replay.is_over() { return }
+  if @screen == :title { @replay = Replay(@machine) } else { end_replay() }
+}
+
+fn advance_game(ms: u16) {
   @game.tick(ms)
   outcome = @game.run.outcome() else return
   if outcome == :breakfast { watch_replay() } else { @screen = :result }
@@ -59,14 +67,29 @@ fn advance(ms: u16) {
 
 pub fn watch_replay() {
   @replay = Replay(@game.run.machine)
-  @is_camera_fixed = Window.matches_media("(prefers-reduced-motion: reduce)")
+  @is_motion_reduced = asks_for_less_motion()
   @screen = :replay
 }
 
 pub fn end_replay() { @screen = :result }
 
+fn asks_for_less_motion() -> Bool { Window.matches_media("(prefers-reduced-motion: reduce)") }
+
+pub fn choose_room(room: Room) {
+  @room = room
+  @replay = Replay(showpiece(room))
+}
+
+pub fn choose_pace(pace: Pace) { @pace = pace }
+
+pub fn go_to_title() {
+  choose_room(@room)
+  @is_paused = false
+  @screen = :title
+}
+
 pub fn start() {
-  @game = Game(:cottage, :weekday)
+  @game = Game(@room, @pace)
   @advice = none
   @is_paused = false
   @screen = :building

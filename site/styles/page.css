@@ -18,6 +18,7 @@ body { background: var(--cocoa) }
 }
 
 .page p, .page figure { margin: 0 }
+.page h2 { font-family: var(--font-heading) }
 .page [tabindex="-1"]:focus { outline: none }
 
 .masthead { grid-area: masthead; display: flex; align-items: center; gap: 2rem; min-height: 2.4rem; color: var(--cream) }
@@ -41,7 +42,8 @@ body { background: var(--cocoa) }
 
 .theater { grid-area: theater; position: relative; overflow: hidden; border-radius: 14px }
 .theater .stage { position: absolute; inset: 0; width: 100%; height: 100% }
-.curtain { position: absolute; inset: 0; margin: auto; width: fit-content; height: 3.5rem; padding-inline: 2rem; font-size: 1.2rem; box-shadow: 0 0 0 100vmax #33241f66 }
+.curtain { position: absolute; inset: 0; display: grid; gap: 0.4rem; width: fit-content; height: fit-content; margin: auto; padding: 0.8rem 1.2rem 1.1rem; border-radius: 14px; background: var(--cream); text-align: center; box-shadow: 0 0 0 100vmax #33241f66 }
+.curtain h2 { margin: 0 }
 
 .aside { grid-area: aside; min-height: 0; overflow-y: auto; padding: 0.6rem 0.7rem; border-radius: 14px; background: var(--cream) }
 .aside h2 { margin: 0; font-size: 1.15rem }

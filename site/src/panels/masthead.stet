@@ -37,6 +37,8 @@ view StepCount() {
         }
       }
     </div>
-    <p class="free-squares"><b>"{@free_squares}"</b> " squares free"</p>
+    if session.screen == :building {
+      <p class="free-squares"><b>"{@free_squares}"</b> " squares free"</p>
+    }
   </div>
 }

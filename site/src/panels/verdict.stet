@@ -43,6 +43,7 @@ pub view Verdict(outcome: Outcome) {
       }
       <button on.click={session.watch_replay()}>"Watch the replay"</button>
       <button on.click={session.start()}>"Start over"</button>
+      <button on.click={session.go_to_title()}>"Change room or pace"</button>
     </div>
   </section>
 }
