@@ -137,6 +137,12 @@ test "forty steps serve breakfast" {
   expect tab.count(css(".machine .fired")) == 40 and tab.count(css(".machine .conduit")) == 78
   expect tab.count(css(".machine .contraption:empty")) == 0
   expect tab.attribute(css(".minute-hand"), "transform") == "rotate(0 50 50)"
+
+  // The record is kept after a reload, and is shown only for its own room and pace.
+  tab.reload()
+  expect tab.texts(css(".choice small"))[..2] == ["★ Served with no help", "Narrow aisles"]
+  tab.click("Late for work")
+  expect tab.texts(css(".choice small")).first() == "Room to wander"
 }
 
 test "the cards warn of an early crack, and show the way in over the last few steps" {

@@ -1,6 +1,7 @@
-// What each device does, in words.
+// Words that several panels share.
 import ./rules/devices { Device }
 
+// What each device does.
 pub table caption(device: Device) -> Str {
   :alarm_clock  => "The alarm rings, and is ignored."
   :bellows      => "A marble drops on the bellows, which wheeze."
@@ -33,4 +34,12 @@ pub table caption(device: Device) -> Str {
   :drip_mallet  => "The drip melts a sugar lump, and down comes the mallet."
   :spark_mallet => "The spark burns a thread, and down comes the mallet."
   :ring_mallet  => "A mouse jumps at the noise, and down comes the mallet."
+}
+
+pub fn help_taken(helps: Int) -> Text {
+  if helps == 0 {
+    "with no help"
+  } else {
+    "with {helps.with_noun("helping hand", "helping hands")}"
+  }
 }

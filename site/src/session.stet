@@ -1,9 +1,11 @@
 // What the page is doing, and the things that a player can do to it.
+import storage
 import widgets/dialog
 import widgets/toasts
 import ./rules/advice { Advice, advise }
 import ./rules/game { Game, Pace }
 import ./rules/parts { Part }
+import ./rules/records { Records }
 import ./rules/replay { Replay }
 import ./rules/rooms { Room }
 import ./showpieces { showpiece }
@@ -18,6 +20,9 @@ pub var replay = Replay(showpiece(@room))
 pub var is_paused = false
 pub var is_motion_reduced = asks_for_less_motion()
 var advice: Advice? = none
+
+live saved = storage.slot("records", Records {})
+pub live records = @saved.value
 
 // The machine as it's drawn now.
 pub live shown = if @screen is :title | :replay { @replay.run } else { @game.run }
@@ -62,7 +67,13 @@ fn advance_replay(ms: u16) {
 fn advance_game(ms: u16) {
   @game.tick(ms)
   outcome = @game.run.outcome() else return
-  if outcome == :breakfast { watch_replay() } else { @screen = :result }
+  if outcome == :breakfast { celebrate(@game.helps) } else { @screen = :result }
+}
+
+fn celebrate(helps: Int) {
+  (played_in, played_at) = (@room, @pace)
+  @saved.change(it => it.note(played_in, played_at, helps))
+  watch_replay()
 }
 
 pub fn watch_replay() {

@@ -44,6 +44,8 @@ test "a paused game can be left, and the next one starts afresh" {
   play(tab, "a")
   wait(7s)
   expect headline(tab) == "The machine stalled"
+  tab.click("Change room or pace")
+  expect tab.is_visible("Room to wander")
 }
 
 test "Space ends a pause, and bolts nothing on" {

@@ -1,4 +1,5 @@
 // The panel that says how a game ended.
+import ../captions { help_taken }
 import ../rules/run { Outcome }
 import ../session
 
@@ -19,14 +20,6 @@ fn explanation(outcome: Outcome) -> Text {
     :too_late => "The fortieth step had to be the mallet."
     :dead_end => "After step {steps}, nothing in stock that takes a {sent} would fit."
     :stalled => "Step {steps} ran out with nothing bolted on to take its {sent}."
-  }
-}
-
-pub fn help_taken(helps: Int) -> Text {
-  if helps == 0 {
-    "with no help"
-  } else {
-    "with {helps.with_noun("helping hand", "helping hands")}"
   }
 }
 

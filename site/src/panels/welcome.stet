@@ -1,6 +1,7 @@
 // The panels that show before a game: how to play, and what to choose.
 import widgets/shortcuts
 import ../art/tokens { ActionChip }
+import ../captions { help_taken }
 import ../keys
 import ../rules/game { Pace }
 import ../rules/machine { steps_to_breakfast }
@@ -38,7 +39,7 @@ pub view Setup() {
         <Choice
           group="room"
           label={room.label}
-          blurb={room.blurb}
+          blurb={room_blurb(room)}
           is_chosen={room == session.room}
           on.choose={session.choose_room(room)}
         />
@@ -58,6 +59,11 @@ pub view Setup() {
     </fieldset>
     <button class="primary start" autofocus>"Set off the alarm"</button>
   </form>
+}
+
+fn room_blurb(room: Room) -> Text {
+  helps = session.records.best(room, session.pace) else return room.blurb
+  "{if helps == 0 { "★" } else { "✓" }} Served {help_taken(helps)}"
 }
 
 view Choice(group: Literal, label: Str, blurb: Str, is_chosen: Bool, on.choose) {
