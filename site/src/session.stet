@@ -4,10 +4,12 @@ import widgets/dialog
 import widgets/toasts
 import ./rules/advice { Advice, advise }
 import ./rules/game { Game, Pace }
+import ./rules/machine { Machine }
 import ./rules/parts { Part }
 import ./rules/records { Records }
 import ./rules/replay { Replay }
 import ./rules/rooms { Room }
+import ./sharing
 import ./showpieces { showpiece }
 
 pub type Screen = title | building | replay | result
@@ -19,6 +21,8 @@ pub var game = Game(@room, @pace)
 pub var replay = Replay(showpiece(@room))
 pub var is_paused = false
 pub var is_motion_reduced = asks_for_less_motion()
+// Whether the replay is of a machine that came in a link.
+pub var is_guest = false
 var advice: Advice? = none
 
 live saved = storage.slot("records", Records {})
@@ -76,13 +80,25 @@ fn celebrate(helps: Int) {
   watch_replay()
 }
 
-pub fn watch_replay() {
-  @replay = Replay(@game.run.machine)
+task open_link {
+  linked = sharing.linked_machine() else return
+  @room = linked.room
+  @is_guest = true
+  roll_film(linked)
+}
+
+pub fn watch_replay() { roll_film(@game.run.machine) }
+
+fn roll_film(machine: Machine) {
+  @replay = Replay(machine)
   @is_motion_reduced = asks_for_less_motion()
   @screen = :replay
 }
 
-pub fn end_replay() { @screen = :result }
+pub fn end_replay() {
+  @screen = if @is_guest { :title } else { :result }
+  @is_guest = false
+}
 
 fn asks_for_less_motion() -> Bool { Window.matches_media("(prefers-reduced-motion: reduce)") }
 

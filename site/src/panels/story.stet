@@ -27,10 +27,12 @@ pub view Subtitles() {
         <p class="exchange">
           <ActionChip action={part.device.takes}/> "→" <ActionChip action={part.device.makes}/>
         </p>
+      } else if session.is_guest {
+        <p class="subtitle">"Someone has built you a machine."</p>
       } else {
         <p class="subtitle">"And now the whole thing, in one shot."</p>
       }
     </div>
-    <button on.click={session.end_replay()}>"Skip"</button>
+    <button on.click={session.end_replay()}>if session.is_guest { "Build my own" } else { "Skip" }</button>
   </section>
 }

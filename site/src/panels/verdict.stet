@@ -2,6 +2,7 @@
 import ../captions { help_taken }
 import ../rules/run { Outcome }
 import ../session
+import ../sharing
 
 table headline(outcome: Outcome) -> Str {
   :breakfast => "Breakfast is served!"
@@ -33,6 +34,8 @@ pub view Verdict(outcome: Outcome) {
     <div class="row">
       if outcome != :breakfast {
         <button class="primary" on.click={session.recover()}>"Back up and carry on"</button>
+      } else {
+        <button class="primary" on.click={sharing.copy_link(session.machine)}>"Copy a link to it"</button>
       }
       <button on.click={session.watch_replay()}>"Watch the replay"</button>
       <button on.click={session.start()}>"Start over"</button>
