@@ -11,6 +11,7 @@ import ./rules/replay { Replay }
 import ./rules/rooms { Room }
 import ./sharing
 import ./showpieces { showpiece }
+import ./sound
 
 pub type Screen = title | building | replay | result
 
@@ -21,6 +22,7 @@ pub var game = Game(@room, @pace)
 pub var replay = Replay(showpiece(@room))
 pub var is_paused = false
 pub var is_motion_reduced = asks_for_less_motion()
+
 // Whether the replay is of a machine that came in a link.
 pub var is_guest = false
 var advice: Advice? = none
@@ -46,6 +48,9 @@ pub live advised: List<Part> = if @screen == :building and @advice is some(advic
 // A hidden tab gets no frames, so a long gap counts as a short one.
 const longest_frame_ms = 100
 
+// How far a part has got when its trick makes a noise.
+const noise_tick = 470
+
 task keep_time {
   run while @is_choosing or @screen == :replay or (@screen == :title and not @is_motion_reduced)
 
@@ -58,7 +63,11 @@ task keep_time {
 }
 
 fn advance(ms: u16) {
+  (index, was_before_noise) = (@shown.current(), @shown.progress(@shown.current()) < noise_tick)
   if @screen == :building { advance_game(ms) } else { advance_replay(ms) }
+  if was_before_noise and @shown.progress(index) >= noise_tick and @screen != :title {
+    sound.play(sound.noise_of(@machine.parts[index].device.makes, index + 1))
+  }
 }
 
 // The title screen shows its machine over and over.
@@ -71,6 +80,7 @@ fn advance_replay(ms: u16) {
 fn advance_game(ms: u16) {
   @game.tick(ms)
   outcome = @game.run.outcome() else return
+  sound.play(if outcome == :breakfast { sound.fanfare() } else { sound.lament() })
   if outcome == :breakfast { celebrate(@game.helps) } else { @screen = :result }
 }
 
@@ -116,6 +126,7 @@ pub fn go_to_title() {
 }
 
 pub fn start() {
+  sound.wake()
   @game = Game(@room, @pace)
   @advice = none
   @is_paused = false
@@ -127,7 +138,7 @@ pub fn toggle_pause() {
 }
 
 pub fn bolt() {
-  if @is_choosing { _ = @game.press() }
+  if @is_choosing and @game.press() { sound.play(sound.ratchet) }
 }
 
 pub fn steer(slots: Int) {

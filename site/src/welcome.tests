@@ -55,3 +55,13 @@ test "Space ends a pause, and bolts nothing on" {
   tab.press("space")
   expect not tab.is_visible("Paused") and tab.count(css(".machine .part")) == 1
 }
+
+test "muting is remembered, and doesn't stop the game" {
+  tab = new_game()
+  expect tab.attribute("Mute", "aria-pressed") == "false"
+  tab.click("Mute")
+  play(tab, "a")
+  expect step_count(tab) == "Step 2 of 40"
+  tab.reload()
+  expect tab.attribute("Mute", "aria-pressed") == "true"
+}

@@ -2,6 +2,7 @@
 import icons { Icon }
 import ../rules/machine { steps_to_breakfast }
 import ../session
+import ../sound
 
 pub view Masthead() {
   <header class="masthead">
@@ -17,6 +18,14 @@ pub view Masthead() {
           <Icon name={if session.is_paused { icons.play } else { icons.pause }}/>
         </button>
       }
+      <button
+        class="icon"
+        aria-label="Mute"
+        aria-pressed={sound.is_muted}
+        on.click={sound.toggle()}
+      >
+        <Icon name={if sound.is_muted { icons.volume_x } else { icons.volume_2 }}/>
+      </button>
     </div>
   </header>
 }

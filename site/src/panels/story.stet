@@ -33,6 +33,8 @@ pub view Subtitles() {
         <p class="subtitle">"And now the whole thing, in one shot."</p>
       }
     </div>
-    <button on.click={session.end_replay()}>if session.is_guest { "Build my own" } else { "Skip" }</button>
+    <button on.click={session.end_replay()}>
+      if session.is_guest { "Build my own" } else { "Skip" }
+    </button>
   </section>
 }

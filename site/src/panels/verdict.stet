@@ -35,7 +35,9 @@ pub view Verdict(outcome: Outcome) {
       if outcome != :breakfast {
         <button class="primary" on.click={session.recover()}>"Back up and carry on"</button>
       } else {
-        <button class="primary" on.click={sharing.copy_link(session.machine)}>"Copy a link to it"</button>
+        <button class="primary" on.click={sharing.copy_link(session.machine)}>
+          "Copy a link to it"
+        </button>
       }
       <button on.click={session.watch_replay()}>"Watch the replay"</button>
       <button on.click={session.start()}>"Start over"</button>
