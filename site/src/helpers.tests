@@ -1,9 +1,11 @@
 // Steps and questions that the page tests share.
 import test_tabs { BrowserTab, css, open_tab, wait }
 
+// It's muted, since sound needs a real browser, which is much slower than the simulated one.
 pub fn new_game() -> BrowserTab {
   tab = open_tab("/")
   tab.set_frame_rate(10)
+  tab.click("Mute")
   tab.click("Set off the alarm")
   tab
 }

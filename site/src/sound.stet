@@ -18,7 +18,8 @@ pub fn toggle() {
 
 // A browser allows sound only after a click or a key press, so those call this.
 pub fn wake() {
-  if @audio is none and window.supports("AudioContext") { @audio = AudioContext() }
+  if @is_muted or @audio is not none { return }
+  if window.supports("AudioContext") { @audio = AudioContext() }
 }
 
 pub fn play(tones: [Tone]) {

@@ -56,12 +56,15 @@ test "Space ends a pause, and bolts nothing on" {
   expect not tab.is_visible("Paused") and tab.count(css(".machine .part")) == 1
 }
 
-test "muting is remembered, and doesn't stop the game" {
-  tab = new_game()
+test "a game goes on with sound and without, and muting is remembered" {
+  tab = open_tab("/")
+  tab.set_frame_rate(10)
+  tab.click("Set off the alarm")
   expect tab.attribute("Mute", "aria-pressed") == "false"
+  play(tab, "aa")
   tab.click("Mute")
   play(tab, "a")
-  expect step_count(tab) == "Step 2 of 40"
+  expect step_count(tab) == "Step 4 of 40"
   tab.reload()
   expect tab.attribute("Mute", "aria-pressed") == "true"
 }
