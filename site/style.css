@@ -6,6 +6,7 @@
 @import "./styles/stockroom.css";
 @import "./styles/story.css";
 @import "./styles/welcome.css";
+@import "./styles/small-screens.css";
 
 @palette { color: #c8432f; gray: warm }
 

@@ -2,11 +2,12 @@
 body { background: var(--cocoa) }
 
 .page {
+  --dock-height: 11.25rem;
   display: grid;
   grid-template:
     "masthead masthead" auto
     "theater aside" minmax(0, 1fr)
-    "dock dock" 11.25rem / minmax(0, 1fr) clamp(17rem, 24vw, 24rem);
+    "dock dock" var(--dock-height) / minmax(0, 1fr) clamp(17rem, 24vw, 24rem);
   gap: 0.6rem;
   height: 100dvh;
   min-height: 36rem;
@@ -17,6 +18,7 @@ body { background: var(--cocoa) }
   color: var(--ink);
 }
 
+.page.screen-replay { --dock-height: 6.5rem }
 .page p, .page figure { margin: 0 }
 .page h2 { font-family: var(--font-heading) }
 .page [tabindex="-1"]:focus { outline: none }
@@ -50,12 +52,16 @@ body { background: var(--cocoa) }
 
 .dock { grid-area: dock; min-width: 0; padding: 0.6rem 0.9rem; border-radius: 14px; background: var(--cream) }
 .dock h2 { font-size: 1.9rem }
+:is(.dock, .curtain) button:not(.primary, .offer) { background: var(--paper); box-shadow: inset 0 0 0 1px #dcc59b }
+:is(.dock, .curtain) button:not(.primary, .offer):hover { background: white }
 
 .verdict { display: flex; align-items: center; justify-content: space-between; gap: 1rem 2rem; padding-inline: 2rem }
+.verdict .choices { flex: none; display: grid; grid-template-columns: 1fr 1fr; gap: 0.5rem; width: 24rem }
+.verdict button { height: 2.9rem }
 .verdict.won { background: #ffe08a }
 .verdict p { margin-top: 0.3rem; font-size: 1.05rem }
 
 .action { display: inline-flex; align-items: center; gap: 0.1em; font-weight: 600; color: color-mix(in oklab, var(--action) 62%, black) }
 .action svg { width: 1.35em; height: 1.35em }
 
-.toasts { --toasts-inset: 4.2rem auto auto 1.8rem }
+.toasts { --toasts-inset: 4rem 1.2rem auto auto }

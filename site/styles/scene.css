@@ -31,3 +31,19 @@
 
 .hen-tracks rect { fill: #ffc53355; stroke: #e09a12 }
 .hen-tracks path { stroke: #c9740a; stroke-width: 6 }
+
+/* Movement that's only there to keep the picture alive. */
+@media (prefers-reduced-motion: no-preference) {
+  .running .contraption, .running .flickers, .screen-building .machine .part {
+    transform-box: fill-box;
+    transform-origin: 50% 100%;
+  }
+
+  .screen-building .running .contraption { animation: chug 0.32s infinite alternate ease-in-out }
+  .running .flickers { animation: flicker 0.14s infinite alternate }
+  .screen-building .machine .part:not(.fired) { animation: clamp-down 0.22s ease-out }
+}
+
+@keyframes chug { to { scale: 1.015 0.97 } }
+@keyframes flicker { to { scale: 0.92 1.1 } }
+@keyframes clamp-down { from { scale: 1.25; opacity: 0.5 } }

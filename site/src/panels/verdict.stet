@@ -31,7 +31,7 @@ pub view Verdict(outcome: Outcome) {
       <h2>{headline(outcome)}</h2>
       <p class="explanation">{explanation(outcome)}</p>
     </div>
-    <div class="row">
+    <div class="choices">
       if outcome != :breakfast {
         <button class="primary" on.click={session.recover()}>"Back up and carry on"</button>
       } else {

@@ -1,0 +1,23 @@
+// The page at the sizes of a phone, a tablet and a laptop.
+import test_tabs { BrowserTab, css, wait }
+import ./helpers { new_game, play }
+
+with test_tabs
+
+fn is_on_screen(tab: BrowserTab, target: Str, height: Int) -> Bool {
+  box = tab.bounding_box(target)
+  box.y >= 0.0 and box.y + box.height <= F64(height) and not tab.overflows_horizontally(css("html"))
+}
+
+test "the room and the main button are in view together, without scrolling" {
+  set_time_limit(120s)
+  (width, height) = each((360, 700), (844, 390), (820, 1180), (1024, 640))
+  tab = new_game()
+  tab.resize(width, height)
+  play(tab, "a")
+  expect is_on_screen(tab, css(".stage"), height) and is_on_screen(tab, "Bolt it on", height)
+  wait(16s)
+  expect is_on_screen(tab, "Back up and carry on", height)
+  tab.click("Change room or pace")
+  expect is_on_screen(tab, "Set off the alarm", height)
+}

@@ -1,0 +1,86 @@
+/* On a short laptop screen, the side panel takes the full height. */
+@media (width >= 76rem) and (height < 46rem) {
+  .page { --dock-height: 9.8rem; grid-template-areas: "masthead masthead" "theater aside" "dock aside" }
+  .workbench { grid-template-columns: 8.5rem minmax(0, 1fr) 11.5rem }
+  .setup { grid-template-columns: minmax(0, 1fr) 14rem }
+}
+
+/* A tall, narrow screen stacks everything, with the dock within reach of a thumb. */
+@media (width < 56rem) and (orientation: portrait) {
+  .page {
+    grid-template: "masthead" auto "theater" auto "dock" auto "aside" auto / minmax(0, 1fr);
+    align-content: start;
+    height: auto;
+    padding: 0.5rem 0.4rem;
+  }
+
+  .masthead { flex-wrap: wrap; gap: 0.2rem 0.5rem; padding-inline: 0.3rem }
+  .masthead h1 { font-size: 1.3rem }
+  .tally { order: 1; flex-basis: 100%; flex-wrap: wrap; justify-content: space-between; gap: 0.1rem }
+  .beads { order: 1; flex-basis: 100% }
+
+  .theater { aspect-ratio: 1420 / 820; border-radius: 4px }
+  .screen-replay .theater { aspect-ratio: 4 / 3 }
+  .story .scroll { max-height: 22rem }
+  .stockroom { grid-template-rows: auto repeat(6, 4.4rem) }
+
+  .dock { padding: 0.6rem }
+  .dock h2 { font-size: 1.5rem }
+
+  .workbench { grid-template: "chooser chooser" 9.8rem "running controls" 7rem / 7.5rem minmax(0, 1fr); gap: 0.6rem }
+  .chooser { grid-area: chooser }
+  .now-running { grid-area: running }
+  .now-running figcaption { flex-wrap: wrap; gap: 0 0.4em; font-size: 0.75rem }
+  .controls { grid-area: controls }
+
+  .verdict { flex-direction: column; align-items: stretch; text-align: center }
+  .verdict .choices { width: auto }
+  .subtitles { grid-template: 7.5rem auto / 1fr }
+  .subtitle { font-size: 1.3rem }
+
+  .setup { grid-template: auto auto 3.5rem / minmax(0, 1fr) }
+  .setup fieldset { gap: 0.3rem }
+  .setup legend { width: 2.8rem; flex: none; font-size: 1rem }
+  .setup .start { grid-area: 3 / 1 }
+  .choice { justify-content: start; min-width: 0; padding: 0.4rem }
+  .choice strong { font-size: 0.82rem }
+  .choice small { font-size: 0.72rem; line-height: 1.2 }
+}
+
+/* A phone on its side has no height to spare, so the dock goes beside the room. */
+@media (height < 34rem) and (orientation: landscape) {
+  .page {
+    grid-template: "masthead masthead" 2.2rem "theater dock" calc(100dvh - 3.4rem) "aside aside" auto / minmax(0, 1fr) 19rem;
+    gap: 0.4rem;
+    height: auto;
+    min-height: 0;
+    padding: 0.4rem;
+  }
+
+  .masthead { gap: 1rem; min-height: 0 }
+  .masthead h1 { font-size: 1.05rem }
+  .story .scroll { max-height: 14rem }
+  .stockroom { grid-template-rows: auto repeat(6, 4.4rem) }
+
+  .dock { overflow-y: auto; padding: 0.5rem }
+  .dock h2 { font-size: 1.4rem }
+
+  .workbench { grid-template: minmax(0, 3fr) minmax(0, 2fr) / minmax(0, 1fr); gap: 0.5rem }
+  .now-running { display: none }
+
+  .verdict { flex-direction: column; justify-content: center; text-align: center }
+  .verdict .choices { width: auto }
+  .subtitles { grid-template: 1fr auto / 1fr }
+  .subtitle { font-size: 1.3rem }
+
+  .setup { grid-template: auto auto 1fr / minmax(0, 1fr) }
+  .setup fieldset { gap: 0.3rem }
+  .setup legend { width: 2.6rem; flex: none; font-size: 0.95rem }
+  .setup .start { grid-area: 3 / 1 }
+  .choice { justify-content: start; min-width: 0; padding: 0.3rem }
+  .choice strong, .choice small { font-size: 0.72rem; line-height: 1.2 }
+}
+
+@media (hover: none) {
+  .instructions .shortcuts { display: none }
+}
