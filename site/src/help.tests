@@ -29,7 +29,7 @@ test "a part can be unbolted before the action reaches it" {
 test "the hen lights her pick and leaves five tracks, which go if she's ignored" {
   tab = new_game()
   tab.click("Ask the hen")
-  expect tab.count(css(".hen-tracks")) == 5
+  expect tab.texts(css(".hen-tracks")) == ["2", "3", "4", "5", "6"]
   expect (lit_offer(tab) else "").ends_with("Hen's pick")
   play(tab, "a")
   expect tab.count(css(".hen-tracks")) == 4 and tab.count(css(".advised")) == 1

@@ -15,6 +15,7 @@
 
 .stage .sleeper { transition: translate 0.3s cubic-bezier(0.3, 1.8, 0.6, 1) }
 .stage .sleeper.awake { translate: 4px -20px }
+.stage .speech { fill: var(--ink); stroke: none; font: italic 700 32px var(--font-heading); text-anchor: middle }
 .stage .snore { stroke: #34507a; stroke-width: 3.5; opacity: 0.7 }
 .stage .outside { fill: color-mix(in oklab, #a9dcf7 var(--daylight), #2f2b63) }
 
@@ -30,7 +31,7 @@
 .exit-arrow { fill: var(--action); stroke-width: 3 }
 
 .hen-tracks rect { fill: #ffc53355; stroke: #e09a12 }
-.hen-tracks path { stroke: #c9740a; stroke-width: 6 }
+.hen-tracks text { fill: #9a5b00; stroke: none; font: italic 700 42px var(--font-heading); text-anchor: middle }
 
 /* Movement that's only there to keep the picture alive. */
 @media (prefers-reduced-motion: no-preference) {

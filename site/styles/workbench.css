@@ -41,7 +41,8 @@
 .offer .details { display: flex; align-items: center; justify-content: space-between }
 .offer small { font-size: 0.72rem }
 
-.flag { position: absolute; inset: auto 0 0; padding: 0.25rem; border-radius: 0 0 7px 7px; background: #a3291a; color: white; font-size: 0.72rem; font-weight: 700 }
+.flag { position: absolute; inset: auto 0 0; padding: 0.2rem; border-radius: 0 0 7px 7px; background: #a3291a; color: white; font-size: 0.72rem; font-weight: 700 }
+.offer:has(.flag) .details { visibility: hidden }
 .outlook-on_time .flag { background: #24702c }
 .advised .flag { background: var(--yolk); color: var(--ink) }
 :is(.outlook-dead_end, .outlook-too_soon) > svg { opacity: 0.45 }

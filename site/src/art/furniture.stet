@@ -39,7 +39,13 @@ view Bed(is_awake: Bool) {
   </g>
   <path class="teal" d="M40 158V132Q90 122 112 108T172 122V158z"/>
   <path class="stitch" d="M76 126V156M110 112V156M142 108V156M44 142H170"/>
-  if not is_awake {
+  if is_awake {
+    <path
+      class="white"
+      d="M108 14h70q12 0 12 12V52q0 12-12 12H122L100 78l6-14q-10 0-10-12V26q0-12 12-12z"
+    />
+    <text class="speech" x="143" y="48">"Egg!"</text>
+  } else {
     <path class="snore" d="M100 72h11l-11 12h11M122 46h15l-15 16h15M148 14h20l-20 21h20"/>
   }
 }

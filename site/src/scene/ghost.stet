@@ -24,8 +24,8 @@ pub view Ghost(part: Part, before: Part) {
   </g>
 }
 
-// A footprint on the squares where the hen would put a part, which points the way that it leads.
-pub view HenTracks(part: Part) {
+// Marks the squares where the hen would put a part, with the step that it would be.
+pub view HenTracks(part: Part, step: Int) {
   live area = part.area()
   live middle = middle_of(@area)
 
@@ -37,10 +37,7 @@ pub view HenTracks(part: Part) {
       height={@area.height * unit - 12}
       rx="9"
     />
-    <path
-      d="M-18 0H20M-4 0L14-15M-4 0L14 15"
-      transform="translate({@middle.x} {@middle.y}) rotate({degrees(part.exit())})"
-    />
+    <text x={@middle.x} y={@middle.y + 14.0}>"{step}"</text>
   </g>
 }
 

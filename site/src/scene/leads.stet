@@ -5,46 +5,27 @@ import ../rules/grid { Area, Direction }
 import ../rules/parts { Part }
 import ./layout { Point, middle_of, unit }
 
-// A cubic Bézier curve.
-pub data Lead { start: Point, first_handle: Point, second_handle: Point, end: Point }
+// A quadratic Bézier curve.
+pub data Lead { start: Point, bend: Point, end: Point }
 
-pub fn Lead.path(self) -> Text {
-  "M{written(@start)}C{written(@first_handle)} {written(@second_handle)} {written(@end)}"
-}
+pub fn Lead.path(self) -> Text { "M{written(@start)}Q{written(@bend)} {written(@end)}" }
 
 fn written(point: Point) -> Text { "{point.x.round()} {point.y.round()}" }
 
 pub fn Lead.point_at(self, share: F64) -> Point {
-  middle = @first_handle.toward(@second_handle, share)
-  near = @start.toward(@first_handle, share).toward(middle, share)
-  far = middle.toward(@second_handle.toward(@end, share), share)
-  near.toward(far, share)
+  @start.toward(@bend, share).toward(@bend.toward(@end, share), share)
 }
 
 // From the edge where `before` left its action, to where `part` takes it.
 pub fn lead_in(before: Part, part: Part) -> Lead {
-  start = handover_point(before)
-  end = placed(part, anchors(part.device).0)
-  reach = handle_length(start, end)
-  Lead {
-    start,
-    first_handle: moved(start, before.exit(), reach),
-    second_handle: end.toward(middle_of(part.area()), -reach / 100.0),
-    end,
-  }
+  (start, end) = (handover_point(before), placed(part, anchors(part.device).0))
+  Lead { start, bend: moved(start, before.exit(), straight_length(start, end)), end }
 }
 
 // From where a part makes its action, to its edge.
 pub fn lead_out(part: Part) -> Lead {
-  start = placed(part, anchors(part.device).1)
-  end = handover_point(part)
-  reach = handle_length(start, end)
-  Lead {
-    start,
-    first_handle: start.toward(middle_of(part.area()), -reach / 100.0),
-    second_handle: moved(end, part.exit(), -reach),
-    end,
-  }
+  (start, end) = (placed(part, anchors(part.device).1), handover_point(part))
+  Lead { start, bend: moved(end, part.exit(), -straight_length(start, end)), end }
 }
 
 // The middle of the edge that a part's action leaves by.
@@ -53,7 +34,8 @@ pub fn handover_point(part: Part) -> Point {
   moved(middle_of(Area { x: outlet.x, y: outlet.y }), part.exit(), F64(unit / 2))
 }
 
-fn handle_length(start: Point, end: Point) -> F64 {
+// A lead crosses an edge squarely, so that its halves join smoothly.
+fn straight_length(start: Point, end: Point) -> F64 {
   min(26.0, (end.x - start.x).hypot(end.y - start.y) * 0.45)
 }
 

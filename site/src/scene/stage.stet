@@ -35,7 +35,9 @@ pub view Stage(run: Run, shot: Shot, ghost: Part? = none, advised: List<Part> = 
       }
     </g>
     for i, part in run.fired() key i { <StepNumber part={part} number={i + 1}/> }
-    for i, part in advised key i { <HenTracks part={part}/> }
+    for i, part in advised key i {
+      <HenTracks part={part} step={@machine.parts.size + 1 + i}/>
+    }
     if ghost is some(part) { <Ghost part={part} before={@machine.last()}/> }
   </svg>
 }
