@@ -145,21 +145,22 @@ test "forty steps serve breakfast" {
   expect tab.texts(css(".choice small")).first() == "Room to wander"
 }
 
-test "the cards warn of an early crack, and show the way in over the last few steps" {
-  set_time_limit(120s)
+test "a card warns of an early crack" {
   tab = new_game()
   play(tab, hasty_letters[..6])
   expect lit_offer(tab) == "Onion, sends a drip right, 3 left. Too soon"
+}
 
-  other = new_game()
-  play(other, winning_letters[..37])
-  expect other.texts(css(".flag")).size == offers(other).size
-  expect other.count(css(".outlook-on_time")) > 0 and other.count(css(".outlook-dead_end")) > 0
-  other.hover(css(".outlook-on_time"))
-  other.click(css(".outlook-on_time"))
-  wait(900ms)
-  other.click("Bolt it on")
-  expect becomes_true(5s, () => other.is_visible("Skip"))
+test "the cards show the way in over the last few steps" {
+  set_time_limit(120s)
+  tab = new_game()
+  play(tab, winning_letters[..37])
+  expect tab.texts(css(".flag")).size == offers(tab).size
+  expect tab.count(css(".outlook-on_time")) > 0 and tab.count(css(".outlook-dead_end")) > 0
+  while not (lit_offer(tab) else "").ends_with("On time!") { tab.press("right") }
+
+  play(tab, "aa")
+  expect becomes_true(5s, () => tab.is_visible("Skip"))
 }
 
 test "the stockroom counts down, and what has run out isn't offered" {
@@ -180,4 +181,30 @@ test "the stockroom counts down, and what has run out isn't offered" {
 
   // The cat and the hamster are in stock, but would cover the egg.
   expect offers(tab) == ["Onion", "Onion"]
+}
+
+test "no amount of random clicking makes the page panic" {
+  set_time_limit(5m)
+  tab = new_game()
+  play(tab, each("", hasty_letters, winning_letters[..20]))
+  tab.run_random_steps(60)
+}
+
+test "each offer on the page takes what the running device makes, and lands on free squares" {
+  set_time_limit(120s)
+  tab = new_game()
+  tab.resize(1280, 800)
+  play(tab, winning_letters[..22])
+  taken = tab.bounding_boxes(css(".machine .plate, .goal .plate"))
+  expect tab.texts(css(".now-running figcaption")) == ["Cat roll"]
+  for name in offers(tab) {
+    expect name is "Bellows" | "Xylophone" | "Dominoes" | "Bucket"
+    tab.press("right")
+    lit = tab.bounding_box(css(".ghost-part .plate"))
+    for box in taken {
+      across = min(box.x + box.width, lit.x + lit.width) - max(box.x, lit.x)
+      down = min(box.y + box.height, lit.y + lit.height) - max(box.y, lit.y)
+      expect across <= 0.0 or down <= 0.0
+    }
+  }
 }
