@@ -26,6 +26,7 @@ pub view Instructions() {
       <li>
         "Be near it by step {steps_to_breakfast - home_stretch - 1}. From there, the cards show which ones can arrive on time."
       </li>
+      <li>"Stuck? Unbolt a device, or ask the hen for a route. Do neither to earn a ★."</li>
     </ol>
     <shortcuts.Sheet commands={keys.commands}/>
   </aside>
