@@ -208,3 +208,22 @@ test "each offer on the page takes what the running device makes, and lands on f
     }
   }
 }
+
+test "a part is drawn where it stands and the way that it faces, and its bead has what it makes" {
+  tab = new_game()
+  play(tab, "b")
+  expect tab.count(css(".beads .action-ring:nth-child(1), .beads .action-puff:nth-child(2)")) == 2
+  expect tab.count(css(".beads [class*=action]")) == 2
+
+  // The parrot sends its puff up, into the square (3, 5).
+  drawing = css(".ghost-part g:has(> .contraption)")
+  arrow = css(".ghost-part .exit-arrow")
+  tab.hover("Sailboat, sends a roll left, 3 left")
+  expect tab.attribute(drawing, "transform") == "translate(200 500) matrix(-1 0 0 1 200 0)"
+  expect tab.attribute(arrow, "transform") == "translate(200 550) rotate(180)"
+  tab.hover("Sailboat, sends a roll right and down, 3 left")
+  expect tab.attribute(drawing, "transform") == "translate(300 500)"
+  expect tab.attribute(arrow, "transform") == "translate(450 600) rotate(90)"
+  tab.hover("Trumpet, sends a ring up, 3 left")
+  expect tab.attribute(arrow, "transform") == "translate(350 500) rotate(270)"
+}
