@@ -124,6 +124,8 @@ pub fn Machine.bolt(edit self, part: Part) -> Bool {
 
 // A copy of the machine, with one of its offers bolted on.
 pub fn Machine.with_part(self, part: Part) -> Machine {
+  claim result.room == @room and result.parts == @parts + [part]
+
   var grown = copy self
   if not grown.bolt(part) { panic("the part isn't on offer") }
   grown

@@ -1,4 +1,5 @@
 import ./codes
+import ./rooms { Room }
 
 fn outlooks(code: Str) -> List<Outlook> {
   machine = codes.decode(code) else panic("not a machine")
@@ -45,4 +46,73 @@ test "an offer that nothing could follow is never left unflagged" (choices: List
     if grown.offers().is_empty() { expect outlook(machine, part) is :dead_end | :too_soon }
     machine = grown
   }
+}
+
+// Tries every way to go on and rules none out early, and compares each offer's flag on the way with
+// where it turned out to lead. Returns whether any way served breakfast.
+fn check_flags_from(machine: Machine) -> Bool {
+  step = machine.parts.size + 1
+  var can_win = step == 41 and machine.last().device.makes == :crack
+  for part in machine.offers() {
+    grown = machine.with_part(part)
+    is_mallet_next = grown.offers().any(next => next.device.makes == :crack)
+    flag = outlook(machine, part)
+    if check_flags_from(grown) {
+      can_win = true
+      expect flag == if step >= 35 { Outlook.on_time } else { Outlook.open }
+    } else if (part.device.makes == :crack and step < 40) or (is_mallet_next and step < 39) {
+      expect flag == :too_soon
+    } else if step >= 35 or grown.offers().is_empty() {
+      expect flag == :dead_end
+    } else {
+      expect flag is :open | :dead_end
+    }
+  }
+
+  can_win
+}
+
+test "the only way to breakfast is on time, though it leaves the last device a long reach" {
+  expect outlooks("cottage-egcaabgbdgdaeabcbjbbcebcbbcaaccagedc") == [:dead_end, :on_time]
+}
+
+// The planner can't be asked for these, since a shortcut that's too eager would hide them from it.
+const narrow_wins: List<Text> = [
+  // The last devices have to reach as far as any can.
+  "cottage-egcaabgbdgdaeabcbjbbcebcbbcaaccagedc",
+  "cottage-aaegcbaadacbfbdhccgbgaeddafcbbdaefgd",
+  "bookshop-eabddaccabbbeccadbcdfdbbdffcdbcbcbbcb",
+  // The last devices have to fill every square that's still within reach.
+  "houseboat-cbdcadcaccbcdabbegcbbedebdbdgedbfdcba",
+  "houseboat-bhdcadababbcecacdgffcfeafbbbcfdbbb",
+  "houseboat-geccaaabeaaaacbgcbbecababbbbbbaa",
+]
+
+test "the flags agree with trying everything, where a win has no squares to spare" {
+  set_time_limit(120s)
+  var machine = codes.decode(each(narrow_wins)) else panic("not a machine")
+  while machine.parts.size > 1 {
+    if machine.parts.size == 33 { expect check_flags_from(machine) }
+    part = machine.last()
+    machine.cut_back(machine.parts.size - 1)
+    expect outlook(machine, part) is :open | :on_time
+  }
+}
+
+test "the flags agree with trying everything, over the last seven steps of any machine" (
+  room: Room,
+  choices: (u8, u8, u8, u8),
+) {
+  set_time_limit(120s)
+  var machine = Machine(room)
+  for choice in [choices.0, choices.1, choices.2, choices.3] {
+    offers = machine.offers()
+    if offers.is_empty() { break }
+    machine = machine.with_part(offers[Int(choice) % offers.size])
+  }
+
+  (_, plan) = planner.rescue(machine) else panic("no rescue")
+  var start = plan
+  start.cut_back(33)
+  expect check_flags_from(start)
 }

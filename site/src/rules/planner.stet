@@ -1,13 +1,27 @@
 // Looks for a way to finish a machine. It grows many machines at once, and keeps the most promising
 // after each step, so it can miss a way that exists.
 import random
+import ./devices { Device }
 import ./grid { Area, Direction, Square, columns, rows, whole_room }
 import ./machine { Machine, steps_to_breakfast }
+import ./parts { Facing, Part }
 
 const machines_kept = 60
 
-// No device carries an action further than this many squares.
 const longest_reach = 3
+
+// A machine is given up as too far from the egg on the strength of this.
+pub proof fn no_device_reaches_further(
+  inlet: Square,
+  device: Device,
+  facing: Facing,
+  is_turned: Bool,
+) {
+  require whole_room.has(inlet)
+
+  spec target = Part.with_inlet(inlet, device, facing, is_turned).target()
+  claim (target.x - inlet.x).abs() + (target.y - inlet.y).abs() <= longest_reach
+}
 
 data Attempt { machine: Machine, promise: F64 }
 
@@ -39,8 +53,22 @@ pub fn rescue(stuck: Machine) -> (Int, Machine)? {
 // Whether there's any way to finish. Unlike `finish` it tries them all, so it suits only the last
 // few steps.
 pub fn can_finish(machine: Machine) -> Bool {
+  claim if result {
+    any plan: Machine { plan.serves_breakfast() and plan.grew_from(machine) }
+  }
+
   if promise_of(machine) is none { return false }
-  machine.serves_breakfast() or machine.offers().any(part => can_finish(machine.with_part(part)))
+  if machine.serves_breakfast() { return true }
+  for part in machine.offers() {
+    grown = machine.with_part(part)
+    prove every plan: Machine {
+      if plan.grew_from(grown) { plan.grew_from(machine) }
+    }
+
+    if can_finish(grown) { return true }
+  }
+
+  false
 }
 
 // Whether a machine plainly can't be finished, because it's stuck, walled in or too far away.
