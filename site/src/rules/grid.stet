@@ -36,8 +36,15 @@ pub fn Area.overlaps(self, other: Area) -> Bool {
     if @has(square) and other.has(square) { result }
   }
 
+  claim if result { @has(@meeting(other)) and other.has(@meeting(other)) }
+
   is_level = @y < other.y + other.height and other.y < @y + @height
   is_level and @x < other.x + other.width and other.x < @x + @width
+}
+
+// The top left square that two areas share, if they share any.
+pub spec fn Area.meeting(self, other: Area) -> Square {
+  Square { x: max(@x, other.x), y: max(@y, other.y) }
 }
 
 pub fn Area.encloses(self, other: Area) -> Bool {

@@ -1,6 +1,6 @@
 // A machine is a chain of parts in a room. This file keeps the rules about what may be added to it.
 import ./devices { Device }
-import ./grid { Square, whole_room }
+import ./grid { Area, Square, whole_room }
 import ./parts { Facing, Part }
 import ./rooms { Room, alarm }
 
@@ -8,6 +8,7 @@ pub const steps_to_breakfast = 40
 
 pub type Machine { pub readonly room: Room, pub readonly parts: List<Part> }
   claim 1 <= @parts.size <= steps_to_breakfast and @parts[0] == alarm
+  claim every part in @parts { whole_room.has(part.corner) }
   // Every device takes exactly what the one before it makes, in the square where that arrives.
   claim every i in 1..@parts.size { @parts[i].device.takes == @parts[i - 1].device.makes }
   claim every i in 1..@parts.size { @parts[i].area().has(@parts[i - 1].target()) }
@@ -34,7 +35,7 @@ pub fn Machine.new(room: Room) -> Machine {
 pub fn Machine.last(self) -> Part { @parts[@parts.size - 1] }
 
 pub fn Machine.stock_left(self, device: Device) -> Int {
-  claim result >= 0
+  claim result >= 0 and result + @parts.count(part => part.device == device) == device.stock
 
   device.stock - @parts.count(part => part.device == device)
 }
@@ -81,9 +82,13 @@ pub fn Machine.offers(self) -> List<Part> {
 
 // Each way to put a device on the end of the chain, whether or not there's room for it.
 fn Machine.candidates(self) -> List<Part> {
+  claim every device: Device { @is_covered(device, result) }
+
   last = @last()
   var candidates = List<Part>()
-  for device in Device.all {
+  for at, device in Device.all {
+    invariant every earlier in Device.all[..at] { @is_covered(earlier, candidates) }
+
     if device.takes != last.device.makes { continue }
     if device.cracks_egg() {
       candidates.push(Part { device, corner: @room.egg_corner() })
@@ -95,11 +100,27 @@ fn Machine.candidates(self) -> List<Part> {
   candidates
 }
 
+// Whether a list has each way to put this device next.
+spec fn Machine.is_covered(self, device: Device, parts: [Part]) -> Bool {
+  if device.takes != @last().device.makes { return true }
+  if device.cracks_egg() {
+    return parts.has(Part { device, corner: @room.egg_corner() })
+  }
+
+  every part in placements(device, @last()) { parts.has(part) }
+}
+
 // A device carries on the way that the action was going. If that's up or down, it can face either
 // way.
 fn placements(device: Device, last: Part) -> List<Part> {
+  proved require whole_room.has(last.corner)
+  claim never panics
+  claim every facing: Facing { has_placements(result, device, last, facing) }
+
   var parts = List<Part>()
-  for facing in Facing.all {
+  for at, facing in Facing.all {
+    invariant every earlier in Facing.all[..at] { has_placements(parts, device, last, earlier) }
+
     is_reversed = facing != last.facing
     if is_reversed and not last.is_turned { continue }
     parts.push(Part.with_inlet(last.target(), device, facing, false))
@@ -110,6 +131,13 @@ fn placements(device: Device, last: Part) -> List<Part> {
   }
 
   parts
+}
+
+spec fn has_placements(parts: [Part], device: Device, last: Part, facing: Facing) -> Bool {
+  if facing != last.facing and not last.is_turned { return true }
+  is_repeat = facing != last.facing and device.shape.width == 1
+  parts.has(Part.with_inlet(last.target(), device, facing, false))
+    and (is_repeat or parts.has(Part.with_inlet(last.target(), device, facing, true)))
 }
 
 // Returns false, and changes nothing, if the part isn't allowed.
@@ -163,4 +191,99 @@ pub proof fn an_offer_covers_only_free_squares(machine: Machine, part: Part, squ
 pub proof fn nothing_follows_the_crack(machine: Machine, step: Size) {
   require step < machine.parts.size and machine.parts[step].device.cracks_egg()
   claim step == machine.parts.size - 1
+}
+
+spec fn is_free(machine: Machine, square: Square) -> Bool {
+  whole_room.has(square)
+    and machine.room.furniture().all(item => not item.area().has(square))
+    and machine.parts.all(part => not part.area().has(square))
+}
+
+pub proof fn an_offer_sends_its_action_to_a_free_square(machine: Machine, part: Part) {
+  require machine.offers().has(part) and not part.device.cracks_egg()
+  claim is_free(machine, part.target())
+}
+
+// These say that nothing is held back, which the claims above would allow.
+
+spec fn is_vacant(machine: Machine, area: Area) -> Bool {
+  every square: Square {
+    if area.has(square) {
+      is_free(machine, square) and not machine.room.egg_stand().has(square)
+    }
+  }
+}
+
+spec fn is_same_move(a: Part, b: Part) -> Bool {
+  a.device == b.device and a.area() == b.area() and a.target() == b.target()
+}
+
+pub proof fn whatever_fits_is_offered(
+  machine: Machine,
+  device: Device,
+  facing: Facing,
+  is_turned: Bool,
+) {
+  spec last = machine.last()
+  spec part = Part.with_inlet(last.target(), device, facing, is_turned)
+
+  require machine.parts.size < 40 and device.takes == last.device.makes and not device.cracks_egg()
+  require machine.parts.count(other => other.device == device) < device.stock
+  require is_vacant(machine, part.area()) and is_free(machine, part.target())
+
+  // A device can't face back the way that the action came.
+  require facing.ahead.dx != -last.exit().dx
+
+  claim machine.offers().any(offer => is_same_move(offer, part))
+
+  prove whole_room.has(last.corner)
+  prove last.target() returns _
+  vacant_area_is_clear(machine, part.area())
+  prove machine.allows(part)
+
+  // Of two ways to face that come to the same thing, only one is offered.
+  spec is_repeat = is_turned and device.shape.width == 1
+  spec offer =
+    Part.with_inlet(last.target(), device, if is_repeat { last.facing } else { facing }, is_turned)
+  prove is_same_move(offer, part)
+  prove machine.allows(offer)
+  prove placements(device, last).has(offer)
+  prove machine.candidates().has(offer)
+  prove machine.offers().has(offer)
+}
+
+proof fn vacant_area_is_clear(machine: Machine, area: Area) {
+  require is_vacant(machine, area)
+  claim machine.room.has_space_for(area) and not machine.room.egg_stand().overlaps(area)
+  claim every part in machine.parts { not part.area().overlaps(area) }
+
+  prove is_free(machine, Square { x: area.x, y: area.y })
+  prove is_free(machine, Square { x: area.x + area.width - 1, y: area.y + area.height - 1 })
+  prove whole_room.encloses(area)
+  prove every item in machine.room.furniture() { not item.area().overlaps(area) } by {
+    if item.area().overlaps(area) { prove is_free(machine, item.area().meeting(area)) }
+  }
+
+  prove every part in machine.parts { not part.area().overlaps(area) } by {
+    if part.area().overlaps(area) { prove is_free(machine, part.area().meeting(area)) }
+  }
+
+  prove not machine.room.egg_stand().overlaps(area) by {
+    prove not (area.has(machine.room.egg_stand().meeting(area))
+      and machine.room.egg_stand().has(machine.room.egg_stand().meeting(area)))
+  }
+}
+
+pub proof fn the_egg_can_be_cracked_once_it_is_reached(machine: Machine, mallet: Device) {
+  require machine.is_at_egg() and machine.parts.size < 40
+  require mallet.cracks_egg() and mallet.takes == machine.last().device.makes
+  claim machine.offers().has(Part { device: mallet, corner: machine.room.egg_corner() })
+
+  prove every i in 0..machine.parts.size { not machine.parts[i].device.cracks_egg() } by {
+    if machine.parts[i].device.cracks_egg() { nothing_follows_the_crack(machine, i) }
+  }
+
+  prove machine.stock_left(mallet) > 0
+  prove every other in machine.parts { not other.area().overlaps(machine.room.egg_stand()) }
+  prove machine.allows(Part { device: mallet, corner: machine.room.egg_corner() })
 }

@@ -1,5 +1,3 @@
-import ./grid { Area }
-
 // Builds by taking the offer at each position in turn, for as long as there are any.
 fn built(room: Room, choices: [u8]) -> Machine {
   var machine = Machine(room)
