@@ -227,3 +227,17 @@ test "a part is drawn where it stands and the way that it faces, and its bead ha
   tab.hover("Trumpet, sends a ring up, 3 left")
   expect tab.attribute(arrow, "transform") == "translate(350 500) rotate(270)"
 }
+
+test "a press bolts on the very part that the lit card and the ghost show" {
+  tab = new_game()
+  play(tab, "b")
+  expect offers(tab).size == 9
+  for _ in 0..each(0, 4, 10) { tab.press("left") }
+  if each(false, true) { tab.hover("Sailboat, sends a roll left, 3 left") }
+  name = tab.texts(css(".offer[aria-current=true] strong"))
+  place = tab.attribute(css(".ghost-part g:has(> .contraption)"), "transform")
+  expect tab.attribute(css(".offer[aria-current=true] g:has(> .contraption)"), "transform") == place
+  play(tab, "a")
+  expect tab.texts(css(".now-running figcaption")).join("").starts_with(name.join(""))
+  expect tab.attribute(css(".machine .running g:has(> .contraption)"), "transform") == place
+}

@@ -38,7 +38,9 @@ pub fn Game.new(room: Room, pace: Pace) -> Game {
 pub fn Game.is_handing_over(self) -> Bool { @run.steps() < @run.machine.parts.size }
 
 pub fn Game.offers(self) -> List<Part> {
-  claim result.is_empty() or result == @run.machine.offers()
+  // They're all on offer for as long as the last part is running.
+  spec is_running = 0 < @run.progress(@run.machine.parts.size - 1) < ticks_per_step
+  claim if is_running { result == @run.machine.offers() } else { result.is_empty() }
 
   if @is_handing_over() or @run.playhead == @run.last_tick() { [] } else { @run.machine.offers() }
 }
@@ -46,13 +48,18 @@ pub fn Game.offers(self) -> List<Part> {
 pub fn Game.offer_in(self, slot: Int) -> Part? {
   claim (result is none) == @offers().is_empty()
   claim if result is some(part) { @run.machine.offers().has(part) }
+  claim if result is some(part) { part == @offers()[slot.floor_mod(@offers().size)] }
 
   offers = @offers()
   if offers.is_empty() { none } else { offers[slot.floor_mod(offers.size)] }
 }
 
 // The part that a press would bolt on.
-pub fn Game.lit(self) -> Part? { @offer_in(@reel.lit_slot()) }
+pub fn Game.lit(self) -> Part? {
+  claim result == @offer_in(@reel.pointed else @reel.middle)
+
+  @offer_in(@reel.lit_slot())
+}
 
 // The alarm always waits, so that a player has time to look round the room.
 fn Game.is_timed(self) -> Bool { @pace != :sunday and @run.machine.parts.size > 1 }
@@ -89,7 +96,7 @@ pub fn Game.tick(edit self, ms: u16) {
 pub fn Game.press(edit self) -> Bool {
   claim result == (old @lit() is not none) and @run.playhead == old @run.playhead
   claim if old @lit() is some(part) { @run.machine.parts == old @run.machine.parts + [part] }
-  claim if not result { @run.machine == old @run.machine }
+  claim if not result { identical(self, old self) }
 
   part = @lit() else return false
   if not @run.bolt(part) { return false }
@@ -98,10 +105,16 @@ pub fn Game.press(edit self) -> Bool {
 }
 
 pub fn Game.hold_at(edit self, slot: Int) {
+  claim @lit() == old @offer_in(slot) and (@reel.is_held or @offers().is_empty())
+  claim identical(self, Game { ..old self, reel: @reel })
+
   if not @offers().is_empty() { @reel.hold_at(slot) }
 }
 
 pub fn Game.point_at(edit self, slot: Int?) {
+  claim @lit() == old @offer_in(slot else @reel.middle)
+  claim identical(self, Game { ..old self, reel: @reel })
+
   if not @offers().is_empty() { @reel.point_at(slot) }
 }
 

@@ -13,9 +13,19 @@ pub type Reel {
 
 pub fn Reel.new() -> Reel { Reel {} }
 
-pub fn Reel.lit_slot(self) -> Int { @pointed else @middle }
+pub fn Reel.lit_slot(self) -> Int {
+  claim if @pointed is some(slot) { result == slot } else { result == @middle }
+
+  @pointed else @middle
+}
 
 pub fn Reel.tick(edit self, ms: Int, flick_ms: Int) {
+  claim @pointed == old @pointed and @is_held == old @is_held
+
+  // It never skips an offer, nor moves from one that a player has picked out.
+  claim @middle == old @middle or @middle == old @middle + 1
+  claim if @is_held or @pointed is not none { @middle == old @middle }
+
   if @is_held or @pointed is not none { return }
   @dwell_ms += ms
   if @dwell_ms >= flick_ms {
@@ -24,12 +34,24 @@ pub fn Reel.tick(edit self, ms: Int, flick_ms: Int) {
   }
 }
 
-pub fn Reel.hold_at(edit self, slot: Int) { self = Reel { middle: slot, is_held: true } }
+pub fn Reel.hold_at(edit self, slot: Int) {
+  claim @lit_slot() == slot and @middle == slot and @is_held
 
-pub fn Reel.point_at(edit self, slot: Int?) { @pointed = slot }
+  self = Reel { middle: slot, is_held: true }
+}
+
+pub fn Reel.point_at(edit self, slot: Int?) {
+  claim identical(self, Reel { ..old self, pointed: slot })
+
+  @pointed = slot
+}
 
 // One slot for each offer, round the middle one.
 pub fn Reel.slots(self, offer_count: Int) -> List<Int> {
+  claim result.size == offer_count
+    and (offer_count == 0 or result[(offer_count - 1) / 2] == @middle)
+  claim every i in 0..result.size { result[i] == result[0] + i }
+
   first = @middle - (offer_count - 1) / 2
   List.filled_by(offer_count, i => first + i)
 }
