@@ -89,6 +89,21 @@ test "a machine that's left alone stalls, and a late press does nothing" {
   expect step_count(tab) == "Step 1 of 40"
 }
 
+test "steering, pointing and pausing don't put off a stall" {
+  tab = new_game()
+  play(tab, "a")
+  for _ in 0..7 {
+    tab.press("right")
+    tab.hover(css(".offer[aria-current=true]"))
+    tab.click("Pause")
+    tab.click("Carry on")
+    expect headline(tab) == ""
+    wait(2500ms)
+  }
+
+  expect headline(tab) == "The machine stalled"
+}
+
 test "a pause stops the clock, the reel and the button" {
   tab = new_game()
   play(tab, "a")

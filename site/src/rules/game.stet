@@ -27,8 +27,29 @@ pub type Game {
   // How long the last part has been running.
   waited_ms: Int = 0,
 }
+  claim @helps >= 0
+  // The alarm has rung, and at most one part is waiting to fire.
+  claim @run.steps() >= 1 and @run.machine.parts.size - @run.steps() <= 1
+  // The clock starts when the last part fires, and the game ends just when it runs out.
+  claim 0 <= @waited_ms <= @allowed_ms() and (@waited_ms == 0 or not @is_handing_over())
+  claim (@run.playhead == @run.last_tick()) == (@waited_ms == @allowed_ms())
+  claim @is_timed() or @run.machine.offers().is_empty() or @waited_ms <= @allowed_ms() * 2 / 3
+  claim every method { is_fair_play(old self, self) }
+
+// Whatever a player does, the room and the pace stay as they were and no help is forgotten. Without
+// a help, no part comes off, and only bolting one on starts the clock again.
+spec fn is_fair_play(was: Game, now: Game) -> Bool {
+  if now.pace != was.pace or now.run.machine.room != was.run.machine.room { return false }
+  if now.helps != was.helps { return now.helps == was.helps + 1 }
+  now.run.machine.grew_from(was.run.machine)
+    and now.run.playhead >= was.run.playhead
+    and (now.waited_ms >= was.waited_ms or now.run.machine.parts.size > was.run.machine.parts.size)
+}
 
 pub fn Game.new(room: Room, pace: Pace) -> Game {
+  claim result.run.machine.room == room and result.pace == pace and result.helps == 0
+  claim result.run.machine.parts.size == 1 and result.run.outcome() is none
+
   var run = Run(Machine(room))
   run.play_to(1)
   Game { run, pace }
@@ -65,18 +86,38 @@ pub fn Game.lit(self) -> Part? {
 fn Game.is_timed(self) -> Bool { @pace != :sunday and @run.machine.parts.size > 1 }
 
 fn Game.allowed_ms(self) -> Int {
+  claim result >= 2 * ticks_per_step and result > @pace.flick_ms * @run.machine.offers().size
+
   count = @run.machine.offers().size
   if count == 0 { last_run_ms } else { @pace.flick_ms * (count + @pace.spare_flicks) }
 }
 
 // The percentage of the time that's left for this choice, or none if there's no hurry.
 pub fn Game.percent_left(self) -> Int? {
+  claim (result is none)
+    == (@pace == :sunday or @run.machine.parts.size == 1 or @offers().is_empty())
+  claim if result is some(percent) { 1 <= percent <= 100 }
+
   if not @is_timed() or @offers().is_empty() { return none }
   100 - 100 * @waited_ms / @allowed_ms()
 }
 
 pub fn Game.tick(edit self, ms: u16) {
   claim @run.machine == old @run.machine and @run.playhead >= old @run.playhead
+  claim @helps == old @helps
+
+  // The action always gets on toward a part that has just been bolted on.
+  claim if old @is_handing_over() and ms > 0 { @run.playhead > old @run.playhead }
+
+  // The alarm waits for a choice, and so does any part on a Sunday. Otherwise all of the time
+  // counts.
+  claim if not old @is_handing_over() {
+    if (@pace == :sunday or @run.machine.parts.size == 1) and not old @offers().is_empty() {
+      @run.outcome() is none
+    } else {
+      @waited_ms == min(old @waited_ms + ms, @allowed_ms())
+    }
+  }
 
   start = @run.last_tick() - ticks_per_step
   if @is_handing_over() {
@@ -96,11 +137,11 @@ pub fn Game.tick(edit self, ms: u16) {
 pub fn Game.press(edit self) -> Bool {
   claim result == (old @lit() is not none) and @run.playhead == old @run.playhead
   claim if old @lit() is some(part) { @run.machine.parts == old @run.machine.parts + [part] }
-  claim if not result { identical(self, old self) }
+  claim if result { @helps == old @helps } else { identical(self, old self) }
 
   part = @lit() else return false
   if not @run.bolt(part) { return false }
-  @start_choice()
+  (@reel, @waited_ms) = (Reel(), 0)
   true
 }
 
@@ -120,12 +161,12 @@ pub fn Game.point_at(edit self, slot: Int?) {
 
 // Goes back to when the machine had `size` parts, which counts as a help.
 pub fn Game.back_up(edit self, size: Int) {
+  require 1 <= size <= @run.machine.parts.size
+  claim @run.machine.parts == (old @run.machine.parts)[..size] and @run.steps() == size
+  claim @helps == old @helps + 1
+  claim @waited_ms == 0 and @offers() == @run.machine.offers()
+
   @run.rewind(size)
   @helps += 1
-  @start_choice()
-}
-
-fn Game.start_choice(edit self) {
-  @reel = Reel()
-  @waited_ms = 0
+  (@reel, @waited_ms) = (Reel(), 0)
 }

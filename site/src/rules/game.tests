@@ -103,3 +103,48 @@ test "whatever a player does, at most one part is waiting to fire" (
     expect Set.of(shown) == Set.of(game.offers()) and shown.size == count
   }
 }
+
+test "steering and pointing don't put off a stall" {
+  var game = at_step_two(:weekday)
+  for slot in 0..10 {
+    expect game.run.outcome() is none and game.percent_left() == 100 - 10 * slot
+    if slot % 2 == 0 { game.hold_at(slot) } else { game.point_at(slot) }
+    game.pass(1540)
+  }
+
+  expect game.run.outcome() == :stalled and game.helps == 0
+}
+
+test "seven offers allow 6.6 seconds to someone who's late for work" {
+  var game = at_step_two(:late)
+  game.pass(6580)
+  expect game.run.outcome() is none
+  game.pass(20)
+  expect game.run.outcome() == :stalled
+}
+
+// The page counts a longer frame as 100 ms.
+type FrameMs = u16 where 4 <= it <= 100
+
+test "at any step and any frame rate, each offer is lit in turn and for a whole flick" (
+  room: Room,
+  pace: Pace,
+  frame_ms: FrameMs,
+  choices: List<u8>,
+) {
+  var game = Game(room, pace)
+  for choice in choices {
+    game.hold_at(choice)
+    if not game.press() { break }
+    while game.is_handing_over() { game.tick(frame_ms) }
+  }
+
+  var ms = 0
+  for position, offer in game.offers() {
+    while ms < (position + 1) * pace.flick_ms {
+      expect game.lit() == offer
+      game.tick(frame_ms)
+      ms += frame_ms
+    }
+  }
+}
