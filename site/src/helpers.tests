@@ -2,10 +2,12 @@
 import test_tabs { BrowserTab, css, open_tab, wait }
 
 // It's muted, since sound needs a real browser, which is much slower than the simulated one.
-pub fn new_game() -> BrowserTab {
+pub fn new_game(room: Str = "Cottage", pace: Str = "Weekday") -> BrowserTab {
   tab = open_tab("/")
   tab.set_frame_rate(10)
-  tab.click("Mute")
+  if tab.attribute("Mute", "aria-pressed") == "false" { tab.click("Mute") }
+  tab.click(room)
+  tab.click(pace)
   tab.click("Set off the alarm")
   tab
 }

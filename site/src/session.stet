@@ -27,7 +27,7 @@ pub var is_motion_reduced = asks_for_less_motion()
 pub var is_guest = false
 var advice: Advice? = none
 
-live saved = storage.slot("records", Records {})
+live saved = storage.slot("records", Records())
 pub live records = @saved.value
 
 // The machine as it's drawn now.
@@ -81,12 +81,12 @@ fn advance_game(ms: u16) {
   @game.tick(ms)
   outcome = @game.run.outcome() else return
   sound.play(if outcome == :breakfast { sound.fanfare() } else { sound.lament() })
-  if outcome == :breakfast { celebrate(@game.helps) } else { @screen = :result }
+  if outcome == :breakfast { celebrate() } else { @screen = :result }
 }
 
-fn celebrate(helps: Int) {
-  (played_in, played_at) = (@room, @pace)
-  @saved.change(it => it.note(played_in, played_at, helps))
+fn celebrate() {
+  won = @game
+  @saved.change(it => it.note(won))
   watch_replay()
 }
 
