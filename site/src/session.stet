@@ -80,7 +80,7 @@ fn advance_replay(ms: u16) {
 fn advance_game(ms: u16) {
   @game.tick(ms)
   outcome = @game.run.outcome() else return
-  sound.play(if outcome == :breakfast { sound.fanfare() } else { sound.lament() })
+  sound.play(sound.ending(outcome))
   if outcome == :breakfast { celebrate() } else { @screen = :result }
 }
 

@@ -2,6 +2,7 @@
 import browser
 import storage
 import ./rules/devices { Action }
+import ./rules/run { Outcome }
 
 // A tone glides from one pitch to another, in hertz. Its times are in seconds.
 pub data Tone { from: F64, to: F64, delay: F64 = 0.0, length: F64 = 0.15, is_buzzy: Bool = false }
@@ -46,9 +47,13 @@ pub const ratchet: List<Tone> = [
   Tone { from: 180.0, to: 70.0, delay: 0.05, length: 0.12 },
 ]
 
-pub fn fanfare() -> List<Tone> { tune([523.0, 659.0, 784.0, 1047.0], gap: 0.11, length: 0.5) }
+pub fn ending(outcome: Outcome) -> List<Tone> {
+  if outcome == :breakfast { fanfare() } else { lament() }
+}
 
-pub fn lament() -> List<Tone> { tune([311.0, 294.0, 277.0, 233.0], gap: 0.22, length: 0.4) }
+fn fanfare() -> List<Tone> { tune([523.0, 659.0, 784.0, 1047.0], gap: 0.11, length: 0.5) }
+
+fn lament() -> List<Tone> { tune([311.0, 294.0, 277.0, 233.0], gap: 0.22, length: 0.4) }
 
 // The pitch rises by an octave over the forty steps, so that the machine builds to its finish.
 pub fn noise_of(action: Action, step: Int) -> List<Tone> {
@@ -92,4 +97,10 @@ test "every action makes a short noise that can be heard" {
   expect not tones.is_empty()
   expect tones.all(tone => 50.0 < min(tone.from, tone.to) and max(tone.from, tone.to) < 5000.0)
   expect tones.all(tone => tone.delay + tone.length < 1.0)
+}
+
+test "only breakfast ends on a tune that rises" {
+  outcome = each(Outcome.all)
+  pitches = ending(outcome).map(tone => tone.from)
+  expect (pitches[0] < pitches[pitches.size - 1]) == (outcome == :breakfast)
 }

@@ -1,0 +1,75 @@
+// How each loss is foretold and announced.
+import test_tabs { BrowserTab, css, wait }
+import ./helpers { hasty_letters, headline, new_game, play, step_count }
+
+with test_tabs
+
+// After these, the onion that sends its drip down is the only way to breakfast.
+const narrow_letters = "egcaabgbdgdaeabcbjbbcebcbbcaaccagedc"
+
+fn expect_loss(tab: BrowserTab, title: Str, explanation: Str) {
+  expect headline(tab) == title and tab.texts(css(".explanation")) == [explanation]
+  expect tab.texts(css(".verdict button"))
+    == ["Back up and carry on", "Watch the replay", "Start over", "Change room or pace"]
+  expect tab.count(css(".verdict.won")) == 0 and tab.count(css(".sleeper.awake")) == 0
+  expect tab.stored(:local, "records") is none
+}
+
+// The name and the flag of each card, from the one that's lit onward.
+fn cards(tab: BrowserTab) -> List<Text> {
+  List.filled_by(tab.count(css(".offer")), _ => {
+    words = tab.texts(css(".offer[aria-current=true] strong, .offer[aria-current=true] .flag"))
+    tab.press("right")
+    words.join(": ")
+  })
+}
+
+test "a part that nothing can follow is flagged, and ends in a dead end at any pace" {
+  tab = new_game(pace: each("Lazy Sunday", "Weekday", "Late for work"))
+  play(tab, "d")
+  expect cards(tab) == ["Dead end: Umbrella", "Umbrella", "Dead end: Toaster", "Toaster"]
+  play(tab, "a")
+  wait(3s)
+  expect_loss(tab, "A dead end", "After step 3, nothing in stock that takes a puff would fit.")
+}
+
+test "a stall and an early crack each say what happened, before the replay and after it" {
+  (letters, title, explanation) = each(
+    ("ea", "The machine stalled", "Step 3 ran out with nothing bolted on to take its puff."),
+    (
+      hasty_letters + "a",
+      "Cracked too soon",
+      "The egg cracked on step 9, and will be cold by the time anyone's up.",
+    ),
+  )
+  tab = new_game(pace: "Late for work")
+  play(tab, letters)
+  wait(10s)
+  expect_loss(tab, title, explanation)
+  tab.click("Watch the replay")
+  wait(15s)
+  expect_loss(tab, title, explanation)
+}
+
+test "a fortieth step that isn't the mallet loses, and the game can still be mended and won" {
+  set_time_limit(120s)
+  tab = new_game()
+  play(tab, narrow_letters)
+  expect cards(tab) == ["Dead end: Parrot", "On time!: Onion"]
+  play(tab, "baa")
+  wait(3s)
+  expect step_count(tab) == "Step 40 of 40" and tab.count(css(".egg.cracked")) == 0
+  expect_loss(tab, "Forty steps, and no egg", "The fortieth step had to be the mallet.")
+
+  tab.click("Back up and carry on")
+  expect step_count(tab) == "Step 37 of 40"
+  for _ in 37..40 {
+    while tab.count(css(".offer.advised[aria-current=true]")) == 0 { tab.press("right") }
+    play(tab, "a")
+  }
+
+  wait(3s)
+  tab.click("Skip")
+  expect headline(tab) == "Breakfast is served!" and tab.count(css(".verdict.won")) == 1
+  expect tab.is_visible("The egg cracked on exactly the fortieth step, with 1 helping hand.")
+}
