@@ -19,4 +19,9 @@ test "a code names each part by its place among the offers" {
   expect machine.parts.map(part => part.device.name) == ["alarm_clock", "onion", "umbrella"]
 }
 
+test "a code can't go on past the crack, or past step forty" {
+  code = each("cottage-aaaaaaaa", "cottage-aabfddaaabacadacccdegcbadeabcaaffejaaaa")
+  expect decode(code) is not none and decode("{code}a") is none
+}
+
 expect decode(each("", "cottage", "castle-a", "cottage-z", "cottage-A", "cottage-é")) is none

@@ -44,12 +44,21 @@ pub fn Machine.stock_left(self, device: Device) -> Int {
 pub fn Machine.is_at_egg(self) -> Bool { @room.egg_stand().has(@last().target()) }
 
 pub fn Machine.serves_breakfast(self) -> Bool {
+  claim result == (@parts.size == 40 and @parts[39].device.makes == :crack)
+
   @parts.size == steps_to_breakfast and @last().device.cracks_egg()
 }
 
 pub fn Machine.grew_from(self, start: Machine) -> Bool {
   size = start.parts.size
   @room == start.room and size <= @parts.size and @parts[..size] == start.parts
+}
+
+// Whether two machines are in one room, and have the same first `size` parts.
+pub spec fn Machine.shares_start(self, other: Machine, size: Int) -> Bool {
+  @room == other.room
+    and 1 <= size <= min(@parts.size, other.parts.size)
+    and @parts[..size] == other.parts[..size]
 }
 
 // The squares that nothing stands on yet.

@@ -39,8 +39,14 @@ pub fn finish(start: Machine) -> Machine? {
 // Returns how many of a machine's parts to keep, and a way to finish from there. It tries keeping
 // fewer and fewer, in strides that lengthen, since each search that fails takes a while.
 pub fn rescue(stuck: Machine) -> (Int, Machine)? {
+  claim if result is some((kept, plan)) {
+    plan.serves_breakfast() and plan.shares_start(stuck, kept)
+  }
+
   var kept = stuck.parts.size, stride = 1
   loop {
+    invariant 1 <= kept <= stuck.parts.size and stride >= 1
+
     var start = stuck
     start.cut_back(kept)
     if finish(start) is some(plan) { return (kept, plan) }
