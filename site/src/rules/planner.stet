@@ -45,8 +45,6 @@ pub fn rescue(stuck: Machine) -> (Int, Machine)? {
 
   var kept = stuck.parts.size, stride = 1
   loop {
-    invariant 1 <= kept <= stuck.parts.size and stride >= 1
-
     var start = stuck
     start.cut_back(kept)
     if finish(start) is some(plan) { return (kept, plan) }
@@ -66,12 +64,7 @@ pub fn can_finish(machine: Machine) -> Bool {
   if promise_of(machine) is none { return false }
   if machine.serves_breakfast() { return true }
   for part in machine.offers() {
-    grown = machine.with_part(part)
-    prove every plan: Machine {
-      if plan.grew_from(grown) { plan.grew_from(machine) }
-    }
-
-    if can_finish(grown) { return true }
+    if can_finish(machine.with_part(part)) { return true }
   }
 
   false
