@@ -256,3 +256,36 @@ test "a press bolts on the very part that the lit card and the ghost show" {
   expect tab.texts(css(".now-running figcaption")).join("").starts_with(name.join(""))
   expect tab.attribute(css(".machine .running g:has(> .contraption)"), "transform") == place
 }
+
+test "each card says what its device makes and has left, and the meter runs down" {
+  tab = new_game()
+  play(tab, "aaa")
+  expect tab.texts(css(".offer[aria-current=true] .details > *")) == ["ring", "2 left"]
+
+  // Seven offers allow 15.4 seconds, so three of those are a fifth.
+  expect offers(tab).size == 7
+  for percent in ["80", "60"] {
+    wait(3s)
+    expect tab.attribute(css("meter"), "value") == percent
+  }
+}
+
+test "each step's number is drawn on its own part" {
+  tab = new_game()
+  play(tab, "eaa")
+  for step, x in [200, 300, 500, 600] {
+    number = css(".step-number", text: "{step + 1}")
+    expect tab.attribute(number, "transform") == "translate({x} 600)"
+  }
+}
+
+test "the stockroom says what each device makes, and which way it can turn" {
+  tab = new_game()
+  expect tab.texts(css(".bin[data-device=cat] .sr-only"))
+    == ["Cat. Makes a roll, and sends it ahead or down. Left in stock:"]
+  expect tab.texts(css("[aria-label='Takes a ring'] .habits")) == ["↑", "↓", "↓", "↑"]
+
+  // The cat's emblem is the marble that labels the rack of what takes a roll.
+  expect tab.count(css(".rack.action-roll > .action .token circle.red")) == 1
+  expect tab.count(css(".bin[data-device=cat] .habits .token circle.red")) == 1
+}

@@ -78,3 +78,49 @@ test "an early crack can be mended, and the hen then leads all the way to breakf
   expect headline(tab) == "Breakfast is served!"
   expect tab.is_visible("The egg cracked on exactly the fortieth step, with 35 helping hands.")
 }
+
+test "the hen's tracks aren't carried into a new game, where they'd be a free help" {
+  tab = new_game()
+  tab.click("Ask the hen")
+  expect tab.count(css(".hen-tracks")) == 5
+  tab.click("Pause")
+  tab.click("Start over")
+  expect tab.count(css(".hen-tracks, .advised")) == 0
+}
+
+test "during a pause, nothing is unbolted, advised or steered" {
+  tab = new_game()
+  play(tab, "a")
+  tab.click("Pause")
+  lit = lit_offer(tab)
+  expect tab.is_disabled("Unbolt")
+  tab.press_in("Ask the hen", "enter")
+  card = "Embers, sends a spark right, 3 left"
+  tab.hover(card)
+  tab.click(card)
+  expect lit_offer(tab) == lit and lit != card and tab.count(css(".hen-tracks")) == 0
+  expect tab.count(css(".machine .part")) == 2
+}
+
+test "the hen says nothing until the part that was bolted on has fired" {
+  tab = new_game()
+  tab.press("space")
+  tab.press("h")
+  expect step_count(tab) == "Step 1 of 40" and tab.count(css(".hen-tracks")) == 0
+}
+
+test "each of the hen's tracks marks the squares where her pick for that step lands" {
+  tab = new_game()
+  tab.click("Ask the hen")
+  marks = List.filled_by(5, i => {
+    track = css(".hen-tracks:nth-child({i + 1} of .hen-tracks) rect")
+    (x, y) = (tab.attribute(track, "x") else "", tab.attribute(track, "y") else "")
+    "translate({(x.to_int() else panic("no x")) - 6} {(y.to_int() else panic("no y")) - 6})"
+  })
+
+  for i, mark in marks {
+    while tab.count(css(".offer.advised[aria-current=true]")) == 0 { tab.press("right") }
+    play(tab, "a")
+    expect tab.attribute(css(".step-number", text: "{i + 2}"), "transform") == mark
+  }
+}

@@ -1,5 +1,5 @@
 import test_tabs { css, open_tab, wait }
-import ./helpers { new_game, play, step_count, winning_letters }
+import ./helpers { headline, new_game, play, step_count, winning_letters }
 
 with test_tabs
 
@@ -24,6 +24,19 @@ test "a link replays its machine, and then offers a game in the same room" {
   expect tab.is_checked("Houseboat")
   tab.click("Set off the alarm")
   expect step_count(tab) == "Step 1 of 40" and tab.count(css(".machine .part")) == 1
+}
+
+test "after a link's replay, a replay of your own game ends at its result" {
+  tab = open_tab("/?machine=houseboat-ea")
+  tab.set_frame_rate(10)
+  tab.click("Mute")
+  tab.click("Build my own")
+  tab.click("Set off the alarm")
+  play(tab, "a")
+  wait(20s)
+  tab.click("Watch the replay")
+  tab.click("Skip")
+  expect headline(tab) == "The machine stalled"
 }
 
 test "watching someone else's breakfast sets no record" {

@@ -28,6 +28,7 @@ test "the replay fires the devices in the order that they were bolted on, and co
   }
 
   expect tab.texts(css(".subtitle")) == ["4 The puff sounds reveille on a trumpet."]
+  expect tab.texts(css(".exchange .action")) == ["puff", "ring"]
   wait(4s)
   expect headline(tab) == "The machine stalled"
   expect tab.texts(css(".story li")) == [

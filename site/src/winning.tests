@@ -52,6 +52,10 @@ test "a loss sets no record, and starting over forgets its helps" {
 
   tab.click("Start over")
   play(tab, winning_letters)
+
+  // A stray key can't spoil the win while the mallet falls.
+  for key in ["backspace", "h", "space"] { tab.press(key) }
+
   wait(3s)
   expect tab.stored(:local, "records") is not none
   expect records(tab) == ["Cottage, Lazy Sunday: ★ Served with no help"]

@@ -16,3 +16,4 @@ test "water never runs uphill" {
 
 expect successors(:crack).is_empty()
 expect successors(:sunrise) == [:alarm_clock]
+expect successors(each(handed_on)).all(device => device.stock is 2 | 3)

@@ -48,6 +48,12 @@ test "an offer that nothing could follow is never left unflagged" (choices: List
   }
 }
 
+test "an offer that's walled off from the egg is flagged, though more could follow it" {
+  // The bellows would puff into the two squares that lie under the alarm and the cat.
+  expect outlooks("cottage-f").first() == :dead_end
+  expect not outlooks("cottage-fa").is_empty()
+}
+
 // Tries every way to go on and rules none out early, and compares each offer's flag on the way with
 // where it turned out to lead. Returns whether any way served breakfast.
 fn check_flags_from(machine: Machine) -> Bool {
