@@ -33,24 +33,37 @@ It's written in Stet, whose pages are experimental, and it has only been tried i
 
 ## The rules, and how they're checked
 
-These are proved for every machine, including one that's read from a link. The claims are in site/src/rules, and say nothing about a call that panics.
+These are proved for every machine, including one that's read from a link, and for every game. The claims are in site/src/rules.
 
 - **Every device takes exactly the action that the one before it makes,** and covers the square where that arrives. Nothing follows the crack, and no machine has more than forty devices.
-- **Every offer is in stock and fits.** It covers no square of another device or the furniture, stays inside the room, and keeps off the egg unless it's a mallet. A press bolts on the offer that's lit, and nothing else.
-- **The step count is the number of devices that have fired.**
-- **A replay keeps their order.** It's of the same machine, it never runs backward, and no device starts until every earlier one has finished.
-- **A finished run is a win just when the egg cracked on step 40.**
+- **Every offer is in stock and fits.** It covers no square of another device or the furniture, and stays inside the room. Unless it's a mallet, it keeps off the egg, and sends its action to a square that's free or is the egg's.
+- **Nothing is held back.** Any device that's in stock, fits and doesn't double back is offered, and so is the mallet once the egg is reached before step 40. They stay on offer for as long as the last device runs.
+- **A press bolts on the offer that's lit, and nothing else.** That's the one in the slot that's pointed at, or else in the middle of the reel.
+- **The step count is the number of devices that have fired,** and the list that the story and the step numbers are drawn from is those devices, in order.
+- **A replay keeps their order.** It's of the machine that it was given, it never runs backward, and no device starts until every earlier one has finished. A frame of up to a second passes over no step. It's over within 46 seconds of play, and not before every device has finished.
+- **A finished run is a win just when the egg cracked on step 40.** Each of the four ways to lose is told from the others too.
+- **The clock is fair.** While the last device runs, all the time that the game is told of counts, and it ends just when that runs out. The alarm waits for a choice, and so does any device on a Sunday. Steering and pointing change nothing but the reel. No time is given back without a help or a new device, and no device comes off without a help.
+- **A record is true.** Only a win sets one, under its own room and pace and with the helps that the game counted, and a record never gets worse.
+- **"On time!" always has a way to win,** and "Too soon" is on just those offers that crack the egg early or lead straight to that. From the choice of step 35 on, every offer has a flag.
 
-That the hen's route continues your machine and ends in breakfast is checked on every search.
+That the hen's route continues your machine and ends in breakfast is checked on every search. Given that, it's proved that her tracks are the route's next steps, and that she never sends back a player who has kept to it.
+
+The proofs stop here:
+
+- They say nothing about a call that panics, and take it that `Part.target`, `Part.with_inlet`, `Run.progress` and `Machine.with_part` return where a claim calls them.
+- They take the catalog and the rooms as they're written, and share with the code which squares a part covers and where it sends its action (parts.stet), which is only tested.
+- They don't reach session.stet or the views, which pass the rules their time and the player's moves, and draw the answers.
 
 These are only tested:
 
-- Every device that could fit is offered, once. That's compared with a slow model, on generated machines.
+- No offer is listed twice or doubles back. That's compared with a slow model, on generated machines.
+- "Dead end" is never on an offer that could win. That's compared with a search that rules nothing out, over the last seven steps of generated machines and of some that win with nothing to spare. Earlier steps are tried only along a few winning machines.
 - Each room can be won, and following the hen wins it.
-- The flags on the cards, the time limits, and that every offer is lit before time runs out.
-- A replay reaches its end, and the camera keeps the running device in view.
+- How long each pace allows, and that the reel flicks and lights every offer before time runs out.
+- The page counts each kind of help, takes no moves during a pause, and saves its records, even from two tabs.
+- The camera keeps the running device in view.
 - A link gives back the machine that it was made from.
-- What the page draws and says: the counts, the stock, the order of the replay, the records, and the layout at four sizes of screen.
+- What the page draws and says: the counts, the stock, the lit card and its ghost, the flags, the hen's tracks, the order of the replay, each of the five endings, the records, and the layout at four sizes of screen.
 
 The drawings were checked by eye. Nobody has listened to the sounds, and the message for a browser that refuses to copy a link is untested.
 

@@ -33,6 +33,7 @@ pub type Game {
   // The clock starts when the last part fires, and the game ends just when it runs out.
   claim 0 <= @waited_ms <= @allowed_ms() and (@waited_ms == 0 or not @is_handing_over())
   claim (@run.playhead == @run.last_tick()) == (@waited_ms == @allowed_ms())
+  // A part that waits for the player stops short of the end of its time.
   claim @is_timed() or @run.machine.offers().is_empty() or @waited_ms <= @allowed_ms() * 2 / 3
   claim every method { is_fair_play(old self, self) }
 

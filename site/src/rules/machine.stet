@@ -50,6 +50,8 @@ pub fn Machine.serves_breakfast(self) -> Bool {
 }
 
 pub fn Machine.grew_from(self, start: Machine) -> Bool {
+  claim result == @shares_start(start, start.parts.size)
+
   size = start.parts.size
   @room == start.room and size <= @parts.size and @parts[..size] == start.parts
 }
