@@ -37,7 +37,7 @@ These are proved for every machine, including one that's read from a link, and f
 
 - **Every device takes exactly the action that the one before it makes,** and covers the square where that arrives. Nothing follows the crack, and no machine has more than forty devices.
 - **Every offer is in stock and fits.** It covers no square of another device or the furniture, and stays inside the room. Unless it's a mallet, it keeps off the egg, and sends its action to a square that's free or is the egg's.
-- **Nothing is held back.** Any device that's in stock, fits and doesn't double back is offered, and so is the mallet once the egg is reached before step 40. They stay on offer for as long as the last device runs.
+- **Nothing is held back.** Until there are forty, any device that takes the action, is in stock, fits and doesn't double back is offered, and so is the mallet once the egg is reached. They stay on offer for as long as the last device runs.
 - **A press bolts on the offer that's lit, and nothing else.** That's the one in the slot that's pointed at, or else in the middle of the reel.
 - **The step count is the number of devices that have fired,** and the list that the story and the step numbers are drawn from is those devices, in order.
 - **A replay keeps their order.** It's of the machine that it was given, it never runs backward, and no device starts until every earlier one has finished. A frame of up to a second passes over no step. It's over within 46 seconds of play, and not before every device has finished.
