@@ -1,3 +1,4 @@
+import ./codes
 import ./rooms { Room }
 
 test "a player who wanders, and then only follows advice, gets breakfast" (
@@ -34,4 +35,17 @@ test "advice runs out after five steps, and lapses if it's ignored" {
 
   other = start.offers().first_where(part => part != machine.parts[1]) else panic("one offer")
   expect advice.ahead_of(start.with_part(other)).is_empty()
+}
+
+fn machine_of(code: Str) -> Machine { codes.decode(code) else panic("not a machine") }
+
+test "a machine of 23 that she can finish from step 15 keeps those 15" {
+  expect planner.finish(machine_of("houseboat-gcaafdedfdbcec")) is not none
+  expect advise(machine_of("houseboat-gcaafdedfdbcecdaebbdad"), none).kept == 15
+}
+
+test "one wrong turn off her route costs only that turn" {
+  earlier = advise(machine_of("bookshop-heaacbiadbca"), none)
+  expect earlier.plan.grew_from(machine_of("bookshop-hea"))
+  expect advise(machine_of("bookshop-head"), earlier).kept == 4
 }
