@@ -18,6 +18,15 @@ pub fn advise(machine: Machine, earlier: Advice?) -> Advice {
     result.kept == machine.parts.size
   }
 
+  // No device is taken off that's on the route she gave before, or that she can find one from now.
+  claim every size: Int {
+    if earlier is some(advice) and advice.plan.shares_start(machine, size) { size <= result.kept }
+  }
+
+  claim every start: Machine {
+    if machine.grew_from(start) and start.parts.size > result.kept { planner.finish(start) is none }
+  }
+
   if earlier is some(advice) and advice.plan.grew_from(machine) {
     return Advice { plan: advice.plan, kept: machine.parts.size }
   }
