@@ -48,8 +48,8 @@ test "when the hen sees no way, the clock stops while she asks about backing up"
   expect step_count(tab) == "Step 8 of 40" and headline(tab) == ""
 
   tab.press("h")
-  tab.click("Back up to step 5")
-  expect step_count(tab) == "Step 5 of 40" and tab.count(css(".hen-tracks")) == 5
+  tab.click("Back up to step 6")
+  expect step_count(tab) == "Step 6 of 40" and tab.count(css(".hen-tracks")) == 5
 }
 
 test "a stalled machine carries on from where it stopped" {

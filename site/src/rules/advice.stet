@@ -9,7 +9,6 @@ const steps_advised = 5
 pub type Advice { plan: Machine, pub readonly kept: Int }
   claim @plan.serves_breakfast() and 1 <= @kept <= @plan.parts.size
 
-// The planner might not find its last plan again, so a player who has followed it stays on it.
 pub fn advise(machine: Machine, earlier: Advice?) -> Advice {
   claim result.plan.shares_start(machine, result.kept)
 
@@ -27,11 +26,9 @@ pub fn advise(machine: Machine, earlier: Advice?) -> Advice {
     if machine.grew_from(start) and start.parts.size > result.kept { planner.finish(start) is none }
   }
 
-  if earlier is some(advice) and advice.plan.grew_from(machine) {
-    return Advice { plan: advice.plan, kept: machine.parts.size }
-  }
-
-  (kept, plan) = planner.rescue(machine) else panic("every room can be finished from its alarm")
+  known: read Machine? = earlier?.plan
+  (kept, plan) =
+    planner.rescue(machine, known: known) else panic("every room can be finished from its alarm")
   Advice { plan, kept }
 }
 

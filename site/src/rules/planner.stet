@@ -36,21 +36,30 @@ pub fn finish(start: Machine) -> Machine? {
   if found.serves_breakfast() and found.grew_from(start) { found } else { none }
 }
 
-// Returns how many of a machine's parts to keep, and a way to finish from there. It tries keeping
-// fewer and fewer, in strides that lengthen, since each search that fails takes a while.
-pub fn rescue(stuck: Machine) -> (Int, Machine)? {
+// Returns as many of a machine's parts as can be kept, and a way to finish from there. A search
+// might not find the same way twice, so one that's already `known` is used wherever it fits.
+pub fn rescue(stuck: Machine, known: read Machine? = none) -> (Int, Machine)? {
+  require known.map(way => way.serves_breakfast()) else true
   claim if result is some((kept, plan)) {
     plan.serves_breakfast() and plan.shares_start(stuck, kept)
   }
 
-  var kept = stuck.parts.size, stride = 1
+  var start = copy stuck
   loop {
-    var start = stuck
-    start.cut_back(kept)
+    invariant stuck.grew_from(start)
+    invariant every size: Int {
+      if known is some(way) and way.shares_start(stuck, size) { size <= start.parts.size }
+    }
+
+    invariant every longer: Machine {
+      if stuck.grew_from(longer) and longer.parts.size > start.parts.size { finish(longer) is none }
+    }
+
+    kept = start.parts.size
+    if known is some(way) and way.grew_from(start) { return (kept, way) }
     if finish(start) is some(plan) { return (kept, plan) }
     if kept == 1 { return none }
-    kept = max(1, kept - stride)
-    stride += 1
+    start.cut_back(kept - 1)
   }
 }
 
