@@ -38,6 +38,7 @@ view Bin(device: Device) {
   <li
     class="bin"
     class.sold-out={@left == 0}
+    tabindex="0"
     data-device={device.name}
     data-tip="{device.label}. {caption(device)} {@habits}"
   >
