@@ -11,6 +11,9 @@ import ./panels/workbench { Workbench }
 import ./scene/camera { shot_of, wide_shot }
 import ./scene/stage { Stage }
 import ./session
+import ./sharing { BrowserCopier, Copier }
+
+with Copier = BrowserCopier {}
 
 live ghost = if session.screen == :building { session.game.lit() } else { none }
 

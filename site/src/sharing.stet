@@ -15,11 +15,24 @@ pub fn linked_machine() -> Machine? {
   machine
 }
 
+// The clipboard is behind a port so that a test can have it refuse.
+pub port Copier {
+  put(text: Str) within forever -> copied | refused
+}
+
+pub data BrowserCopier {}
+
+pub BrowserCopier is Copier {
+  fn put(self, text: Str) -> Copier.put {
+    if await Clipboard.write(text) { :copied } else { :refused }
+  }
+}
+
 pub action copy_link(machine: Machine) {
   skip if running
 
   link = "{window.location.origin}{window.location.pathname}?machine={codes.encode(machine)}"
-  if await Clipboard.write(link) {
+  if await Copier.put(link) is :copied {
     toasts.show("Copied a link that replays this machine.", kind: :success)
   } else {
     toasts.show("Copy this link by hand: {link}", duration: 0s)

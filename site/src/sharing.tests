@@ -14,6 +14,30 @@ test "a winner can copy a link to the machine that they built" {
   expect "{tab.copied() else ""}".ends_with("/?machine=cottage-{winning_letters}")
 }
 
+type RefusingCopier {}
+
+RefusingCopier is Copier {
+  fn put(self, _text: Str) -> Copier.put { :refused }
+}
+
+test "if the browser won't copy the link, a phone shows all of it until it's dismissed"
+    with Copier = RefusingCopier {} {
+  set_time_limit(5m)
+  tab = new_game()
+  tab.resize(360, 700)
+  play(tab, winning_letters)
+  wait(3s)
+  tab.click("Skip")
+  tab.click("Copy a link to it")
+  wait(1m)
+  expect tab.has_text(css(".toast"), "Copy this link by hand: http")
+  expect tab.has_text(css(".toast"), "/?machine=cottage-{winning_letters}")
+  expect not tab.overflows_horizontally(css(".toast"))
+  tab.tap(css(".toast button"))
+  wait(1s)
+  expect tab.count(css(".toast")) == 0
+}
+
 test "a link replays its machine, and then offers a game in the same room" {
   tab = open_tab("/?machine=houseboat-ea")
   tab.set_frame_rate(10)
