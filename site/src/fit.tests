@@ -1,6 +1,6 @@
 // The page at the sizes of a phone, a tablet and a laptop.
-import test_tabs { BrowserTab, css, wait }
-import ./helpers { new_game, play }
+import test_tabs { BrowserTab, css, open_tab, wait }
+import ./helpers { expect_nothing_spills, hasty_letters, new_game, play }
 
 with test_tabs
 
@@ -20,4 +20,25 @@ test "the room and the main button are in view together, without scrolling" {
   expect is_on_screen(tab, "Back up and carry on", height)
   tab.click("Change room or pace")
   expect is_on_screen(tab, "Set off the alarm", height)
+}
+
+test "nothing spills out of its box, on any screen" {
+  set_time_limit(120s)
+  expect_nothing_spills(open_tab("/?machine=broken"))
+  tab = new_game(pace: "Late for work")
+  play(tab, hasty_letters)
+  tab.press("p")
+  expect_nothing_spills(tab)
+  tab.press("p")
+  tab.press("h")
+  expect_nothing_spills(tab)
+  tab.click("Carry on regardless")
+  wait(5s)
+  expect_nothing_spills(tab)
+  tab.click("Watch the replay")
+  wait(3s)
+  expect_nothing_spills(tab)
+  tab.click("Skip")
+  tab.click("Back up and carry on")
+  expect_nothing_spills(tab)
 }

@@ -31,6 +31,21 @@ pub fn offers(tab: BrowserTab) -> List<Text> { tab.texts(css(".offer strong")) }
 
 pub fn headline(tab: BrowserTab) -> Text { tab.texts(css(".dock h2")).join("") }
 
+// A small phone, a phone each way up, a tablet and a laptop.
+pub const screen_sizes: List<(Int, Int)> = [
+  (320, 568), (360, 700), (844, 390), (820, 1180), (1024, 640),
+]
+
+// At every size, each panel, question and notice has room for all that's in it.
+pub fn expect_nothing_spills(tab: BrowserTab) {
+  for (width, height) in screen_sizes {
+    tab.resize(width, height)
+    for box in ["html", ".masthead", ".dock", ".aside", ".curtain", "dialog", ".toast"] {
+      expect tab.count(css(box)) == 0 or not tab.overflows_horizontally(css(box))
+    }
+  }
+}
+
 // The letters for a whole machine in the cottage.
 pub const winning_letters = "aabfddaaabacadacccdegcbadeabcaaffejacea"
 

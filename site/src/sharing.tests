@@ -1,5 +1,5 @@
 import test_tabs { css, open_tab, wait }
-import ./helpers { headline, new_game, play, step_count, winning_letters }
+import ./helpers { expect_nothing_spills, headline, new_game, play, step_count, winning_letters }
 
 with test_tabs
 
@@ -24,7 +24,6 @@ test "if the browser won't copy the link, a phone shows all of it until it's dis
     with Copier = RefusingCopier {} {
   set_time_limit(5m)
   tab = new_game()
-  tab.resize(360, 700)
   play(tab, winning_letters)
   wait(3s)
   tab.click("Skip")
@@ -32,7 +31,8 @@ test "if the browser won't copy the link, a phone shows all of it until it's dis
   wait(1m)
   expect tab.has_text(css(".toast"), "Copy this link by hand: http")
   expect tab.has_text(css(".toast"), "/?machine=cottage-{winning_letters}")
-  expect not tab.overflows_horizontally(css(".toast"))
+  expect_nothing_spills(tab)
+  tab.resize(360, 700)
   tab.tap(css(".toast button"))
   wait(1s)
   expect tab.count(css(".toast")) == 0
