@@ -57,7 +57,7 @@ body { background: var(--cocoa) }
 
 .verdict { display: flex; align-items: center; justify-content: space-between; gap: 1rem 2rem; padding-inline: 2rem }
 .verdict .choices { flex: none; display: grid; grid-template-columns: 1fr 1fr; gap: 0.5rem; width: 24rem }
-.verdict button { height: 2.9rem }
+.verdict button { height: 2.9rem; line-height: 1.15; white-space: normal }
 .verdict.won { background: #ffe08a }
 .verdict p { margin-top: 0.3rem; font-size: 1.05rem }
 
@@ -65,3 +65,4 @@ body { background: var(--cocoa) }
 .action svg { width: 1.35em; height: 1.35em }
 
 .toasts { --toasts-inset: 4rem 1.2rem auto auto }
+.toast { overflow-wrap: anywhere }
