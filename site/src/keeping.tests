@@ -1,0 +1,22 @@
+// A machine isn't lost unless its builder means it to be.
+import test_tabs { BrowserTab, css, wait }
+import ./helpers { headline, new_game, play }
+
+with test_tabs
+
+// The title screen shows a machine too, but it isn't the player's.
+fn devices_built(tab: BrowserTab) -> Int {
+  tab.count(css("main:not(.screen-title) .machine .part"))
+}
+
+test "on a phone, a press that comes just too late for the big button keeps the machine" {
+  tab = new_game(pace: "Late for work")
+  tab.resize(360, 700)
+  play(tab, "eaa")
+  tab.point_at("Bolt it on", 100.0, 20.0)
+  wait(8s)
+  expect headline(tab) == "The machine stalled"
+  tab.pointer_down()
+  tab.pointer_up()
+  expect devices_built(tab) == 4
+}
