@@ -20,3 +20,16 @@ test "on a phone, a press that comes just too late for the big button keeps the 
   tab.pointer_up()
   expect devices_built(tab) == 4
 }
+
+test "no one click, on any button of any screen, costs more than the last device" {
+  set_time_limit(120s)
+  tab = new_game(pace: "Late for work")
+  play(tab, "eaa")
+  screen = each("running", "paused", "lost", "replaying")
+  if screen == "paused" { tab.press("p") }
+  if screen is "lost" | "replaying" { wait(8s) }
+  if screen == "replaying" { tab.click("Watch the replay") }
+  labels = tab.texts(css("button:not(:disabled, .offer, .steer, .icon)"))
+  tab.click(each(labels))
+  expect devices_built(tab) >= 3
+}
