@@ -86,6 +86,7 @@ test "a machine that's left alone stalls, and a late press does nothing" {
   tab.press("space")
   expect headline(tab) == "The machine stalled" and tab.count(css(".machine .part")) == 2
   tab.click("Start over")
+  tab.click("Take it apart")
   expect step_count(tab) == "Step 1 of 40"
 }
 

@@ -19,6 +19,7 @@ test "the room and the main button are in view together, without scrolling" {
   wait(16s)
   expect is_on_screen(tab, "Back up and carry on", height)
   tab.click("Change room or pace")
+  tab.click("Take it apart")
   expect is_on_screen(tab, "Set off the alarm", height)
 }
 

@@ -33,3 +33,17 @@ test "no one click, on any button of any screen, costs more than the last device
   tab.click(each(labels))
   expect devices_built(tab) >= 3
 }
+
+test "a machine that's kept is as it was, and can still be carried on with" {
+  tab = new_game(pace: "Late for work")
+  play(tab, "eaa")
+  is_lost = each(false, true)
+  if is_lost { wait(8s) } else { tab.press("p") }
+  tab.click(each("Start over", "Change room or pace"))
+  expect tab.is_visible("All 4 of its steps will be lost.")
+  wait(1m)
+  tab.click("Keep it")
+  tab.click(if is_lost { "Back up and carry on" } else { "Carry on" })
+  play(tab, "b")
+  expect devices_built(tab) == 5
+}

@@ -34,6 +34,8 @@ pub live records = @saved.value
 pub live shown = if @screen is :title | :replay { @replay.run } else { @game.run }
 pub live machine = @shown.machine
 
+live has_built_something = @screen != :title and not @is_guest and @machine.parts.size > 1
+
 pub live is_choosing = @screen == :building and not @is_paused and not ask_hen.running
 pub live can_choose = @is_choosing and not @game.offers().is_empty()
 pub live can_unbolt = @is_choosing and @machine.parts.size > 1 and not @machine.serves_breakfast()
@@ -119,18 +121,36 @@ pub fn choose_room(room: Room) {
 
 pub fn choose_pace(pace: Pace) { @pace = pace }
 
-pub fn go_to_title() {
+pub action go_to_title() {
+  skip if running
+
+  if not await may_clear_room() { return }
   choose_room(@room)
   @is_paused = false
   @screen = :title
 }
 
-pub fn start() {
+pub action start() {
+  skip if running
+
+  if not await may_clear_room() { return }
   sound.wake()
   @game = Game(@room, @pace)
   @advice = none
   @is_paused = false
   @screen = :building
+}
+
+// A result's buttons appear where the workbench's were, so a late press can land on one.
+fn may_clear_room() -> Bool {
+  if not @has_built_something { return true }
+  await dialog.confirm(
+    "Take this machine apart?",
+    detail: "All {@machine.parts.size} of its steps will be lost.",
+    accept: "Take it apart",
+    decline: "Keep it",
+    is_destructive: true,
+  )
 }
 
 pub fn toggle_pause() {

@@ -37,6 +37,7 @@ test "a paused game can be left, and the next one starts afresh" {
   tab.press("h")
   tab.click("Pause")
   tab.click("Change room or pace")
+  tab.click("Take it apart")
   expect tab.is_checked("Cottage") and tab.count(css(".hen-tracks")) == 0
   tab.click("Late for work")
   tab.click("Set off the alarm")
@@ -45,6 +46,7 @@ test "a paused game can be left, and the next one starts afresh" {
   wait(7s)
   expect headline(tab) == "The machine stalled"
   tab.click("Change room or pace")
+  tab.click("Take it apart")
   expect tab.is_visible("Room to wander")
 }
 

@@ -51,6 +51,7 @@ test "a loss sets no record, and starting over forgets its helps" {
   expect tab.stored(:local, "records") is none
 
   tab.click("Start over")
+  tab.click("Take it apart")
   play(tab, winning_letters)
 
   // A stray key can't spoil the win while the mallet falls.
