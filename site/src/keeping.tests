@@ -1,5 +1,5 @@
 // A machine isn't lost unless its builder means it to be.
-import test_tabs { BrowserTab, css, wait }
+import test_tabs { BrowserTab, css, open_tab, wait }
 import ./helpers { headline, new_game, play }
 
 with test_tabs
@@ -7,6 +7,17 @@ with test_tabs
 // The title screen shows a machine too, but it isn't the player's.
 fn devices_built(tab: BrowserTab) -> Int {
   tab.count(css("main:not(.screen-title) .machine .part"))
+}
+
+type Showing = running | paused | lost | replaying
+
+fn four_devices(showing: Showing) -> BrowserTab {
+  tab = new_game(pace: "Late for work")
+  play(tab, "eaa")
+  if showing == :paused { tab.press("p") }
+  if showing is :lost | :replaying { wait(8s) }
+  if showing == :replaying { tab.click("Watch the replay") }
+  tab
 }
 
 test "on a phone, a press that comes just too late for the big button keeps the machine" {
@@ -23,27 +34,42 @@ test "on a phone, a press that comes just too late for the big button keeps the 
 
 test "no one click, on any button of any screen, costs more than the last device" {
   set_time_limit(120s)
-  tab = new_game(pace: "Late for work")
-  play(tab, "eaa")
-  screen = each("running", "paused", "lost", "replaying")
-  if screen == "paused" { tab.press("p") }
-  if screen is "lost" | "replaying" { wait(8s) }
-  if screen == "replaying" { tab.click("Watch the replay") }
+  tab = four_devices(each(Showing.all))
   labels = tab.texts(css("button:not(:disabled, .offer, .steer, .icon)"))
   tab.click(each(labels))
   expect devices_built(tab) >= 3
 }
 
 test "a machine that's kept is as it was, and can still be carried on with" {
-  tab = new_game(pace: "Late for work")
-  play(tab, "eaa")
-  is_lost = each(false, true)
-  if is_lost { wait(8s) } else { tab.press("p") }
+  showing = each(Showing.paused, Showing.lost)
+  tab = four_devices(showing)
   tab.click(each("Start over", "Change room or pace"))
   expect tab.is_visible("All 4 of its steps will be lost.")
   wait(1m)
   tab.click("Keep it")
-  tab.click(if is_lost { "Back up and carry on" } else { "Carry on" })
+  tab.click(if showing == :lost { "Back up and carry on" } else { "Carry on" })
   play(tab, "b")
   expect devices_built(tab) == 5
+}
+
+test "the browser asks before a reload loses a machine, on whichever screen it's shown" {
+  tab = four_devices(each(Showing.all))
+  tab.reload()
+  expect tab.browser_messages() == ["Leave site?"]
+}
+
+test "nothing is asked when there's nothing of the player's to lose" {
+  tab = open_tab(each("/", "/?machine=houseboat-ea"))
+  tab.reload()
+  expect tab.browser_messages().is_empty()
+
+  player = new_game()
+  player.press("p")
+  player.click("Start over")
+  play(player, "a")
+  player.press("p")
+  player.click("Change room or pace")
+  player.click("Take it apart")
+  player.reload()
+  expect player.browser_messages().is_empty()
 }
