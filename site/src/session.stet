@@ -1,4 +1,5 @@
 // What the page is doing, and the things that a player can do to it.
+import router
 import storage
 import widgets/dialog
 import widgets/toasts
@@ -151,6 +152,12 @@ fn may_clear_room() -> Bool {
     decline: "Keep it",
     is_destructive: true,
   )
+}
+
+task guard_machine {
+  run while @has_built_something
+
+  await router.ask_before_leaving("Leave, and lose this machine?")
 }
 
 pub fn toggle_pause() {
