@@ -46,6 +46,19 @@ test "a double press, or a key that's held down, bolts on one part" {
   expect tab.count(css(".machine .part")) == 3
 }
 
+test "a double press bolts on one part when it comes after a think, too" {
+  tab = new_game()
+  play(tab, "a")
+  wait(5s)
+  is_by_key = each(false, true)
+  for _ in 0..2 {
+    if is_by_key { tab.press("space") } else { tab.click("Bolt it on") }
+    wait(200ms)
+  }
+
+  expect tab.count(css(".machine .part")) == 3
+}
+
 test "the arrows steer the reel and stop it flicking" {
   tab = new_game()
   tab.press("left")
