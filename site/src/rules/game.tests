@@ -148,3 +148,24 @@ test "at any step and any frame rate, each offer is lit in turn and for a whole 
     }
   }
 }
+
+type ThinkingMs = u16 where it <= 6500
+
+test "however long a choice took, no press counts for 0.4 seconds after it, and one does by 0.8" (
+  pace: Pace,
+  thinking_ms: ThinkingMs,
+  frame_ms: FrameMs,
+) {
+  var game = at_step_two(pace)
+  game.tick(thinking_ms)
+  game.hold_at(0)
+  expect game.press()
+
+  var ms = 0
+  while not game.press() and ms <= 800 {
+    game.tick(frame_ms)
+    ms += frame_ms
+  }
+
+  expect 400 <= ms <= 800
+}
