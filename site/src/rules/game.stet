@@ -18,6 +18,10 @@ const last_run_ms = 2400
 // A device does its trick at once, and then its action crawls to the edge for these last ticks.
 const crawl_ticks = 200
 
+// The action takes at least this long to reach a part that's just been bolted on, however near it
+// was. Nothing is on offer meanwhile, so a double press can't bolt on a part that nobody has seen.
+const shortest_handover_ms = 400
+
 pub type Game {
   pub readonly run: Run,
   pub readonly pace: Pace,
@@ -26,6 +30,8 @@ pub type Game {
   pub readonly helps: Int = 0,
   // How long the last part has been running.
   waited_ms: Int = 0,
+  // How long the action has been on its way to the part that was bolted on last.
+  handover_ms: Int = 0,
 }
   claim @helps >= 0
   // The alarm has rung, and at most one part is waiting to fire.
@@ -107,8 +113,15 @@ pub fn Game.tick(edit self, ms: u16) {
   claim @run.machine == old @run.machine and @run.playhead >= old @run.playhead
   claim @helps == old @helps
 
-  // The action always gets on toward a part that has just been bolted on.
-  claim if old @is_handing_over() and ms > 0 { @run.playhead > old @run.playhead }
+  // The action can't reach a new part for 0.4 seconds, and after that it always gets on toward it.
+  claim if old @is_handing_over() {
+    @handover_ms == old @handover_ms + ms
+      and if @handover_ms < 400 {
+        @is_handing_over()
+      } else {
+        ms == 0 or @run.playhead > old @run.playhead
+      }
+  }
 
   // The alarm waits for a choice, and so does any part on a Sunday. Otherwise all of the time
   // counts.
@@ -122,7 +135,9 @@ pub fn Game.tick(edit self, ms: u16) {
 
   start = @run.last_tick() - ticks_per_step
   if @is_handing_over() {
-    @run.play_to(min(@run.playhead + 3 * Int(ms) / 2, start + 1))
+    @handover_ms += ms
+    furthest = if @handover_ms < shortest_handover_ms { start - 1 } else { start + 1 }
+    @run.play_to(min(@run.playhead + 3 * Int(ms) / 2, furthest))
     return
   }
 
@@ -139,10 +154,11 @@ pub fn Game.press(edit self) -> Bool {
   claim result == (old @lit() is not none) and @run.playhead == old @run.playhead
   claim if old @lit() is some(part) { @run.machine.parts == old @run.machine.parts + [part] }
   claim if result { @helps == old @helps } else { identical(self, old self) }
+  claim if result { @is_handing_over() and @handover_ms == 0 }
 
   part = @lit() else return false
   if not @run.bolt(part) { return false }
-  (@reel, @waited_ms) = (Reel(), 0)
+  (@reel, @waited_ms, @handover_ms) = (Reel(), 0, 0)
   true
 }
 
