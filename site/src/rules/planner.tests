@@ -1,3 +1,4 @@
+import random
 import ./rooms { Room }
 
 fn plan_for(room: Room) -> Machine { finish(Machine(room)) else panic("no plan") }
@@ -40,4 +41,34 @@ test "a machine that can still be finished is rescued where it is" {
   var machine = plan_for(:cottage)
   machine.cut_back(37)
   expect rescue(machine).map(found => found.0) == 37
+}
+
+// Builds at random, and takes no notice of the planner, until a machine arrives at the egg.
+fn stumbled_on_egg(room: Room, seed: u64) -> Machine {
+  var dice = random.new(seed), machine = Machine(room)
+  while not machine.is_at_egg() {
+    offers = machine.offers()
+    if offers.is_empty() {
+      machine.cut_back(1 + dice.below(machine.parts.size))
+    } else {
+      machine = machine.with_part(offers[dice.below(offers.size)])
+    }
+  }
+
+  machine
+}
+
+// Wins are too rare to stumble on, but these are the grounds on which one would be ruled out.
+test "at any step, a way that leads to the egg isn't thought walled off, cramped or too long" (
+  room: Room,
+  seed: u64,
+) {
+  set_time_limit(120s)
+  var machine = stumbled_on_egg(room, seed)
+  for steps_taken in 1..machine.parts.size {
+    machine.cut_back(machine.parts.size - 1)
+    found = survey(machine) else panic("the egg is thought to be walled off")
+    expect found.reachable_squares >= steps_taken
+    expect found.distance_to_egg <= longest_reach * steps_taken
+  }
 }
