@@ -6,7 +6,7 @@ An alarm clock rings, and that's step 1. Each device takes one action (a roll, p
 
 | To | Press |
 |-|-|
-| Bolt on the offer that's lit | Space, the big button, or its card. On a touch screen, the first tap on a card only lights it |
+| Bolt on the offer that's lit | Space, the big button, or its card. On a touch screen, a tap on any other card lights it and brings it to the middle |
 | Steer the reel, and stop it flicking | ← and → |
 | Unbolt the last device | Backspace |
 | Ask the hen for the next five steps | H |
@@ -21,15 +21,22 @@ It's written in Stet, whose pages are experimental, and it has only been tried i
     stet prove
     stet release        # writes the site to site/dist
 
+## Questions for the owner
+
+- **Should it count as a help to ask the hen, and then refuse to back up?** Today it doesn't, though she says which step she can win from, and a player who does it can still earn a ★. The title screen suggests that any asking loses the star. Counting it would charge a player for a route that they never saw.
+- **Should a machine be saved?** Today only records are. The browser asks before a reload or a closed tab loses one, but a phone may drop a tab without asking, and a winning machine lasts only if its link was copied. Saving one would mean deciding what two tabs share.
+- **Should Space press the button that has the focus?** Today it bolts whenever a game is running, even after Tab has gone to Unbolt or Mute, and it's Enter that presses those. Otherwise Space would stop bolting after a click on one of them.
+
 ## Where the brief was silent
 
 - The alarm and the mallet are devices, and both count toward the forty. There's a mallet for each action, so the egg can be reached by any of them, from any side.
-- A device counts as a step when the action reaches it, which is a moment after it's bolted on. One that's unbolted stops counting, and goes back into stock.
+- A device counts as a step when the action reaches it, which is at least 0.4 seconds after it's bolted on. Presses do nothing until then, and the clock waits. One that's unbolted stops counting, and goes back into stock.
 - The "floor" is a room seen from the side, with 14 by 8 squares. A device fits only if the square that it sends its action to is free too, or is the egg's.
 - An offer that would lose the game is still offered, with a flag. An offer with no flag can also turn out to lose, but from the choice of step 35 on, every one is flagged as good or bad.
 - The alarm rings until the first choice is made, at any pace.
 - Unbolting, taking the hen's advice and carrying on after a loss each count as one help. Pausing is free.
-- The hen's search isn't exhaustive, so she may send you back further than you needed to go.
+- The hen sends you back to the latest step that she knows a route from. Her search isn't exhaustive, so there may have been one from a later step.
+- Once a device has been bolted on, the page asks before it takes the machine apart for a new game, and the browser asks before it leaves the page.
 
 ## The rules, and how they're checked
 
@@ -38,7 +45,7 @@ These are proved for every machine, including one that's read from a link, and f
 - **Every device takes exactly the action that the one before it makes,** and covers the square where that arrives. Nothing follows the crack, and no machine has more than forty devices.
 - **Every offer is in stock and fits.** It covers no square of another device or the furniture, and stays inside the room. Unless it's a mallet, it keeps off the egg, and sends its action to a square that's free or is the egg's.
 - **Nothing is held back.** Until there are forty, any device that takes the action, is in stock, fits and doesn't double back is offered, and so is the mallet once the egg is reached. They stay on offer for as long as the last device runs.
-- **A press bolts on the offer that's lit, and nothing else.** That's the one in the slot that's pointed at, or else in the middle of the reel.
+- **A press bolts on the offer that's lit, and nothing else.** That's the one in the slot that's pointed at, or else in the middle of the reel. Nothing more is offered for 0.4 seconds, so a double press bolts on one device.
 - **The step count is the number of devices that have fired,** and the list that the story and the step numbers are drawn from is those devices, in order.
 - **A replay keeps their order.** It's of the machine that it was given, it never runs backward, and no device starts until every earlier one has finished. A frame of up to a second passes over no step. It's over within 46 seconds of play, and not before every device has finished.
 - **A finished run is a win just when the egg cracked on step 40.** Each of the four ways to lose is told from the others too.
@@ -46,26 +53,28 @@ These are proved for every machine, including one that's read from a link, and f
 - **A record is true.** Only a win sets one, under its own room and pace and with the helps that the game counted, and a record never gets worse.
 - **"On time!" always has a way to win,** and "Too soon" is on just those offers that crack the egg early or lead straight to that. From the choice of step 35 on, every offer has a flag.
 
-That the hen's route continues your machine and ends in breakfast is checked on every search. Given that, it's proved that her tracks are the route's next steps, and that she never sends back a player who has kept to it.
+That the hen's route continues your machine and ends in breakfast is checked on every search. Given that, it's proved that her tracks are the route's next steps, and that she takes off no device that was on her last route, or that her search finds a route from.
 
 The proofs stop here:
 
-- They say nothing about a call that panics, and take it that `Part.target`, `Part.with_inlet`, `Run.progress` and `Machine.with_part` return where a claim calls them.
+- They say nothing about a call that panics, and take it that `Part.target`, `Part.with_inlet`, `Run.progress`, `Machine.with_part` and `planner.finish` return where a claim calls them.
 - They take the catalog and the rooms as they're written, and share with the code which squares a part covers and where it sends its action (parts.stet), which is only tested.
 - They don't reach session.stet or the views, which pass the rules their time and the player's moves, and draw the answers.
 
 These are only tested:
 
 - No offer is listed twice or doubles back. That's compared with a slow model, on generated machines.
-- "Dead end" is never on an offer that could win. That's compared with a search that rules nothing out, over the last seven steps of generated machines and of some that win with nothing to spare. Earlier steps are tried only along a few winning machines.
+- "Dead end" is never on an offer that could win. That's compared with a search that rules nothing out, over the last seven steps of generated machines and of some that win with nothing to spare. At earlier steps it's tried along a few winning machines, and its measures of space and distance are checked against machines that reached the egg at random.
 - Each room can be won, and following the hen wins it.
 - How long each pace allows, and that the reel flicks and lights every offer before time runs out.
 - The page counts each kind of help, takes no moves during a pause, and saves its records, even from two tabs.
+- No one click loses a machine, and the browser asks before a reload does.
+- Tab reaches every tooltip.
 - The camera keeps the running device in view.
-- A link gives back the machine that it was made from.
-- What the page draws and says: the counts, the stock, the lit card and its ghost, the flags, the hen's tracks, the order of the replay, each of the five endings, the records, and the layout at four sizes of screen.
+- A link gives back the machine that it was made from, and is shown in full if the browser won't copy it.
+- What the page draws and says: the counts, the stock, the lit card and its ghost, the flags, the hen's tracks, the order of the replay, each of the five endings, the records, and the layout, on screens from 320 pixels wide.
 
-The drawings were checked by eye. Nobody has listened to the sounds, and the message for a browser that refuses to copy a link is untested.
+The drawings were checked by eye. Nobody has listened to the sounds.
 
 ## The code
 

@@ -176,7 +176,7 @@ pub fn point_at(slot: Int?) {
   if @is_choosing or slot is none { @game.point_at(slot) }
 }
 
-// A finger can't hover, so the first tap on a card lights it and the second bolts it.
+// A finger can't hover, so a tap on a card that isn't lit only lights it.
 pub fn pick(slot: Int) {
   if slot == @game.reel.lit_slot() { bolt() } else if @is_choosing { @game.hold_at(slot) }
 }
