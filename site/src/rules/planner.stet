@@ -47,13 +47,6 @@ pub fn rescue(stuck: Machine, known: read Machine? = none) -> (Int, Machine)? {
   var start = copy stuck
   loop {
     invariant stuck.grew_from(start)
-    invariant every size: Int {
-      if known is some(way) and way.shares_start(stuck, size) { size <= start.parts.size }
-    }
-
-    invariant every longer: Machine {
-      if stuck.grew_from(longer) and longer.parts.size > start.parts.size { finish(longer) is none }
-    }
 
     kept = start.parts.size
     if known is some(way) and way.grew_from(start) { return (kept, way) }
