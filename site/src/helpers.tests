@@ -27,6 +27,25 @@ pub fn lit_offer(tab: BrowserTab) -> Text? {
   tab.attribute(css(".offer[aria-current=true]"), "aria-label")
 }
 
+// Steers the reel to the card whose description begins with these words.
+pub fn light(tab: BrowserTab, words: Str) {
+  for _ in offers(tab) {
+    tab.press("right")
+    if (lit_offer(tab) else "").starts_with(words) { return }
+  }
+
+  panic("no card says {words}")
+}
+
+pub fn time_left(tab: BrowserTab) -> Text? { tab.attribute(css("meter"), "value") }
+
+// Waits for the mallet to fall, and skips the replay.
+pub fn expect_win(tab: BrowserTab, help: Str) {
+  wait(3s)
+  tab.click("Skip")
+  expect tab.texts(css(".explanation")) == ["The egg cracked on exactly the fortieth step, {help}."]
+}
+
 pub fn offers(tab: BrowserTab) -> List<Text> { tab.texts(css(".offer strong")) }
 
 pub fn headline(tab: BrowserTab) -> Text { tab.texts(css(".dock h2")).join("") }
@@ -48,6 +67,9 @@ pub fn expect_nothing_spills(tab: BrowserTab) {
 
 // The letters for a whole machine in the cottage.
 pub const winning_letters = "aabfddaaabacadacccdegcbadeabcaaffejacea"
+
+// Another, for which the hen sees no way on after the first four letters.
+pub const unlikely_letters = "befcaecbaacbcaabdfddcgbbdbdfadgcacdfcda"
 
 // Three parrots and three trumpets in a row, and then an onion that drips on the egg's stand.
 pub const hasty_letters = "aaaaaaa"
