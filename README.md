@@ -23,7 +23,6 @@ It's written in Stet, whose pages are experimental, and it has only been tried i
 
 ## Questions for the owner
 
-- **Should it count as a help to ask the hen, and then refuse to back up?** Today it doesn't, though she says which step she can win from, and a player who does it can still earn a ★. The title screen suggests that any asking loses the star. Counting it would charge a player for a route that they never saw.
 - **Should a machine be saved?** Today only records are. The browser asks before a reload or a closed tab loses one, but a phone may drop a tab without asking, and a winning machine lasts only if its link was copied. Saving one would mean deciding what two tabs share.
 - **Should Space press the button that has the focus?** Today it bolts whenever a game is running, even after Tab has gone to Unbolt or Mute, and it's Enter that presses those. Otherwise Space would stop bolting after a click on one of them.
 
@@ -34,7 +33,8 @@ It's written in Stet, whose pages are experimental, and it has only been tried i
 - The "floor" is a room seen from the side, with 14 by 8 squares. A device fits only if the square that it sends its action to is free too, or is the egg's.
 - An offer that would lose the game is still offered, with a flag. An offer with no flag can also turn out to lose, but from the choice of step 35 on, every one is flagged as good or bad.
 - The alarm rings until the first choice is made, at any pace.
-- Unbolting, taking the hen's advice and carrying on after a loss each count as one help. Pausing is free.
+- Unbolting, an answer from the hen and carrying on after a loss each count as one help. Her answer counts whether you back up, decline or dismiss it, and declining changes nothing else. So a card that the mouse had lit stays lit until you point or steer again, and her last route is still the last one that she showed you.
+- Pausing is free.
 - The hen sends you back to the latest step that she knows a route from. Her search isn't exhaustive, so there may have been one from a later step.
 - Once a device has been bolted on, the page asks before it takes the machine apart for a new game, and the browser asks before it leaves the page.
 

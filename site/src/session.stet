@@ -172,8 +172,9 @@ pub fn steer(slots: Int) {
   if @is_choosing { @game.hold_at(@game.reel.lit_slot() + slots) }
 }
 
+// The hen's question takes the pointer off the reel, which mustn't put out the card that's lit.
 pub fn point_at(slot: Int?) {
-  if @is_choosing or slot is none { @game.point_at(slot) }
+  if @is_choosing or (slot is none and not ask_hen.running) { @game.point_at(slot) }
 }
 
 // A finger can't hover, so a tap on a card that isn't lit only lights it.
@@ -190,7 +191,11 @@ pub action ask_hen() {
 
   if @screen != :building or @is_paused or @game.offers().is_empty() { return }
   answer = advise(@machine, @advice)
-  if answer.kept == @machine.parts.size or await agrees_to_back_up(answer.kept) { follow(answer) }
+  if answer.kept == @machine.parts.size or await agrees_to_back_up(answer.kept) {
+    follow(answer)
+  } else {
+    @game.decline_advice()
+  }
 }
 
 fn agrees_to_back_up(step: Int) -> Bool {

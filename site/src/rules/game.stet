@@ -176,6 +176,13 @@ pub fn Game.point_at(edit self, slot: Int?) {
   if not @offers().is_empty() { @reel.point_at(slot) }
 }
 
+// Advice is a help even if it isn't taken.
+pub fn Game.decline_advice(edit self) {
+  claim @helps == old @helps + 1 and identical(self, Game { ..old self, helps: @helps })
+
+  @helps += 1
+}
+
 // Goes back to when the machine had `size` parts, which counts as a help.
 pub fn Game.back_up(edit self, size: Int) {
   require 1 <= size <= @run.machine.parts.size
