@@ -1,6 +1,6 @@
 // Unbolting, asking the hen and recovering a lost game.
 import test_tabs { css, wait }
-import ./helpers { hasty_letters, headline, lit_offer, new_game, play, step_count }
+import ./helpers { hasty_letters, headline, light, lit_offer, new_game, play, step_count }
 
 with test_tabs
 
@@ -123,4 +123,27 @@ test "each of the hen's tracks marks the squares where her pick for that step la
     play(tab, "a")
     expect tab.attribute(css(".step-number", text: "{i + 2}"), "transform") == mark
   }
+}
+
+// Her search finds no way from step 4 here, so she can keep it only by remembering her route.
+test "one wrong turn off the hen's route costs only that turn, whether she's asked or it stalls" {
+  set_time_limit(120s)
+  tab = new_game(room: "Bookshop")
+  play(tab, "heaacbiadbca")
+  tab.click("Ask the hen")
+  tab.click("Back up to step 5")
+  tab.click("Unbolt")
+  light(tab, "Embers, sends a spark up")
+  play(tab, "a")
+
+  // Declining doesn't make her forget it.
+  for _ in 0..each(0, 2) {
+    tab.click("Ask the hen")
+    expect tab.is_visible("She knows one from step 4.")
+    tab.click("Carry on regardless")
+  }
+
+  wait(20s)
+  tab.click("Back up and carry on")
+  expect step_count(tab) == "Step 4 of 40"
 }
