@@ -7,10 +7,12 @@ An alarm clock rings, and that's step 1. Each device takes one action (a roll, p
 | To | Press |
 |-|-|
 | Bolt on the offer that's lit | Space, the big button, or its card. On a touch screen, a tap on any other card lights it and brings it to the middle |
-| Steer the reel, and stop it flicking | ← and → |
+| Steer the reel, and stop it flicking | ← and →, which also put the focus back on "Bolt it on" |
 | Unbolt the last device | Backspace |
 | Ask the hen for the next five steps | H |
 | Pause | P |
+
+When Tab has put the focus on a button, Space presses that button and does nothing else. After a click or a tap, it bolts again. A key that's held down counts once, apart from the arrows, which go on steering.
 
 There are three rooms and three paces. On a Lazy Sunday the machine waits for you, and otherwise it stalls if you don't choose in time. The browser remembers the fewest helps that you've won with, for each room and pace.
 
@@ -24,7 +26,6 @@ It's written in Stet, whose pages are experimental, and it has only been tried i
 ## Questions for the owner
 
 - **Should a machine be saved?** Today only records are. The browser asks before a reload or a closed tab loses one, but a phone may drop a tab without asking, and a winning machine lasts only if its link was copied. Saving one would mean deciding what two tabs share.
-- **Should Space press the button that has the focus?** Today it bolts whenever a game is running, even after Tab has gone to Unbolt or Mute, and it's Enter that presses those. Otherwise Space would stop bolting after a click on one of them.
 
 ## Where the brief was silent
 

@@ -1,4 +1,5 @@
 // The keys that work while a machine is being built.
+import browser
 import widgets/shortcuts { Command }
 import ./session
 
@@ -15,19 +16,54 @@ pub const commands: List<Command<Order>> = [
 
 var listener = shortcuts.Listener()
 
+// Whether Tab has been used since the last click or tap.
+var is_tabbing = false
+
+// These listen on the window, since the page's own handlers don't hear what happens in a dialog.
+task watch_presses {
+  window.on_pointerdown(_ => @is_tabbing = false, capture: true)
+
+  // A key that's held would press its button again and again, and then the next to get the focus.
+  window.on_keydown(
+    event => if event.repeat and event.key is " " | "Enter" and has_focus("button") {
+      event.prevent_default()
+    },
+    capture: true,
+  )
+}
+
+fn has_focus(selector: Str) -> Bool { not Window.find("{selector}:focus", "").is_empty() }
+
+// When Tab comes in from the browser's own controls, the page hears only its release.
+pub fn note_tab(event: KeyEvent) {
+  is_tab = shortcuts.keys_of(event) is some("tab" | "shift+tab")
+  if is_tab and not has_focus("dialog *") { @is_tabbing = true }
+}
+
 pub fn press(event: KeyEvent) {
+  note_tab(event)
   if session.screen != :building { return }
 
-  // During a pause, Space is left for the button that has the focus.
-  live_commands = commands.filter(command => not session.is_paused or command.id == :pause)
+  live_commands = commands.filter(command => is_live(command.id))
   order = @listener.press(event, live_commands) else return
   if event.repeat and order is not :previous | :next { return }
   match order {
     :bolt => session.bolt()
-    :previous => session.steer(-1)
-    :next => session.steer(1)
+    :previous => steer(-1)
+    :next => steer(1)
     :unbolt => session.unbolt()
     :ask_hen => session.ask_hen()
     :pause => session.toggle_pause()
   }
+}
+
+// When Space isn't a command, it's left for the button that has the focus.
+fn is_live(order: Order) -> Bool {
+  if session.is_paused { return order == :pause }
+  order != :bolt or not (@is_tabbing and has_focus("button:not(#bolt)"))
+}
+
+fn steer(slots: Int) {
+  session.steer(slots)
+  Window.focus("bolt")
 }

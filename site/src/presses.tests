@@ -83,8 +83,8 @@ test "on any button that Tab has gone to, Space or Enter does just what one clic
   clicked.close()
 
   tab = at_step_four()
-  tab.press("tab")
-  tab_to(tab, button, key: if button == "Ask the hen" { "tab" } else { "shift+tab" })
+  tab_to(tab, "Ask the hen")
+  if button != "Ask the hen" { tab_to(tab, button, key: "shift+tab") }
   hold(tab, each("space", "enter"))
   expect (tab.screen(), lit_offer(tab)) == expected
 }
@@ -109,6 +109,30 @@ test "Space bolts when Tab has gone to something that isn't a button" {
   tab_to(tab, css(".bin[data-device=bellows]"))
   tab.press("space")
   expect devices(tab) == 5
+}
+
+test "Tab counts if the page hears only its press, or only its release" {
+  tab = at_step_four()
+  tab.key_down("tab")
+  if each(false, true) {
+    tab.click("Next offer")
+    tab.focus("Unbolt")
+    tab.key_up("tab")
+  }
+
+  tab.press("space")
+  expect devices(tab) == 3
+}
+
+test "Unbolt keeps the focus when there's nothing left to unbolt, so another Space doesn't bolt" {
+  tab = new_game()
+  play(tab, "a")
+  tab_to(tab, "Unbolt")
+  for _ in 0..2 {
+    tab.press("space")
+    wait(1s)
+    expect devices(tab) == 1 and tab.is_focused("Unbolt")
+  }
 }
 
 test "a pause doesn't change what Tab means" {

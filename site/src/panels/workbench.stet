@@ -35,6 +35,7 @@ pub view Workbench() {
     </div>
     <div class="controls">
       <button
+        id="bolt"
         class="primary bolt"
         aria-keyshortcuts="Space"
         aria-disabled={not session.can_choose}
@@ -44,7 +45,7 @@ pub view Workbench() {
         <Icon name={icons.wrench}/>
         "Bolt it on"
       </button>
-      <button disabled={not session.can_unbolt} on.click={session.unbolt()}>"Unbolt"</button>
+      <button aria-disabled={not session.can_unbolt} on.click={session.unbolt()}>"Unbolt"</button>
       <button aria-disabled={not session.can_choose} on.click={session.ask_hen()}>
         "Ask the hen"
       </button>
