@@ -1,6 +1,8 @@
 // What a pause hides, and what it leaves.
 import test_tabs { css, wait }
-import ./helpers { expect_win, lit_offer, new_game, play, step_count, time_left, unlikely_letters }
+import ./helpers {
+  expect_win, hasty_letters, lit_offer, new_game, play, step_count, time_left, unlikely_letters,
+}
 
 with test_tabs
 
@@ -29,4 +31,39 @@ test "a pause on Lazy Sunday hides nothing" {
     == count + tab.count(css(".curtain, .curtain *"))
   expect tab.count(css(".machine .part")) == 4 and tab.is_visible(css(".ghost-part"))
   expect tab.is_visible(css(".offer.advised")) and tab.count(css(".rack.wanted, .rack.next")) == 2
+}
+
+// This lists what may be there, so that it also catches whatever is drawn in future.
+test "at any moment of a timed game, a pause leaves only the bare room, the controls and the stock" {
+  set_time_limit(120s)
+  tab = new_game(pace: each("Weekday", "Late for work"))
+  play(tab, each("", "bef", hasty_letters))
+  moment = each("choosing", "advised", "handing over")
+  if moment == "advised" { tab.press("h") }
+  if tab.is_visible("Back up to step 6") { tab.click("Back up to step 6") }
+  if moment == "handing over" { tab.press("space") }
+  if each(false, true) { tab.press("p") } else { tab.click("Pause") }
+
+  expect tab.count(css(".stage > :not(defs, rect, .grid-lines, .furniture, .goal)")) == 0
+  expect tab.count(css(".goal")) == 1
+  expect tab.name_of(css(".stage")) == "The cottage, with its machine hidden"
+  expect tab.count(css(".dock :is(.now-running, .chooser) *"))
+    == tab.count(css(".time-left, .time-left *, .steer, .steer *, .reel"))
+  expect tab.count(css(".dock > *")) == 3
+  for action in ["roll", "pull", "puff", "drip", "spark", "ring"] {
+    expect tab.attribute(css(".rack.action-{action}"), "class") == "rack action-{action}"
+  }
+
+  expect tab.texts(css(".bin b")).size == 24 and step_count(tab).ends_with(" of 40")
+}
+
+test "the card under the mouse is still lit after a pause" {
+  tab = new_game()
+  play(tab, "a")
+  card = "Embers, sends a spark right, 3 left"
+  tab.point_at(card, 40.0, 40.0)
+  tab.press("p")
+  wait(5s)
+  tab.press("p")
+  expect lit_offer(tab) == card
 }
