@@ -35,7 +35,7 @@ It's written in Stet, whose pages are experimental, and it has only been tried i
 - An offer that would lose the game is still offered, with a flag. An offer with no flag can also turn out to lose, but from the choice of step 35 on, every one is flagged as good or bad.
 - The alarm rings until the first choice is made, at any pace.
 - Unbolting, an answer from the hen and carrying on after a loss each count as one help. Her answer counts whether you back up, decline or dismiss it, and declining changes nothing else. So a card that the mouse had lit stays lit until you point or steer again, and her last route is still the last one that she showed you.
-- Pausing is free.
+- Pausing is free. On a Weekday or Late for work it hides the devices, the ghost, the hen's tracks and the offers, from screen readers too. The step count and the stockroom stay, but no rack is picked out, since that would point to the offers.
 - The hen sends you back to the latest step that she knows a route from. Her search isn't exhaustive, so there may have been one from a later step.
 - Once a device has been bolted on, the page asks before it takes the machine apart for a new game, and the browser asks before it leaves the page.
 

@@ -21,10 +21,20 @@ live is_filming = session.screen == :replay and not session.is_motion_reduced
 live shot = if @is_filming { shot_of(session.replay) } else { wide_shot }
 
 view Page() {
-  <main class="page light screen-{session.screen.name}" on.keydown={keys.press(event)} on.keyup={keys.note_tab(event)}>
+  <main
+    class="page light screen-{session.screen.name}"
+    on.keydown={keys.press(event)}
+    on.keyup={keys.note_tab(event)}
+  >
     <Masthead/>
     <div class="theater">
-      <Stage run={session.shown} shot={@shot} ghost={@ghost} advised={session.advised}/>
+      <Stage
+        run={session.shown}
+        shot={@shot}
+        ghost={@ghost}
+        advised={session.advised}
+        is_hidden={session.is_hidden}
+      />
       if session.is_paused { <Curtain/> }
     </div>
     match session.screen {

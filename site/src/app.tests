@@ -121,15 +121,15 @@ test "steering, pointing and pausing don't put off a stall" {
 test "a pause stops the clock, the reel and the button" {
   tab = new_game()
   play(tab, "a")
-  tab.press("p")
   lit = lit_offer(tab)
   time_left = tab.attribute(css("meter"), "value")
+  tab.press("p")
   wait(60s)
   tab.press("right")
   tab.press_in("Bolt it on", "space")
+  tab.click("Carry on")
   expect lit_offer(tab) == lit and tab.attribute(css("meter"), "value") == time_left
   expect tab.count(css(".machine .part")) == 2
-  tab.click("Carry on")
   wait(2s)
   expect lit_offer(tab) != lit and headline(tab) == ""
 }

@@ -89,15 +89,21 @@ test "the hen's tracks aren't carried into a new game, where they'd be a free he
 }
 
 test "during a pause, nothing is unbolted, advised or steered" {
-  tab = new_game()
+  pace = each("Lazy Sunday", "Weekday")
+  tab = new_game(pace: pace)
   play(tab, "a")
-  tab.click("Pause")
   lit = lit_offer(tab)
+  tab.click("Pause")
   expect tab.is_disabled("Unbolt")
   tab.press_in("Ask the hen", "enter")
   card = "Embers, sends a spark right, 3 left"
-  tab.hover(card)
-  tab.click(card)
+  if pace == "Lazy Sunday" {
+    tab.hover(card)
+    tab.click(card)
+  } else {
+    tab.click("Carry on")
+  }
+
   expect lit_offer(tab) == lit and lit != card and tab.count(css(".hen-tracks")) == 0
   expect tab.count(css(".machine .part")) == 2
 }

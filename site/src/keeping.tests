@@ -4,8 +4,9 @@ import ./helpers { headline, new_game, play }
 
 with test_tabs
 
-// The title screen shows a machine too, but it isn't the player's.
+// The title screen shows a machine too, but it isn't the player's. A pause leaves only its beads.
 fn devices_built(tab: BrowserTab) -> Int {
+  if tab.count(css(".curtain")) > 0 { return tab.count(css(".beads [class*=action]")) }
   tab.count(css("main:not(.screen-title) .machine .part"))
 }
 

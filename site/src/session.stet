@@ -41,6 +41,9 @@ pub live is_choosing = @screen == :building and not @is_paused and not ask_hen.r
 pub live can_choose = @is_choosing and not @game.offers().is_empty()
 pub live can_unbolt = @is_choosing and @machine.parts.size > 1 and not @machine.serves_breakfast()
 
+// Against the clock, a pause is no time to study the machine or the offers.
+pub live is_hidden = @is_paused and @game.pace != :sunday
+
 // The parts that the hen would bolt on next.
 pub live advised: List<Part> = if @screen == :building and @advice is some(advice) {
   advice.ahead_of(@machine)

@@ -17,8 +17,8 @@ pub view Stockroom() {
     for action in handed_on {
       <div
         class="rack action-{action.name}"
-        class.wanted={action == @wanted}
-        class.next={action == @wanted_next}
+        class.wanted={action == @wanted and not session.is_hidden}
+        class.next={action == @wanted_next and not session.is_hidden}
       >
         <ActionChip action={action}/>
         <ul aria-label="Takes a {action.name}">

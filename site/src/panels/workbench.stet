@@ -8,7 +8,7 @@ import ../scene/layout { framing }
 import ../scene/mounted { Mounted }
 import ../session
 
-live offer_count = session.game.offers().size
+live offer_count = if session.is_hidden { 0 } else { session.game.offers().size }
 
 pub view Workbench() {
   <section class="dock workbench" aria-label="Workbench">
@@ -58,16 +58,18 @@ view NowRunning() {
   live part = session.machine.parts[@index]
 
   <figure class="now-running">
-    <svg class="drawing" viewBox={framing(@part.area())} aria-hidden="true">
-      <Mounted
-        part={@part}
-        before={session.machine.parts.get(@index - 1)}
-        progress={session.shown.progress(@index)}
-      />
-    </svg>
-    <figcaption role="status">
-      "{@part.device.label} " <ActionChip action={@part.device.makes}/>
-    </figcaption>
+    if not session.is_hidden {
+      <svg class="drawing" viewBox={framing(@part.area())} aria-hidden="true">
+        <Mounted
+          part={@part}
+          before={session.machine.parts.get(@index - 1)}
+          progress={session.shown.progress(@index)}
+        />
+      </svg>
+      <figcaption role="status">
+        "{@part.device.label} " <ActionChip action={@part.device.makes}/>
+      </figcaption>
+    }
   </figure>
 }
 

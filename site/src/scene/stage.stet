@@ -9,18 +9,29 @@ import ./ghost { Ghost, HenTracks }
 import ./layout { shift_to }
 import ./mounted { Mounted, Plate }
 
-pub view Stage(run: Run, shot: Shot, ghost: Part? = none, advised: List<Part> = []) {
+pub view Stage(
+  run: Run,
+  shot: Shot,
+  ghost: Part? = none,
+  advised: List<Part> = [],
+  is_hidden: Bool = false,
+) {
   live machine = run.machine
   live room = @machine.room
+  live contents = if is_hidden {
+    "its machine hidden"
+  } else {
+    "a machine of {@machine.parts.size.with_noun("device", "devices")}"
+  }
 
   <svg
     class="stage drawing room-{@room.name}"
     viewBox={shot.view_box()}
     role="img"
-    aria-label="The {@room.name}, with a machine of {@machine.parts.size.with_noun("device", "devices")}"
+    aria-label="The {@room.name}, with {@contents}"
   >
     <Backdrop room={@room} steps={run.steps()} is_awake={run.outcome() == :breakfast}/>
-    if not @machine.last().device.cracks_egg() {
+    if is_hidden or not @machine.last().device.cracks_egg() {
       <g class="goal">
         <Plate area={@room.egg_stand()}/>
         <g transform={shift_to(@room.egg_corner())}>
@@ -29,16 +40,18 @@ pub view Stage(run: Run, shot: Shot, ghost: Part? = none, advised: List<Part> = 
         </g>
       </g>
     }
-    <g class="machine">
-      for i, part in @machine.parts key i {
-        <Mounted part={part} before={@machine.parts.get(i - 1)} progress={run.progress(i)}/>
+    if not is_hidden {
+      <g class="machine">
+        for i, part in @machine.parts key i {
+          <Mounted part={part} before={@machine.parts.get(i - 1)} progress={run.progress(i)}/>
+        }
+      </g>
+      for i, part in run.fired() key i { <StepNumber part={part} number={i + 1}/> }
+      for i, part in advised key i {
+        <HenTracks part={part} step={@machine.parts.size + 1 + i}/>
       }
-    </g>
-    for i, part in run.fired() key i { <StepNumber part={part} number={i + 1}/> }
-    for i, part in advised key i {
-      <HenTracks part={part} step={@machine.parts.size + 1 + i}/>
+      if ghost is some(part) { <Ghost part={part} before={@machine.last()}/> }
     }
-    if ghost is some(part) { <Ghost part={part} before={@machine.last()}/> }
   </svg>
 }
 
