@@ -33,6 +33,7 @@ It's written in Stet, whose pages are experimental, and it has only been tried i
 - A device counts as a step when the action reaches it, which is at least 0.4 seconds after it's bolted on. Presses do nothing until then, and the clock waits. One that's unbolted stops counting, and goes back into stock.
 - The "floor" is a room seen from the side, with 14 by 8 squares. A device fits only if the square that it sends its action to is free too, or is the egg's.
 - An offer that would lose the game is still offered, with a flag. An offer with no flag can also turn out to lose, but from the choice of step 35 on, every one is flagged as good or bad.
+- Under the reel is a mark for each offer, which is only to look at. It has the picture from its card's flag, or from "Hen's pick", which takes a flag's place. The lit offer's mark is square and outlined.
 - The alarm rings until the first choice is made, at any pace.
 - Unbolting, an answer from the hen and carrying on after a loss each count as one help. Her answer counts whether you back up, decline or dismiss it, and declining changes nothing else. So a card that the mouse had lit stays lit until you point or steer again, and her last route is still the last one that she showed you.
 - Pausing is free. On a Weekday or Late for work it hides the devices, the ghost, the hen's tracks and the offers, from screen readers too. The step count and the stockroom stay, but no rack is picked out, since that would point to the offers.

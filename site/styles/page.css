@@ -2,7 +2,7 @@
 body { background: var(--cocoa) }
 
 .page {
-  --dock-height: 11.25rem;
+  --dock-height: 12.5rem;
   display: grid;
   grid-template:
     "masthead masthead" auto

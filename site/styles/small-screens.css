@@ -1,6 +1,6 @@
 /* On a short laptop screen, the side panel takes the full height. */
 @media (width >= 76rem) and (height < 46rem) {
-  .page { --dock-height: 9.8rem; grid-template-areas: "masthead masthead" "theater aside" "dock aside" }
+  .page { --dock-height: 11.3rem; grid-template-areas: "masthead masthead" "theater aside" "dock aside" }
   .workbench { grid-template-columns: 8.5rem minmax(0, 1fr) 11.5rem }
   .setup { grid-template-columns: minmax(0, 1fr) 14rem }
 }
@@ -27,7 +27,7 @@
   .dock { padding: 0.6rem }
   .dock h2 { font-size: 1.5rem }
 
-  .workbench { grid-template: "chooser chooser" 9.8rem "running controls" 7rem / 7.5rem minmax(0, 1fr); gap: 0.6rem }
+  .workbench { grid-template: "chooser chooser" 10.8rem "running controls" 7rem / 7.5rem minmax(0, 1fr); gap: 0.6rem }
   .chooser { grid-area: chooser }
   .now-running { grid-area: running }
   .now-running figcaption { flex-wrap: wrap; gap: 0 0.4em; font-size: 0.75rem }
@@ -65,7 +65,7 @@
   .dock { overflow-y: auto; padding: 0.5rem }
   .dock h2 { font-size: 1.4rem }
 
-  .workbench { grid-template: minmax(0, 3fr) minmax(0, 2fr) / minmax(0, 1fr); gap: 0.5rem }
+  .workbench { grid-template: minmax(0, 2fr) minmax(0, 1fr) / minmax(0, 1fr); gap: 0.5rem }
   .now-running { display: none }
 
   .verdict { flex-direction: column; justify-content: center; text-align: center }

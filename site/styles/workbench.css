@@ -5,7 +5,7 @@
 .now-running > svg { width: 100%; height: 100% }
 .now-running figcaption { display: flex; justify-content: center; gap: 0.4em; font-size: 0.85rem; font-weight: 600; color: inherit; white-space: nowrap }
 
-.chooser { display: grid; grid-template: 1rem minmax(0, 1fr) / auto minmax(0, 1fr) auto; gap: 0.25rem 0.3rem }
+.chooser { display: grid; grid-template: 1rem minmax(0, 1fr) 1.25rem / auto minmax(0, 1fr) auto; gap: 0.25rem 0.3rem }
 .steer { height: 100%; width: 2rem; padding: 0 }
 
 .time-left { grid-column: 1 / -1; display: grid; align-items: center; text-align: center; font-size: 0.8rem; line-height: 1 }
@@ -41,11 +41,22 @@
 .offer .details { display: flex; align-items: center; justify-content: space-between }
 .offer small { font-size: 0.72rem }
 
-.flag { position: absolute; inset: auto 0 0; padding: 0.2rem; border-radius: 0 0 7px 7px; background: #a3291a; color: white; font-size: 0.72rem; font-weight: 700 }
+.flag { position: absolute; inset: auto 0 0; padding: 0.2rem; border-radius: 0 0 7px 7px; font-size: 0.72rem; font-weight: 700 }
+.flag svg { width: 1.1em; height: 1.1em; margin-inline-end: 0.2em; stroke-width: 3 }
 .offer:has(.flag) .details { visibility: hidden }
-.outlook-on_time .flag { background: #24702c }
-.advised .flag { background: var(--yolk); color: var(--ink) }
 :is(.outlook-dead_end, .outlook-too_soon) > svg { opacity: 0.45 }
+
+.marks { grid-column: 1 / -1; display: flex; justify-content: center; align-items: center; gap: 4px; margin: 0; padding: 0; list-style: none }
+.mark { position: relative; flex: 0 1 1.15rem; display: grid; place-items: center; min-width: 0; height: 1.15rem; margin: 0; border-radius: 50% }
+.mark svg { width: 75%; height: 75%; stroke-width: 3 }
+.mark[aria-current="true"] { border-radius: 4px; outline: 2px solid var(--ink); outline-offset: 1px }
+
+/* A flag has the same colors on a card and on its mark. */
+.flag-none { background: white; box-shadow: inset 0 0 0 1.5px #b99a6b }
+.flag-none[aria-current="true"] { background: var(--ink); box-shadow: none }
+.flag-dead_end, .flag-too_soon { background: #a3291a; color: white }
+.flag-on_time { background: #24702c; color: white }
+.flag-hens_pick { background: var(--yolk); color: var(--ink) }
 
 .controls { display: grid; grid-template: minmax(0, 1fr) auto / auto auto; gap: 0.4rem }
 .controls button:not(.bolt) { padding-inline: 0.5rem }

@@ -8,7 +8,33 @@ import ../scene/layout { framing }
 import ../scene/mounted { Mounted }
 import ../session
 
-live offer_count = if session.is_hidden { 0 } else { session.game.offers().size }
+table Flag  | words: Str   | icon: icons.Drawing {
+  on_time   | "On time!"   | icons.check
+  too_soon  | "Too soon"   | icons.fast_forward
+  dead_end  | "Dead end"   | icons.x
+  hens_pick | "Hen's pick" | icons.bird
+}
+
+// An offer's card and its mark are both drawn from one of these.
+data Offer { key part: Part, prospect: Outlook, is_advised: Bool }
+
+table flag_for(prospect: Outlook, is_advised: Bool) -> Flag? {
+  _         | true  => :hens_pick
+  :open     | false => none
+  :on_time  | false => :on_time
+  :too_soon | false => :too_soon
+  :dead_end | false => :dead_end
+}
+
+fn Offer.flag(self) -> Flag? { flag_for(@prospect, @is_advised) }
+
+// This is apart from `offers` so that the outlooks aren't worked out again at every frame.
+live parts: List<Part> = if session.is_hidden { [] } else { session.game.offers() }
+live offers = @parts.map(part => Offer {
+  part,
+  prospect: outlook(session.machine, part),
+  is_advised: session.advised.first() == part,
+})
 
 pub view Workbench() {
   <section class="dock workbench" aria-label="Workbench">
@@ -32,6 +58,7 @@ pub view Workbench() {
       >
         <Icon name={icons.chevron_right}/>
       </button>
+      if not @offers.is_empty() { <Marks/> }
     </div>
     <div class="controls">
       <button
@@ -86,7 +113,7 @@ view TimeLeft() {
         optimum="100"
         value={percent}
       ></meter>
-    } else if @offer_count > 0 {
+    } else if not @offers.is_empty() {
       <p>"No hurry. This one runs until you choose."</p>
     }
   </div>
@@ -96,38 +123,58 @@ view Reel() {
   live reel = session.game.reel
 
   <div class="reel" role="group" aria-label="Offers" on.pointerleave={session.point_at(none)}>
-    for slot in @reel.slots(@offer_count) {
-      part = session.game.offer_in(slot) else continue
-      <Card slot={slot} part={part} offset={slot - @reel.middle} is_lit={slot == @reel.lit_slot()}/>
+    for slot in @reel.slots(@offers.size) {
+      part = session.game.offer_in(slot)
+      offer = @offers.first_where(other => other.part == part) else continue
+      <Card slot={slot} offer={offer} offset={slot - @reel.middle} is_lit={slot == @reel.lit_slot()}/>
     }
   </div>
 }
 
-view Card(slot: Int, part: Part, offset: Int, is_lit: Bool) {
-  live device = part.device
+view Card(slot: Int, offer: Offer, offset: Int, is_lit: Bool) {
+  live part = offer.part
+  live device = @part.device
   live left = session.machine.stock_left(@device)
-  live prospect = outlook(session.machine, part)
-  live is_advised = session.advised.first() == part
-  live note = if @is_advised { some("Hen's pick") } else { flag(@prospect) }
 
   <button
-    class="plain offer outlook-{@prospect.name}"
-    class.advised={@is_advised}
+    class="plain offer outlook-{offer.prospect.name}"
+    class.advised={offer.is_advised}
     style.--offset="{offset}"
     tabindex="-1"
     aria-current={is_lit}
-    aria-label="{description(part, @left)}{@note.map(words => ". {words}") else ""}"
+    aria-label={with_flag(description(@part, @left), offer)}
     on.pointermove={if not event.touch { session.point_at(slot) }}
     on.click={session.pick(slot)}
   >
-    <svg class="drawing" viewBox={framing(part.area(), arrow: part.exit())} aria-hidden="true">
-      <Mounted part={part}/>
-      if not @device.cracks_egg() { <ExitArrow part={part}/> }
+    <svg class="drawing" viewBox={framing(@part.area(), arrow: @part.exit())} aria-hidden="true">
+      <Mounted part={@part}/>
+      if not @device.cracks_egg() { <ExitArrow part={@part}/> }
     </svg>
-    if @note is some(words) { <span class="flag">{words}</span> }
+    if offer.flag() is some(flag) {
+      <span class="flag flag-{flag.name}"><Icon name={flag.icon}/>{flag.words}</span>
+    }
     <strong>{@device.label}</strong>
     <span class="details"><ActionChip action={@device.makes}/><small>"{@left} left"</small></span>
   </button>
+}
+
+// The reel may not have room for every card, so this has a mark for each.
+view Marks() {
+  live lit = session.game.lit()
+
+  <ol class="marks" aria-label="Flags">
+    for offer in @offers {
+      <li class="mark flag-{offer.flag()?.name else "none"}" aria-current={offer.part == @lit}>
+        if offer.flag() is some(flag) { <Icon name={flag.icon}/> }
+        <span class="sr-only">{with_flag(offer.part.device.label, offer)}</span>
+      </li>
+    }
+  </ol>
+}
+
+fn with_flag(words: Str, offer: Offer) -> Text {
+  flag = offer.flag() else return words
+  "{words}. {flag.words}"
 }
 
 fn description(part: Part, left: Int) -> Text {
@@ -135,11 +182,4 @@ fn description(part: Part, left: Int) -> Text {
   if device.cracks_egg() { return "{device.label}, cracks the egg" }
   way = if part.is_turned and device.shape.width > 1 { "{part.facing.name} and " } else { "" }
   "{device.label}, sends a {device.makes.name} {way}{part.exit().name}, {left} left"
-}
-
-table flag(prospect: Outlook) -> Str? {
-  :open     => none
-  :on_time  => "On time!"
-  :too_soon => "Too soon"
-  :dead_end => "Dead end"
 }
