@@ -37,6 +37,8 @@ test "on a phone, the marks show that there's a winning card at step 38" {
   light(tab, "Bucket, sends a pull left, 3 left")
   wait(300ms)
   expect tab.texts(css(".mark[aria-current=true]")) == ["Bucket. On time!"]
+  words = css(".offer[aria-current=true] :is(.flag, .action, small)")
+  expect tab.texts(words) == ["On time!", "pull", "3 left"] and are_apart(tab.bounding_boxes(words))
 }
 
 // Steers once round the reel from the first offer, and compares each card with the mark that's lit.
