@@ -4,6 +4,8 @@ import ./helpers { hasty_letters, light, new_game, offers, play, screen_sizes, u
 
 with test_tabs
 
+const sizes = screen_sizes + [(568, 320), (1280, 700), (1280, 800)]
+
 fn holds(outer: BoundingBox, inner: BoundingBox) -> Bool {
   outer.x <= inner.x
     and outer.y <= inner.y
@@ -111,7 +113,7 @@ test "thirteen marks are in view at every size, and big enough to read" {
   set_time_limit(120s)
   tab = new_game()
   play(tab, "bc")
-  for (width, height) in screen_sizes + [(568, 320), (1280, 700), (1280, 800)] {
+  for (width, height) in sizes {
     tab.resize(width, height)
     boxes = tab.bounding_boxes(css(".mark"))
     chooser = tab.bounding_box(css(".chooser"))
@@ -120,5 +122,30 @@ test "thirteen marks are in view at every size, and big enough to read" {
       expect holds(chooser, box) and holds(window_of(width, height), box)
       expect box.width >= 16.0 and box.height >= 16.0
     }
+  }
+}
+
+test "whatever its flag, and at every size, nothing on a card is covered or cut off" {
+  set_time_limit(120s)
+  (letters, keys, flag) = each(
+    ("", "", ""),
+    ("", "h", "Hen's pick"),
+    ("d", "", "Dead end"),
+    (hasty_letters, "", "Too soon"),
+  )
+  tab = new_game(pace: "Lazy Sunday")
+  play(tab, letters)
+  for key in ["right", "left"] + keys.words().list() { tab.press(key) }
+  expect tab.texts(css(".offer[aria-current=true] .flag")).join("") == flag
+
+  pieces = css(".offer[aria-current=true] :is(.offer > svg, .flag, strong, .action, small)")
+  for (width, height) in sizes {
+    tab.resize(width, height)
+    (card, boxes) = (tab.bounding_box(css(".offer[aria-current=true]")), tab.bounding_boxes(pieces))
+    expect boxes.size == if flag == "" { 4 } else { 5 }
+    expect are_apart(boxes) and boxes.all(box => holds(card, box))
+    expect holds(tab.bounding_box(css(".reel")), card)
+    expect tab.bounding_box(css(".offer[aria-current=true] > svg")).height >= 40.0
+    expect tab.texts(css(".offer .details")).size == offers(tab).size
   }
 }
