@@ -41,9 +41,8 @@
 .offer .details { display: flex; align-items: center; justify-content: space-between }
 .offer small { font-size: 0.72rem }
 
-.flag { position: absolute; inset: auto 0 0; padding: 0.2rem; border-radius: 0 0 7px 7px; font-size: 0.72rem; font-weight: 700 }
+.flag { grid-row: 4; margin: 0.1rem -0.35rem -0.3rem; padding: 0.1rem; border-radius: 0 0 7px 7px; font-size: 0.72rem; font-weight: 700 }
 .flag svg { width: 1.1em; height: 1.1em; margin-inline-end: 0.2em; stroke-width: 3 }
-.offer:has(.flag) .details { visibility: hidden }
 :is(.outlook-dead_end, .outlook-too_soon) > svg { opacity: 0.45 }
 
 .marks { grid-column: 1 / -1; display: flex; justify-content: center; align-items: center; gap: 4px; margin: 0; padding: 0; list-style: none }
