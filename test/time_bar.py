@@ -6,8 +6,8 @@ import subprocess
 import zlib
 
 # Seven offers on a weekday allow 15.4 seconds, so 30% is left after 10.78.
-COLORS_BY_MS = {2000: "green", 13000: "red"}
-SIZES = [(390, 844)]
+COLORS_BY_MS = {0: "green", 2000: "green", 10700: "green", 10850: "red", 13000: "red", 14200: "red"}
+SIZES = [(320, 568), (844, 390), (1280, 800)]
 
 
 def take_pictures():
