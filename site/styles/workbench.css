@@ -10,6 +10,11 @@
 
 .time-left { grid-column: 1 / -1; display: grid; align-items: center; text-align: center; font-size: 0.8rem; line-height: 1 }
 .time-left meter { width: 100%; height: 0.7rem }
+.time-left meter::-webkit-meter-bar { top: 0; height: 0.7rem }
+.time-left meter::-webkit-meter-optimum-value { background: #2f8f3a }
+.time-left meter::-webkit-meter-suboptimum-value { background: #c8281a }
+.time-left meter::-moz-meter-bar { background: #2f8f3a }
+.time-left meter:-moz-meter-sub-optimum::-moz-meter-bar { background: #c8281a }
 
 .reel { position: relative; overflow: hidden; border-radius: 10px; background: #dcc59b; box-shadow: inset 0 2px 6px #33241f40 }
 

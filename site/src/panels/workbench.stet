@@ -105,11 +105,12 @@ view TimeLeft() {
 
   <div class="time-left">
     if @percent is some(percent) {
+      // The percentage is rounded up, so it's under 31 from the moment that 30% is left.
       <meter
         aria-label="Time left"
         min="0"
         max="100"
-        low="30"
+        low="31"
         optimum="100"
         value={percent}
       ></meter>
