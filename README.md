@@ -14,18 +14,19 @@ An alarm clock rings, and that's step 1. Each device takes one action (a roll, p
 
 When Tab has put the focus on a button, Space presses that button and does nothing else. After a click or a tap, it bolts again. A key that's held down counts once, apart from the arrows, which go on steering.
 
-There are three rooms and three paces. On a Lazy Sunday the machine waits for you, and otherwise it stalls if you don't choose in time. The browser remembers the fewest helps that you've won with, for each room and pace.
+There are three rooms and three paces. On a Lazy Sunday the machine waits for you, and otherwise it stalls if you don't choose in time. The time bar turns from green to red for the last 30%. The browser remembers the fewest helps that you've won with, for each room and pace.
 
 It's written in Stet, whose pages are experimental, and it has only been tried in Chromium.
 
     stet run --watch    # serves it at http://127.0.0.1:8080
     stet test           # needs Node 22.15 or later, and Chromium
+    stet test --scripts # also looks at pictures of the time bar, with Python 3
     stet prove
     stet release        # writes the site to site/dist
 
-## Questions for the owner
+## Limits
 
-- **Should a machine be saved?** Today only records are. The browser asks before a reload or a closed tab loses one, but a phone may drop a tab without asking, and a winning machine lasts only if its link was copied. Saving one would mean deciding what two tabs share.
+Machines aren't saved, only records. The browser asks before a reload or a closed tab loses one, but a phone may drop a tab without asking, and a winning machine lasts only if its link was copied.
 
 ## Where the brief was silent
 
@@ -52,10 +53,11 @@ These are proved for every machine, including one that's read from a link, and f
 - **A replay keeps their order.** It's of the machine that it was given, it never runs backward, and no device starts until every earlier one has finished. A frame of up to a second passes over no step. It's over within 46 seconds of play, and not before every device has finished.
 - **A finished run is a win just when the egg cracked on step 40.** Each of the four ways to lose is told from the others too.
 - **The clock is fair.** While the last device runs, all the time that the game is told of counts, and it ends just when that runs out. The alarm waits for a choice, and so does any device on a Sunday. Steering and pointing change nothing but the reel. No time is given back without a help or a new device, and no device comes off without a help.
+- **Backing up and declining the hen's advice each count as exactly one help,** and declining changes nothing else in the game. That the page does one or the other for each of her answers is only tested.
 - **A record is true.** Only a win sets one, under its own room and pace and with the helps that the game counted, and a record never gets worse.
 - **"On time!" always has a way to win,** and "Too soon" is on just those offers that crack the egg early or lead straight to that. From the choice of step 35 on, every offer has a flag.
 
-That the hen's route continues your machine and ends in breakfast is checked on every search. Given that, it's proved that her tracks are the route's next steps, and that she takes off no device that was on her last route, or that her search finds a route from.
+That the hen's route continues your machine and ends in breakfast is checked on every search. Given that, it's proved that her tracks are the route's next steps, and that she takes off no device that was on her last route, or that her search finds a route from. That the page hands her that route, when she's asked and after a loss, is only tested.
 
 The proofs stop here:
 
@@ -69,7 +71,11 @@ These are only tested:
 - "Dead end" is never on an offer that could win. That's compared with a search that rules nothing out, over the last seven steps of generated machines and of some that win with nothing to spare. At earlier steps it's tried along a few winning machines, and its measures of space and distance are checked against machines that reached the egg at random.
 - Each room can be won, and following the hen wins it.
 - How long each pace allows, and that the reel flicks and lights every offer before time runs out.
-- The page counts each kind of help, takes no moves during a pause, and saves its records, even from two tabs.
+- The page counts each kind of help once, so a win is "with no help" only if you never unbolted, had an answer from the hen or carried on after a loss. It saves its records, even from two tabs.
+- The page takes no moves during a pause, and hides what it should.
+- One press of Space or Enter does one thing, on each button of a game, whether Tab, a click or a tap went to it.
+- Each offer has exactly one mark, which agrees with its card. Nothing on a card covers anything else.
+- The time bar's height and color.
 - No one click loses a machine, and the browser asks before a reload does.
 - Tab reaches every tooltip.
 - The camera keeps the running device in view.
