@@ -30,6 +30,7 @@ fn Offer.flag(self) -> Flag? { flag_for(@prospect, @is_advised) }
 
 // This is apart from `offers` so that the outlooks aren't worked out again at every frame.
 live parts: List<Part> = if session.is_hidden { [] } else { session.game.offers() }
+
 live offers = @parts.map(part => Offer {
   part,
   prospect: outlook(session.machine, part),
@@ -127,7 +128,12 @@ view Reel() {
     for slot in @reel.slots(@offers.size) {
       part = session.game.offer_in(slot)
       offer = @offers.first_where(other => other.part == part) else continue
-      <Card slot={slot} offer={offer} offset={slot - @reel.middle} is_lit={slot == @reel.lit_slot()}/>
+      <Card
+        slot={slot}
+        offer={offer}
+        offset={slot - @reel.middle}
+        is_lit={slot == @reel.lit_slot()}
+      />
     }
   </div>
 }
