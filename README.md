@@ -14,7 +14,7 @@ An alarm clock rings, and that's step 1. Each device takes one action (a roll, p
 
 When Tab has put the focus on a button, Space presses that button and does nothing else. After a click or a tap, it bolts again. A key that's held down counts once, apart from the arrows, which go on steering.
 
-There are three rooms and three paces. On a Lazy Sunday the machine waits for you, and otherwise it stalls if you don't choose in time. The time bar turns from green to red for the last 30%. The browser remembers the fewest helps that you've won with, for each room and pace.
+There are three rooms, a hotel with 999 more, and three paces. On a Lazy Sunday the machine waits for you, and otherwise it stalls if you don't choose in time. The time bar turns from green to red for the last 30%. The browser remembers the fewest helps that you've won with, for each room and pace.
 
 It's written in Stet, whose pages are experimental, and it has only been tried in Chromium.
 
@@ -23,6 +23,22 @@ It's written in Stet, whose pages are experimental, and it has only been tried i
     stet test --scripts # also looks at pictures of the time bar, with Python 3
     stet prove
     stet release        # writes the site to site/dist
+
+## The hotel
+
+Each of its rooms, 1 to 999, has its own furniture on 8 to 16 squares besides the bed, its own place for the egg at least four columns right of the alarm, and three devices out of order, which take three different actions. At least a third have the egg on a shelf. No two have both their furniture and their egg on the same squares.
+
+- **Today's room** goes by your own calendar. 1 January 2027 is room 1, each day has the next, and 999 is followed by 1. Switching to Hotel picks it, and "Room number" takes any other. The number never changes by itself.
+- **The title screen** shows the room with only its alarm, and names what's out of order.
+- **Each number has its own record** at each pace.
+- **You earn a morning** by winning the room that was today's when you set off the alarm, at any pace and with any help. It counts once, for the date of that alarm. The title screen shows your unbroken run, if it ends today or yesterday.
+- **A link** with `?machine=hotel9-…` replays a machine in room 9. "Invite a friend" copies one with `?room=9`, which only chooses the room. If a link has both, only the machine counts.
+
+These must always hold:
+
+- Every room can be won, and following the hen from the alarm wins it.
+- A number is the same room in every browser, on every day and in every later version.
+- A device that's out of order is never offered, advised or replayed, and no flag counts on it.
 
 ## Limits
 
