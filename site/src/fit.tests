@@ -1,6 +1,6 @@
 // The page at the sizes of a phone, a tablet and a laptop.
 import test_tabs { BrowserTab, css, open_tab, wait }
-import ./helpers { expect_nothing_spills, hasty_letters, new_game, play }
+import ./helpers { expect_counts_in_full, expect_nothing_spills, hasty_letters, new_game, play }
 
 with test_tabs
 
@@ -42,4 +42,15 @@ test "nothing spills out of its box, on any screen" {
   tab.click("Skip")
   tab.click("Back up and carry on")
   expect_nothing_spills(tab)
+}
+
+test "the top bar's counts can be read in full, however the phone is held" {
+  set_time_limit(120s)
+  tab = new_game(pace: "Lazy Sunday")
+  play(tab, "a")
+  for (width, height) in [(320, 568), (480, 320), (568, 320), (667, 375), (844, 390), (1024, 640)] {
+    tab.resize(width, height)
+    expect tab.texts(css(".tally p")) == ["Step 2 of 40", "95 squares free"]
+    expect_counts_in_full(tab, width)
+  }
 }

@@ -30,7 +30,8 @@ body { background: var(--cocoa) }
 .masthead .tools button { background: #ffffff1a; border-color: transparent; color: inherit }
 .masthead .tools button:hover { background: #ffffff33 }
 
-.tally { flex: 1; display: flex; align-items: center; gap: 1rem; white-space: nowrap }
+.tally { flex: 1; display: flex; align-items: center; gap: 1rem }
+.tally p { white-space: nowrap }
 .tally b { display: inline-block; min-width: 2ch; text-align: center; font-size: 1.3rem; color: white }
 .beads { flex: 1; display: flex; align-items: center; gap: 2px }
 .beads i { flex: 1; height: 0.7rem; border-radius: 3px; background: var(--action, #ffffff24) }

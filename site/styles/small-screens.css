@@ -81,6 +81,18 @@
   .choice strong, .choice small { font-size: 0.72rem; line-height: 1.2 }
 }
 
+/* On a small one, the name takes two lines and the beads go under the counts. */
+@media (height < 34rem) and (orientation: landscape) and (width < 56rem) {
+  .masthead { gap: 0.7rem }
+  .masthead h1 { font-size: 0.9rem; line-height: 1.1 }
+  .masthead em { display: block }
+  .tally { flex-wrap: wrap; justify-content: space-between; gap: 0 0.3rem; font-size: 0.85rem; line-height: 1.2 }
+  .tally b { font-size: 1.1rem }
+  .beads { order: 1; flex-basis: 100% }
+  .beads i { height: 0.45rem }
+  .beads i:last-child { flex-basis: 0.6rem; height: 0.75rem }
+}
+
 @media (hover: none) {
   .instructions .shortcuts { display: none }
 }
