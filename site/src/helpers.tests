@@ -65,7 +65,8 @@ pub fn expect_nothing_spills(tab: BrowserTab) {
   }
 }
 
-// Each of the top bar's counts is on one line, inside the bar and the window, and clear of the rest.
+// Each of the top bar's counts is on one line, inside the bar and the window, and clear of the
+// rest.
 pub fn expect_counts_in_full(tab: BrowserTab, width: Int) {
   bar = tab.bounding_box(css(".masthead"))
   for box in tab.bounding_boxes(css(".tally p")) {
@@ -73,7 +74,8 @@ pub fn expect_counts_in_full(tab: BrowserTab, width: Int) {
     expect max(bar.y, 0.0) <= box.y and box.y + box.height <= bar.y + bar.height
     expect 0.0 <= box.x and box.x + box.width <= F64(width)
     expect tab.bounding_boxes(css(".masthead :is(h1, p, .beads, button)"))
-      .count(other => other.overlaps(box)) == 1
+        .count(other => other.overlaps(box))
+      == 1
   }
 
   expect not tab.overflows_horizontally(css("html, .masthead, .tally, .tally p, .beads"))

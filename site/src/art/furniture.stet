@@ -15,6 +15,15 @@ pub view Piece(kind: Furniture, steps: Int, is_awake: Bool) {
     :bookcase => <Bookcase/>
     :porthole => <Porthole daylight={@daylight}/>
     :mast => <Mast/>
+    :wardrobe => <Wardrobe/>
+    :armchair => <Armchair/>
+    :dresser => <Dresser/>
+    :lamp => <Lamp/>
+    :palm => <Palm/>
+    :luggage => <Luggage/>
+    :mirror => <Mirror/>
+    :chandelier => <Chandelier/>
+    :shelf => <Shelf/>
   }
 }
 
@@ -124,4 +133,82 @@ view Mast() {
     class="red"
     d="M39 209h22l-5 20H44zM39 291h22l-5-20H44zM9 239v22l20-5V244zM91 239v22l-20-5V244z"
   />
+}
+
+view Wardrobe() {
+  <path class="walnut" d="M20 280v18h18l6-18zM180 280v18H162l-6-18z"/>
+  <rect class="walnut" x="12" y="24" width="176" height="258" rx="3"/>
+  <path class="wood" d="M5 30V16H60Q100-4 140 16h55V30zM24 42H97V222H24zM103 42h73V222H103z"/>
+  <rect class="wood" x="24" y="232" width="152" height="38"/>
+  <path class="fine" d="M36 208V72q24-28 48 0V208zM116 208V72q24-28 48 0V208z"/>
+  <path class="dot" d="M91 138h0M109 138h0M64 251h0M136 251h0"/>
+}
+
+view Armchair() {
+  <path class="walnut" d="M28 176l4 22H44l6-22zM172 176l-4 22H156l-6-22z"/>
+  <path class="purple" d="M36 140V54Q36 10 100 10t64 44V140z"/>
+  <path class="dot" d="M72 50h0M100 42h0M128 50h0M86 78h0M114 78h0"/>
+  <rect class="purple" x="30" y="146" width="140" height="32" rx="6"/>
+  <rect class="pink" x="44" y="120" width="112" height="28" rx="12"/>
+  <path class="purple" d="M18 178V122a20 20 0 1 1 30 0V178zM182 178V122a20 20 0 1 0-30 0V178z"/>
+}
+
+view Dresser() {
+  <path class="walnut" d="M18 84l3 14H31l5-14zM182 84l-3 14H169l-5-14z"/>
+  <rect class="walnut" x="12" y="14" width="176" height="72"/>
+  <rect class="white" x="5" y="6" width="190" height="10" rx="3"/>
+  <path class="wood fine" d="M21 24H96V47H21zM104 24h75V47H104zM21 54H179V78H21z"/>
+  <path class="dot" d="M58 36h0M142 36h0M58 66h0M142 66h0"/>
+}
+
+view Lamp() {
+  <path class="brass" d="M46 66h8V184H46zM22 198q4-16 28-16t28 16z"/>
+  <path class="fine" d="M68 70V96"/>
+  <circle class="brass fine" cx="68" cy="99" r="4"/>
+  <path class="pink" d="M30 8H70L92 70H8z"/>
+  <path class="fine" d="M40 8L30 70M50 8V70M60 8L70 70"/>
+}
+
+view Palm() {
+  <path class="stem" d="M50 148V50M50 148Q48 110 38 92M50 148q2-40 12-62"/>
+  <path class="green" d="M50 62Q28 34 50 5Q72 34 50 62zM48 66Q12 66 6 28Q40 30 48 66z"/>
+  <path class="green" d="M52 66Q88 66 94 28Q60 30 52 66z"/>
+  <path class="green" d="M40 96Q22 124 5 116Q10 76 40 96zM60 92Q78 120 95 112Q90 72 60 92z"/>
+  <path class="blue" d="M24 156H76L68 198H32zM19 143H81v13H19z"/>
+}
+
+view Luggage() {
+  <path class="rod" d="M38 22V10H62V22"/>
+  <rect class="red" x="17" y="21" width="66" height="32" rx="6"/>
+  <rect class="navy" x="6" y="53" width="88" height="45" rx="6"/>
+  <path class="brass fine" d="M20 53h8V98H20zM72 53h8V98H72zM45 21H55v9H45z"/>
+  <circle class="white fine" cx="50" cy="76" r="10"/>
+}
+
+view Mirror() {
+  <path class="fine" d="M30 40L50 9L70 40"/>
+  <circle class="brass fine" cx="50" cy="9" r="4"/>
+  <rect class="brass" x="9" y="28" width="82" height="164" rx="41"/>
+  <rect class="sky" x="19" y="38" width="62" height="144" rx="31"/>
+  <path class="shine" d="M32 98L60 66M34 122L68 84"/>
+}
+
+view Chandelier() {
+  <path class="rod" d="M100 8V66M24 56Q34 98 100 66Q166 98 176 56M64 56q6 22 36 10q30 12 36-10"/>
+  <path class="brass" d="M80 2h40q-4 14-20 14T80 2zM100 54l11 16l-11 24l-11-24z"/>
+  for x in [24, 64, 136, 176] {
+    <g transform="translate({x} 56)">
+      <path class="white fine" d="M-5-4V-26H5V-4z"/>
+      <path class="yellow fine" d="M0-28q-10-6 0-19q10 13 0 19z"/>
+      <path class="brass fine" d="M-13-5H13Q10 4 0 4T-13-5z"/>
+    </g>
+  }
+}
+
+// The egg's stand is on top of it, and the towel shows that its squares are taken.
+view Shelf() {
+  <path class="walnut" d="M14 14V90H26Q28 40 58 26V14zM186 14V90H174Q172 40 142 26V14z"/>
+  <path class="white" d="M72 14h56V84H72z"/>
+  <path class="teal fine" d="M72 62h56v9H72z"/>
+  <rect class="wood" x="3" y="0" width="194" height="16" rx="3"/>
 }

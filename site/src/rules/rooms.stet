@@ -10,6 +10,15 @@ pub table Furniture | width: Int | height: Int {
   bookcase          | 2          | 3
   porthole          | 1          | 1
   mast              | 1          | 5
+  wardrobe          | 2          | 3
+  armchair          | 2          | 2
+  dresser           | 2          | 1
+  lamp              | 1          | 2
+  palm              | 1          | 2
+  luggage           | 1          | 1
+  mirror            | 1          | 2
+  chandelier        | 2          | 1
+  shelf             | 2          | 1
 }
 
 pub data Furnishing { kind: Furniture, x: Position, y: Position }
