@@ -1,19 +1,22 @@
-// A finished machine for each room, which the page shows off before a game begins.
+// A finished machine for each of the three homes, which the page shows off before a game begins. A
+// hotel room has only its alarm, so as to give nothing away.
 import ./rules/codes
 import ./rules/machine { Machine }
-import ./rules/rooms { Room }
+import ./rules/rooms { Room, homes }
 
-pub table showpiece_code(room: Room) -> Str {
+pub table showpiece_code(room: Room) -> Str? {
   :cottage   => "cottage-aabfddaaabacadacccdegcbadeabcaaffejacea"
   :bookshop  => "bookshop-cbfaccbcbabbfabaefababhfcbbfdagababaaaa"
   :houseboat => "houseboat-baccadaacdbfeacaccacdceebfbdcbebdabdaaa"
+  :hotel(_)  => none
 }
 
 pub fn showpiece(room: Room) -> Machine {
-  codes.decode(showpiece_code(room)) else panic("the showpiece no longer fits the catalog")
+  code = showpiece_code(room) else return Machine(room)
+  codes.decode(code) else panic("the showpiece no longer fits the catalog")
 }
 
-test "each room's showpiece serves breakfast there" {
-  room = each(Room.all)
+test "each home's showpiece serves breakfast there" {
+  room = each(homes)
   expect showpiece(room).room == room and showpiece(room).serves_breakfast()
 }

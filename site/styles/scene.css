@@ -4,6 +4,7 @@
 .room-cottage { --wall: #f3dfb4; --motif: #e3c78e }
 .room-bookshop { --wall: #cfe0c3; --motif: #b5cca6 }
 .room-houseboat { --wall: #cbe1e8; --motif: #aecdd8 }
+.room-hotel { --wall: #f0d6cf; --motif: #e0bcb3 }
 
 .stage .brickwork { fill: #5a3a2b; stroke: none }
 .stage .wall { fill: var(--wall); stroke-width: 4 }

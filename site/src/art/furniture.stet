@@ -205,10 +205,17 @@ view Chandelier() {
   }
 }
 
-// The egg's stand is on top of it, and the towel shows that its squares are taken.
+// The egg's stand is on top of it, and the mugs show that its squares are taken.
 view Shelf() {
-  <path class="walnut" d="M14 14V90H26Q28 40 58 26V14zM186 14V90H174Q172 40 142 26V14z"/>
-  <path class="white" d="M72 14h56V84H72z"/>
-  <path class="teal fine" d="M72 62h56v9H72z"/>
-  <rect class="wood" x="3" y="0" width="194" height="16" rx="3"/>
+  <path class="rod" d="M20 16V70M20 62Q26 28 52 18M180 16V70M180 62Q174 28 148 18"/>
+  <rect class="walnut" x="12" y="14" width="176" height="14"/>
+  for x in [62, 106] {
+    <g transform="translate({x} 28)">
+      <path class="fine" d="M16 0V14"/>
+      <path class="rod" d="M6 32V24a10 10 0 0 1 20 0v8"/>
+      <path class="white" d="M-2 30H28q8 0 8 8V54q0 8-8 8H-2z"/>
+      <path class="teal fine" d="M6 30h8V62H6z"/>
+    </g>
+  }
+  <rect class="wood" x="1" y="0" width="198" height="16" rx="3"/>
 }

@@ -6,7 +6,7 @@ import ../keys
 import ../rules/game { Pace }
 import ../rules/machine { steps_to_breakfast }
 import ../rules/outlook { home_stretch }
-import ../rules/rooms { Room }
+import ../rules/rooms { Room, homes }
 import ../session
 
 pub view Instructions() {
@@ -36,10 +36,10 @@ pub view Setup() {
   <form class="dock setup" aria-label="New game" on.submit={session.start()}>
     <fieldset>
       <legend>"Room"</legend>
-      for room in Room.all {
+      for room in homes key room.name() {
         <Choice
           group="room"
-          label={room.label}
+          label={room.venue().label}
           blurb={room_blurb(room)}
           is_chosen={room == session.room}
           on.choose={session.choose_room(room)}
@@ -63,7 +63,7 @@ pub view Setup() {
 }
 
 fn room_blurb(room: Room) -> Text {
-  helps = session.records.best(room, session.pace) else return room.blurb
+  helps = session.records.best(room, session.pace) else return room.venue().blurb
   "{if helps == 0 { "★" } else { "✓" }} Served {help_taken(helps)}"
 }
 

@@ -49,3 +49,24 @@ test "one wrong turn off her route costs only that turn" {
   expect earlier.plan.grew_from(machine_of("bookshop-hea"))
   expect advise(machine_of("bookshop-head"), earlier).kept == 4
 }
+
+test "following the hen from the alarm wins every hotel room, on devices that work" {
+  set_time_limit(5m)
+  first = each(0..9) * 111 + 1
+  for number in first..first + 111 {
+    room = Room.hotel(number)
+    var machine = Machine(room), advice: Advice? = none
+    for _ in 0..8 {
+      answer = advise(machine, advice)
+      expect answer.kept == machine.parts.size
+      for part in answer.ahead_of(machine) {
+        expect not room.out_of_order().has(part.device)
+        expect machine.bolt(part)
+      }
+
+      advice = answer
+    }
+
+    expect machine.serves_breakfast()
+  }
+}

@@ -25,3 +25,9 @@ test "a code can't go on past the crack, or past step forty" {
 }
 
 expect decode(each("", "cottage", "castle-a", "cottage-z", "cottage-A", "cottage-é")) is none
+
+test "a hotel's code has the room's number" {
+  expect encode(Machine(:hotel(9))) == "hotel9-" and decode("hotel999-a")?.room == Room.hotel(999)
+  expect decode(each("hotel-a", "hotel0-a", "hotel1000-a", "hotelx-a", "hotel9", "cottage9-a"))
+    is none
+}

@@ -1,3 +1,6 @@
+import codec
+import sha256
+
 fn every_layout() -> List<Layout> { List.filled_by(999, i => layout_of(i + 1)) }
 
 fn Layout.egg_squares(self) -> List<Square> {
@@ -64,4 +67,35 @@ test "no two rooms have both their furniture and their egg on the same squares" 
     )
   )
   expect Set.of(plans).size == 999
+}
+
+fn Layout.described(self) -> Text {
+  pieces = @furniture.map(
+    item => "{item.kind.name} {item.kind.width}x{item.kind.height} at {item.x},{item.y}"
+  )
+  broken = @out_of_order.map(device => device.name)
+  "{pieces.join("; ")}; egg at {@egg_corner.x},{@egg_corner.y}; no {broken.join(", ")}"
+}
+
+// Players have records and links for these very rooms. If this fails, undo what changed them.
+test "a number is the same room as it has always been" {
+  expect layout_of(9).described()
+    == "bed 2x2 at 0,6; shelf 2x1 at 7,5; window 2x2 at 3,2; luggage 1x1 at 10,7; mirror 1x2 at 13,0; "
+      + "bookcase 2x3 at 5,5; egg at 7,3; no bellows, parrot, trumpet"
+  all_rooms = every_layout().map(layout => layout.described()).join("\n")
+  expect codec.hex(sha256.sha256(all_rooms))
+    == "684969d504290d853272dcdd6bef1ca5cd6aa7aa2ac7b498f97fcee291a79a69"
+}
+
+test read_number {
+  "1"                    => 1
+  "999"                  => 999
+  "009"                  => 9
+  "0"                    => none
+  "1000"                 => none
+  "-9"                   => none
+  "2.5"                  => none
+  "1e2"                  => none
+  ""                     => none
+  "18446744073709551625" => none
 }

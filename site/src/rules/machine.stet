@@ -12,8 +12,9 @@ pub type Machine { pub readonly room: Room, pub readonly parts: List<Part> }
   // Every device takes exactly what the one before it makes, in the square where that arrives.
   claim every i in 1..@parts.size { @parts[i].device.takes == @parts[i - 1].device.makes }
   claim every i in 1..@parts.size { @parts[i].area().has(@parts[i - 1].target()) }
-  // No device is used more often than its stock allows.
+  // No device is used more often than its stock allows, or at all if it's out of order.
   claim every device: Device { @parts.count(part => part.device == device) <= device.stock }
+  claim every part in @parts { not @room.out_of_order().has(part.device) }
   // No part overlaps another, a wall, the furniture or the egg.
   claim every later in 0..@parts.size {
     every earlier in 0..later { not @parts[earlier].area().overlaps(@parts[later].area()) }
@@ -35,9 +36,10 @@ pub fn Machine.new(room: Room) -> Machine {
 pub fn Machine.last(self) -> Part { @parts[@parts.size - 1] }
 
 pub fn Machine.stock_left(self, device: Device) -> Int {
-  claim result >= 0 and result + @parts.count(part => part.device == device) == device.stock
+  claim result >= 0
+    and result + @parts.count(part => part.device == device) == @room.stock_of(device)
 
-  device.stock - @parts.count(part => part.device == device)
+  @room.stock_of(device) - @parts.count(part => part.device == device)
 }
 
 // Whether the chain has reached the egg, so that only a mallet can come next.
@@ -188,6 +190,7 @@ pub proof fn no_square_is_shared(machine: Machine, first: Size, second: Size, sq
 pub proof fn an_offer_is_in_stock(machine: Machine, part: Part) {
   require machine.offers().has(part)
   claim machine.parts.count(other => other.device == part.device) < part.device.stock
+  claim not machine.room.out_of_order().has(part.device)
   claim part.device.takes == machine.parts[machine.parts.size - 1].device.makes
 }
 
@@ -240,6 +243,7 @@ pub proof fn whatever_fits_is_offered(
 
   require machine.parts.size < 40 and device.takes == last.device.makes and not device.cracks_egg()
   require machine.parts.count(other => other.device == device) < device.stock
+  require not machine.room.out_of_order().has(device)
   require is_vacant(machine, part.area()) and is_free(machine, part.target())
 
   // A device can't face back the way that the action came.

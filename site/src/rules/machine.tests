@@ -1,3 +1,5 @@
+import ./hotel { RoomNumber }
+
 // Builds by taking the offer at each position in turn, for as long as there are any.
 fn built(room: Room, choices: [u8]) -> Machine {
   var machine = Machine(room)
@@ -23,6 +25,7 @@ fn possible_moves(machine: Machine) -> Set<(Device, Area, Square)> {
   var moves = Set<(Device, Area, Square)>()
   for device in Device.all {
     uses = machine.parts.count(part => part.device == device)
+    if machine.room.out_of_order().has(device) { continue }
     if device.takes != last.device.makes or uses == device.stock or device.cracks_egg() { continue }
     for facing in Facing.all {
       if facing.ahead.dx == -last.exit().dx { continue }
@@ -102,4 +105,15 @@ test "each part uses up its own squares" {
   expect machine.free_squares().size == 96
   expect machine.bolt(Part { device: :hamster, corner: Square { x: 3, y: 5 } })
   expect machine.free_squares().size == 92
+}
+
+test "in any hotel room, what's out of order has no stock and is never offered" (
+  number: RoomNumber,
+  choices: List<u8>,
+) {
+  machine = built(:hotel(number), choices)
+  for device in machine.room.out_of_order() {
+    expect machine.stock_left(device) == 0
+    expect not (machine.parts + machine.offers()).any(part => part.device == device)
+  }
 }

@@ -1,5 +1,5 @@
 import random
-import ./rooms { Room }
+import ./rooms { Room, homes }
 
 fn plan_for(room: Room) -> Machine { finish(Machine(room)) else panic("no plan") }
 
@@ -9,14 +9,14 @@ fn can_finish_slowly(machine: Machine) -> Bool {
     or machine.offers().any(part => can_finish_slowly(machine.with_part(part)))
 }
 
-test "every room can be finished" {
-  plan = plan_for(each(Room.all))
+test "every home can be finished" {
+  plan = plan_for(each(homes))
   expect plan.parts.size == 40
   expect plan.parts.find_where(part => part.device.cracks_egg()) == 39
 }
 
 test "near the end, the quick check agrees with trying everything" {
-  plan = plan_for(each(Room.all))
+  plan = plan_for(each(homes))
   for size in 34..40 {
     var machine = copy plan
     machine.cut_back(size)
@@ -28,7 +28,7 @@ test "near the end, the quick check agrees with trying everything" {
 }
 
 test "a machine that has gone wrong is rescued from an earlier step" {
-  var stuck = Machine(each(Room.all))
+  var stuck = Machine(each(homes))
   while stuck.offers().first() is some(part) { stuck = stuck.with_part(part) }
   expect finish(stuck) is none
 

@@ -8,7 +8,7 @@ pub Records is Json
 
 pub fn Records.new() -> Records { Records {} }
 
-fn key_for(room: Room, pace: Pace) -> Text { "{room.name} {pace.name}" }
+fn key_for(room: Room, pace: Pace) -> Text { "{room.name()} {pace.name}" }
 
 pub fn Records.best(self, room: Room, pace: Pace) -> Int? { @fewest_helps.get(key_for(room, pace)) }
 

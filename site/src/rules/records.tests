@@ -1,5 +1,7 @@
 import json
 import ./codes
+import ./machine { Machine }
+import ./planner
 
 const winner = "cottage-aabfddaaabacadacccdegcbadeabcaaffejacea"
 
@@ -37,4 +39,13 @@ test "a game that's lost or unfinished sets no record" {
 test "records that players have already saved are still read" {
   records = json.decode<Records>(`{"fewest_helps":{"houseboat late":3,"bookshop sunday":0}}`)
   expect records.best(:houseboat, :late) == 3 and records.best(:bookshop, :sunday) == 0
+}
+
+test "each hotel room has its own record" {
+  plan = planner.finish(Machine(:hotel(500))) else panic("no plan")
+  var records = Records()
+  records.note(played(codes.encode(plan), :sunday, 8))
+  expect json.encode(records) == `{"fewest_helps":{"hotel500 sunday":8}}`
+  expect records.best(:hotel(500), :sunday) == 8
+  expect records.best(:hotel(500), :weekday) is none and records.best(:hotel(50), :sunday) is none
 }

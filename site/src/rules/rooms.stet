@@ -1,5 +1,7 @@
 // The rooms that a machine can be built in.
+import ./devices { Device }
 import ./grid { Area, Position, Square, whole_room }
+import ./hotel { RoomNumber, layout_of }
 import ./parts { Part }
 
 pub table Furniture | width: Int | height: Int {
@@ -27,10 +29,35 @@ pub fn Furnishing.area(self) -> Area {
   Area { x: @x, y: @y, width: @kind.width, height: @kind.height }
 }
 
-pub table Room | label: Str  | blurb: Str {
-  cottage      | "Cottage"   | "Room to wander"
-  bookshop     | "Bookshop"  | "Narrow aisles"
-  houseboat    | "Houseboat" | "Mind the mast"
+// The choices on the title screen.
+pub table Venue | label: Str  | blurb: Str {
+  cottage       | "Cottage"   | "Room to wander"
+  bookshop      | "Bookshop"  | "Narrow aisles"
+  houseboat     | "Houseboat" | "Mind the mast"
+  hotel         | "Hotel"     | "A room a day"
+}
+
+pub type Room = cottage | bookshop | houseboat | hotel(RoomNumber)
+
+pub const homes: List<Room> = [:cottage, :bookshop, :houseboat]
+
+pub fn Room.venue(self) -> Venue {
+  match self {
+    :cottage => :cottage
+    :bookshop => :bookshop
+    :houseboat => :houseboat
+    :hotel(_) => :hotel
+  }
+}
+
+// What links and saved records call it, such as "cottage" or "hotel9".
+pub fn Room.name(self) -> Text {
+  if self is :hotel(number) { "hotel{number}" } else { @venue().name }
+}
+
+pub fn Room.from_name(name: Str) -> Room? {
+  if name.strip_prefix("hotel") is some(digits) { return :hotel(try hotel.read_number(digits)) }
+  homes.first_where(room => room.name() == name)
 }
 
 const cottage_furniture: List<Furnishing> = [
@@ -63,6 +90,7 @@ pub fn Room.furniture(self) -> [Furnishing] {
     :cottage => cottage_furniture
     :bookshop => bookshop_furniture
     :houseboat => houseboat_furniture
+    :hotel(number) => layout_of(number).furniture
   }
 }
 
@@ -72,11 +100,21 @@ pub fn Room.egg_corner(self) -> Square {
     :cottage => Square { x: 10, y: 6 }
     :bookshop => Square { x: 11, y: 6 }
     :houseboat => Square { x: 12, y: 6 }
+    :hotel(number) => layout_of(number).egg_corner
   }
 }
 
 pub fn Room.egg_stand(self) -> Area {
   Area { x: @egg_corner().x, y: @egg_corner().y, width: 2, height: 2 }
+}
+
+pub fn Room.out_of_order(self) -> [Device] {
+  if self is :hotel(number) { layout_of(number).out_of_order } else { [] }
+}
+
+// How many of a device there are to begin with.
+pub fn Room.stock_of(self, device: Device) -> Int {
+  if @out_of_order().has(device) { 0 } else { device.stock }
 }
 
 // Every machine begins with this, beside the bed.

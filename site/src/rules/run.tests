@@ -1,5 +1,5 @@
 import ./planner
-import ./rooms { Room }
+import ./rooms { homes }
 
 fn finished(machine: Machine) -> Run {
   var run = Run(machine)
@@ -45,7 +45,7 @@ test "a fortieth part that isn't the mallet is too late" {
 }
 
 test "a machine that runs out of offers ends at a dead end, unless it met the egg" {
-  var machine = Machine(each(Room.all))
+  var machine = Machine(each(homes))
   while machine.offers().last() is some(part) { machine = machine.with_part(part) }
   expected = if machine.last().device.cracks_egg() { Outcome.too_soon } else { Outcome.dead_end }
   expect finished(machine).outcome() == expected

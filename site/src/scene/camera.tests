@@ -1,8 +1,8 @@
-import ../rules/rooms { Room }
+import ../rules/rooms { homes }
 import ../showpieces { showpiece }
 
 test "the camera starts and ends wide, never jumps, and keeps the running part in view" {
-  var replay = Replay(showpiece(each(Room.all)))
+  var replay = Replay(showpiece(each(homes)))
   var last = shot_of(replay)
   expect last == wide_shot
   while not replay.is_over() {

@@ -18,6 +18,7 @@ pub view Stage(
 ) {
   live machine = run.machine
   live room = @machine.room
+  live place = if @room is :hotel(number) { "Hotel room {number}" } else { "The {@room.name()}" }
   live contents = if is_hidden {
     "its machine hidden"
   } else {
@@ -25,10 +26,10 @@ pub view Stage(
   }
 
   <svg
-    class="stage drawing room-{@room.name}"
+    class="stage drawing room-{@room.venue().name}"
     viewBox={shot.view_box()}
     role="img"
-    aria-label="The {@room.name}, with {@contents}"
+    aria-label="{@place}, with {@contents}"
   >
     <Backdrop room={@room} steps={run.steps()} is_awake={run.outcome() == :breakfast}/>
     if is_hidden or not @machine.last().device.cracks_egg() {
