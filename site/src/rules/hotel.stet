@@ -3,7 +3,7 @@
 // A number has to be the same room for ever, and almost any edit here would change them all.
 // hotel.tests has their fingerprint.
 import ./devices { Device, handed_on, successors }
-import ./grid { Area, Square, columns, rows }
+import ./grid { Area, Square, columns, rows, whole_room }
 import ./rooms { Furnishing, Furniture, alarm }
 
 pub const last_room = 999
@@ -12,7 +12,19 @@ pub type RoomNumber = Int where 1 <= it <= last_room
 
 pub fn read_number(text: Str) -> RoomNumber? { RoomNumber.of(try text.parse_digits(10)) }
 
+// The proofs about machines rely on this `where`, and a room that broke it would stop the build.
 pub data Layout { furniture: List<Furnishing>, egg_corner: Square, out_of_order: List<Device> }
+  where is_sound(furniture, egg_corner, out_of_order)
+
+fn is_sound(furniture: [Furnishing], egg_corner: Square, out_of_order: [Device]) -> Bool {
+  egg = Area { x: egg_corner.x, y: egg_corner.y, width: 2, height: 2 }
+  whole_room.encloses(egg)
+    and egg.x >= alarm.corner.x + 4
+    and furniture.all(
+      item => not item.area().overlaps(egg) and not item.area().overlaps(alarm.area())
+    )
+    and out_of_order.all(device => device != alarm.device and not device.cracks_egg())
+}
 
 pub fn layout_of(number: RoomNumber) -> read Layout { layouts[number - 1] }
 

@@ -1,6 +1,6 @@
 // The rooms that a machine can be built in.
 import ./devices { Device }
-import ./grid { Area, Position, Square, whole_room }
+import ./grid { Area, Position, Square, columns, rows, whole_room }
 import ./hotel { RoomNumber, layout_of }
 import ./parts { Part }
 
@@ -86,6 +86,10 @@ const houseboat_furniture: List<Furnishing> = [
 ]
 
 pub fn Room.furniture(self) -> [Furnishing] {
+  claim every item in result {
+    not item.area().overlaps(alarm.area()) and not item.area().overlaps(@egg_stand())
+  }
+
   match self {
     :cottage => cottage_furniture
     :bookshop => bookshop_furniture
@@ -96,6 +100,8 @@ pub fn Room.furniture(self) -> [Furnishing] {
 
 // The top left square of the stand that holds the egg, where the mallet goes.
 pub fn Room.egg_corner(self) -> Square {
+  claim alarm.corner.x + 4 <= result.x <= columns - 2 and 0 <= result.y <= rows - 2
+
   match self {
     :cottage => Square { x: 10, y: 6 }
     :bookshop => Square { x: 11, y: 6 }
@@ -109,6 +115,8 @@ pub fn Room.egg_stand(self) -> Area {
 }
 
 pub fn Room.out_of_order(self) -> [Device] {
+  claim every device in result { device != alarm.device and not device.cracks_egg() }
+
   if self is :hotel(number) { layout_of(number).out_of_order } else { [] }
 }
 
