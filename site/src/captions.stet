@@ -1,5 +1,8 @@
 // Words that several panels share.
 import ./rules/devices { Device }
+import ./rules/hotel { last_room }
+
+pub const no_such_room = "The hotel has rooms 1 to {last_room}."
 
 // What each device does.
 pub table caption(device: Device) -> Str {

@@ -1,6 +1,8 @@
 // The page at the sizes of a phone, a tablet and a laptop.
 import test_tabs { BrowserTab, css, open_tab, wait }
-import ./helpers { expect_counts_in_full, expect_nothing_spills, hasty_letters, new_game, play }
+import ./helpers {
+  at_hotel, expect_counts_in_full, expect_nothing_spills, hasty_letters, new_game, play,
+}
 
 with test_tabs
 
@@ -52,5 +54,24 @@ test "the top bar's counts can be read in full, however the phone is held" {
     tab.resize(width, height)
     expect tab.texts(css(".tally p")) == ["Step 2 of 40", "95 squares free"]
     expect_counts_in_full(tab, width)
+  }
+}
+
+test "the hotel's title screen fits, and a finger can choose a room there" {
+  set_time_limit(120s)
+  tab = at_hotel()
+  expect_nothing_spills(tab)
+  for (width, height) in [(320, 568), (568, 320), (1024, 640)] {
+    tab.resize(width, height)
+    for entry in ["0", "999"] {
+      tab.type("Room number", entry)
+      for target in [css(".stage"), "Room number", css("#room-notice"), "Set off the alarm"] {
+        expect is_on_screen(tab, target, height)
+      }
+    }
+
+    expect not tab.overflows_horizontally(css(".dock, .choice, .reception"))
+    tab.tap("Today's room")
+    expect tab.value("Room number") == "60"
   }
 }

@@ -1,5 +1,7 @@
 // Steps and questions that the page tests share.
+import clock { FakeClock }
 import test_tabs { BrowserTab, css, open_tab, wait }
+import time
 
 // It's muted, since sound needs a real browser, which is much slower than the simulated one.
 pub fn new_game(room: Str = "Cottage", pace: Str = "Weekday") -> BrowserTab {
@@ -89,3 +91,25 @@ pub const unlikely_letters = "befcaecbaacbcaabdfddcgbbdbdfadgcacdfcda"
 
 // Three parrots and three trumpets in a row, and then an onion that drips on the egg's stand.
 pub const hasty_letters = "aaaaaaa"
+
+// The title screen, with the hotel chosen. It's muted, as in `new_game`.
+pub fn at_hotel(pace: Str = "Weekday") -> BrowserTab {
+  tab = open_tab("/")
+  tab.set_frame_rate(10)
+  if tab.attribute("Mute", "aria-pressed") == "false" { tab.click("Mute") }
+  tab.click("Hotel")
+  tab.click(pace)
+  tab
+}
+
+// The title screen has this hotel room chosen, and shows it with only its alarm.
+pub fn expect_chosen(tab: BrowserTab, number: Int) {
+  expect tab.is_checked("Hotel") and tab.value("Room number") == "{number}"
+  expect tab.name_of(css(".stage")) == "Hotel room {number}, with a machine of 1 device"
+  expect tab.count(css(".stage .part")) == 1
+  expect tab.attribute(css(".stage .part"), "data-device") == "alarm_clock"
+}
+
+pub fn clock_at(moment: Str) -> FakeClock {
+  FakeClock { ms: (time.parse(moment) else panic("not a moment")).ms() }
+}

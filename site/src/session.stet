@@ -1,10 +1,14 @@
 // What the page is doing, and the things that a player can do to it.
+import locale
 import router
 import storage
+import time
 import widgets/dialog
 import widgets/toasts
 import ./rules/advice { Advice, advise }
+import ./rules/calendar
 import ./rules/game { Game, Pace }
+import ./rules/hotel
 import ./rules/machine { Machine }
 import ./rules/parts { Part }
 import ./rules/records { Records }
@@ -23,6 +27,13 @@ pub var game = Game(@room, @pace)
 pub var replay = Replay(showpiece(@room))
 pub var is_paused = false
 pub var is_motion_reduced = asks_for_less_motion()
+
+// What's in the "Room number" field. While that isn't a room, `room` is the last one that was.
+pub var room_entry = ""
+pub live is_entry_wrong = @room is :hotel(_) and hotel.read_number(@room_entry.trim()) is none
+
+// The day that the title screen goes by.
+pub var today = current_day()
 
 // Whether the replay is of a machine that came in a link.
 pub var is_guest = false
@@ -68,6 +79,21 @@ task keep_time {
   }
 }
 
+// This keeps looking, since a timer that's set for midnight is late if the device has slept.
+task watch_calendar {
+  run while @screen == :title
+
+  loop {
+    @today = current_day()
+    await sleep(1s)
+  }
+}
+
+fn current_day() -> Int {
+  now = Clock.now()
+  (locale.local_date(now) else time.date(now)).day_number()
+}
+
 fn advance(ms: u16) {
   (index, was_before_noise) = (@shown.current(), @shown.progress(@shown.current()) < noise_tick)
   if @screen == :building { advance_game(ms) } else { advance_replay(ms) }
@@ -98,7 +124,7 @@ fn celebrate() {
 
 task open_link {
   linked = sharing.linked_machine() else return
-  @room = linked.room
+  choose_room(linked.room)
   @is_guest = true
   roll_film(linked)
 }
@@ -112,6 +138,8 @@ fn roll_film(machine: Machine) {
 }
 
 pub fn end_replay() {
+  // A hotel room's machine doesn't stay on the title screen, as any other does.
+  if @is_guest and @room is :hotel(_) { choose_room(@room) }
   @screen = if @is_guest { :title } else { :result }
   @is_guest = false
 }
@@ -121,6 +149,14 @@ fn asks_for_less_motion() -> Bool { Window.matches_media("(prefers-reduced-motio
 pub fn choose_room(room: Room) {
   @room = room
   @replay = Replay(showpiece(room))
+  if room is :hotel(number) { @room_entry = "{number}" }
+}
+
+pub fn choose_todays_room() { choose_room(:hotel(calendar.number_for(current_day()))) }
+
+pub fn enter_room_number(entry: Str) {
+  if hotel.read_number(entry.trim()) is some(number) { choose_room(:hotel(number)) }
+  @room_entry = entry
 }
 
 pub fn choose_pace(pace: Pace) { @pace = pace }
@@ -137,6 +173,7 @@ pub action go_to_title() {
 pub action start() {
   skip if running
 
+  if @is_entry_wrong { return Window.focus("room-number") }
   if not await may_clear_room() { return }
   sound.wake()
   @game = Game(@room, @pace)

@@ -18,6 +18,7 @@ body { background: var(--cocoa) }
   color: var(--ink);
 }
 
+.page.screen-title { --dock-height: minmax(12.5rem, auto) }
 .page.screen-replay { --dock-height: 6.5rem }
 .page p, .page figure { margin: 0 }
 .page h2 { font-family: var(--font-heading) }

@@ -1,6 +1,7 @@
 /* On a short laptop screen, the side panel takes the full height. */
 @media (width >= 76rem) and (height < 46rem) {
   .page { --dock-height: 11.3rem; grid-template-areas: "masthead masthead" "theater aside" "dock aside" }
+  .page.screen-title { --dock-height: minmax(11.3rem, auto) }
   .workbench { grid-template-columns: 8.5rem minmax(0, 1fr) 11.5rem }
   .setup { grid-template-columns: minmax(0, 1fr) 14rem }
 }
@@ -38,10 +39,10 @@
   .subtitles { grid-template: 7.5rem auto / 1fr }
   .subtitle { font-size: 1.3rem }
 
-  .setup { grid-template: auto auto 3.5rem / minmax(0, 1fr) }
+  .setup { grid-template: none / minmax(0, 1fr) }
   .setup fieldset { gap: 0.3rem }
   .setup legend { width: 2.8rem; flex: none; font-size: 1rem }
-  .setup .start { grid-area: 3 / 1 }
+  .setup .start { grid-area: auto; height: 3rem }
   .choice { justify-content: start; min-width: 0; padding: 0.4rem }
   .choice strong { font-size: 0.82rem }
   .choice small { font-size: 0.72rem; line-height: 1.2 }
@@ -73,10 +74,10 @@
   .subtitles { grid-template: 1fr auto / 1fr }
   .subtitle { font-size: 1.3rem }
 
-  .setup { grid-template: auto auto 1fr / minmax(0, 1fr) }
+  .setup { display: flex; flex-direction: column; gap: 0.3rem }
   .setup fieldset { gap: 0.3rem }
   .setup legend { width: 2.6rem; flex: none; font-size: 0.95rem }
-  .setup .start { grid-area: 3 / 1 }
+  .setup .start { flex: 1 0 2.2rem }
   .choice { justify-content: start; min-width: 0; padding: 0.3rem }
   .choice strong, .choice small { font-size: 0.72rem; line-height: 1.2 }
 }
@@ -91,6 +92,19 @@
   .beads { order: 1; flex-basis: 100% }
   .beads i { height: 0.45rem }
   .beads i:last-child { flex-basis: 0.6rem; height: 0.75rem }
+}
+
+/* A phone has no width for four rooms in a row, and needs all its height for the rest. */
+@media (width < 34rem), (height < 34rem) and (orientation: landscape) {
+  .setup, .setup:has(.reception) { gap: 0.25rem; padding: 0.4rem }
+  .setup fieldset { gap: 0.25rem }
+  .setup legend { width: auto; line-height: 1; writing-mode: vertical-rl; rotate: 180deg }
+  .setup .venues { display: grid; grid-template-columns: auto 1fr 1fr }
+  .venues legend { grid-row: span 2 }
+  .choice { justify-content: center; padding: 0.15rem 0.25rem }
+  .choice strong { font-size: 0.75rem; line-height: 1.2 }
+  .reception { justify-content: space-between; gap: 0.1rem; padding: 0 }
+  .reception p { flex-basis: 100%; font-size: 0.75rem }
 }
 
 @media (hover: none) {

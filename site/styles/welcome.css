@@ -8,12 +8,18 @@
 .instructions .shortcuts > div { padding-block: 0.1rem }
 .instructions .shortcuts { margin: 0; gap: 0.15rem 1rem; font-size: 0.82rem }
 
-.setup { display: grid; grid-template: 1fr 1fr / minmax(0, 1fr) 17rem; gap: 0.6rem 1.2rem; max-width: none; padding: 0.9rem }
+.setup { display: grid; grid-template: auto auto / minmax(0, 1fr) clamp(8rem, 30vw - 7rem, 17rem); gap: 0.6rem 1.2rem; max-width: none; padding: 0.9rem }
 .setup fieldset { grid-column: 1; display: flex; flex-direction: row; gap: 0.6rem; margin: 0; padding: 0; border: 0 }
 .setup legend { float: left; align-self: center; width: 3.6rem; margin: 0; font: 700 1.15rem var(--font-heading) }
-.setup .start { grid-area: 1 / 2 / 3; align-self: stretch; width: 100%; height: auto; font-size: 1.4rem }
+.setup:has(.reception) { --rows: 3; row-gap: 0.4rem }
+.setup .start { grid-area: 1 / 2 / span var(--rows, 2); align-self: stretch; width: 100%; height: auto; font-size: 1.4rem; white-space: normal }
 
-.choice { flex: 1; position: relative; display: flex; flex-direction: column; align-items: start; justify-content: center; gap: 0; padding: 0.3rem 0.9rem; border: 2px solid transparent; border-radius: 10px; background: var(--paper); cursor: pointer }
+.reception { grid-column: 1; display: flex; flex-wrap: wrap; align-items: center; gap: 0.2rem 0.6rem; padding-inline-start: 4.2rem }
+.reception label { display: flex; align-items: center; gap: 0.5rem; white-space: nowrap }
+.reception input { width: 4rem; text-align: center }
+.reception p { flex: 1 1 12rem; line-height: 1.2 }
+
+.choice { flex: 1; position: relative; display: flex; flex-direction: column; align-items: start; justify-content: center; gap: 0; padding: 0.3rem min(0.9rem, 1vw); border: 2px solid transparent; border-radius: 10px; background: var(--paper); cursor: pointer }
 .choice input { position: absolute; inset: 0; width: 100%; height: 100%; margin: 0; opacity: 0; cursor: inherit }
 .choice strong { font-size: 1.05rem }
 .choice:hover { border-color: #dcc59b }

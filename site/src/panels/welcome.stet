@@ -1,12 +1,13 @@
 // The panels that show before a game: how to play, and what to choose.
 import widgets/shortcuts
 import ../art/tokens { ActionChip }
-import ../captions { help_taken }
+import ../captions { help_taken, no_such_room }
 import ../keys
+import ../rules/calendar
 import ../rules/game { Pace }
 import ../rules/machine { steps_to_breakfast }
 import ../rules/outlook { home_stretch }
-import ../rules/rooms { Room, homes }
+import ../rules/rooms { Room, Venue, homes }
 import ../session
 
 pub view Instructions() {
@@ -34,7 +35,7 @@ pub view Instructions() {
 
 pub view Setup() {
   <form class="dock setup" aria-label="New game" on.submit={session.start()}>
-    <fieldset>
+    <fieldset class="venues">
       <legend>"Room"</legend>
       for room in homes key room.name() {
         <Choice
@@ -45,7 +46,15 @@ pub view Setup() {
           on.choose={session.choose_room(room)}
         />
       }
+      <Choice
+        group="room"
+        label={Venue.hotel.label}
+        blurb={hotel_blurb()}
+        is_chosen={session.room is :hotel(_)}
+        on.choose={session.choose_todays_room()}
+      />
     </fieldset>
+    if session.room is :hotel(_) { <Reception/> }
     <fieldset>
       <legend>"Pace"</legend>
       for pace in Pace.all {
@@ -60,6 +69,35 @@ pub view Setup() {
     </fieldset>
     <button class="primary start" autofocus>"Set off the alarm"</button>
   </form>
+}
+
+view Reception() {
+  live broken = session.room.out_of_order().map(device => device.label).join(", ")
+
+  <div class="reception">
+    <label>
+      "Room number"
+      <input
+        id="room-number"
+        inputmode="numeric"
+        autocomplete="off"
+        aria-invalid={session.is_entry_wrong}
+        aria-describedby="room-notice"
+        value={session.room_entry}
+        on.input={session.enter_room_number(value)}
+      />
+    </label>
+    <button type="button" on.click={session.choose_todays_room()}>"Today's room"</button>
+    <p id="room-notice" role="status" class.danger={session.is_entry_wrong}>
+      if session.is_entry_wrong { {no_such_room} } else { <b>"Out of order:"</b> " {@broken}" }
+    </p>
+  </div>
+}
+
+// Until the hotel is chosen, its card is for the room that choosing it would pick.
+fn hotel_blurb() -> Text {
+  if session.is_entry_wrong { return Venue.hotel.blurb }
+  room_blurb(if session.room is :hotel(_) { session.room } else { :hotel(calendar.number_for(session.today)) })
 }
 
 fn room_blurb(room: Room) -> Text {
