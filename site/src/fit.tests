@@ -1,7 +1,7 @@
 // The page at the sizes of a phone, a tablet and a laptop.
 import test_tabs { BrowserTab, css, open_tab, wait }
 import ./helpers {
-  at_hotel, expect_counts_in_full, expect_nothing_spills, hasty_letters, new_game, play,
+  at_hotel, expect_counts_in_full, expect_nothing_spills, follow_hen, hasty_letters, new_game, play,
 }
 
 with test_tabs
@@ -50,7 +50,7 @@ test "the top bar's counts can be read in full, however the phone is held" {
   set_time_limit(120s)
   tab = new_game(pace: "Lazy Sunday")
   play(tab, "a")
-  for (width, height) in [(320, 568), (480, 320), (568, 320), (667, 375), (844, 390), (1024, 640)] {
+  for (width, height) in [(320, 568), (480, 320), (568, 320), (700, 560), (844, 390), (1024, 640)] {
     tab.resize(width, height)
     expect tab.texts(css(".tally p")) == ["Step 2 of 40", "95 squares free"]
     expect_counts_in_full(tab, width)
@@ -74,4 +74,30 @@ test "the hotel's title screen fits, and a finger can choose a room there" {
     tab.tap("Today's room")
     expect tab.value("Room number") == "60"
   }
+}
+
+test "on a small phone, room 999 can be won with its number and the counts always in full" {
+  set_time_limit(5m)
+  (width, height) = each((320, 568), (568, 320))
+  tab = at_hotel(pace: "Lazy Sunday")
+  tab.resize(width, height)
+  tab.type("Room number", "999")
+  tab.tap("Set off the alarm")
+  follow_hen(tab, until: 38)
+  free = tab.texts(css(".free-squares")).join("")
+  expect tab.texts(css(".tally p")) == ["Step 38 of 40", "Room 999", free]
+  expect_counts_in_full(tab, width)
+
+  // They're still there after a look at the stockroom.
+  tab.focus(css(".bin[data-device=hamster]"))
+  expect_counts_in_full(tab, width)
+  expect not tab.overflows_horizontally(css(".bin, .bin strong"))
+
+  follow_hen(tab)
+  wait(4s)
+  expect tab.is_visible("Room 999")
+  expect_counts_in_full(tab, width)
+  tab.tap("Skip")
+  expect tab.is_visible("Room 999")
+  expect_counts_in_full(tab, width)
 }

@@ -110,6 +110,25 @@ pub fn expect_chosen(tab: BrowserTab, number: Int) {
   expect tab.attribute(css(".stage .part"), "data-device") == "alarm_clock"
 }
 
+// Bolts on the hen's picks up to this step, and asks her only when her tracks have run out.
+pub fn follow_hen(tab: BrowserTab, until: Int = 40) {
+  lit_pick = css(".offer.advised[aria-current=true]")
+  while tab.count(css(".machine .part")) < until {
+    if tab.count(css(".hen-tracks")) == 0 { tab.press("h") }
+    for _ in offers(tab) {
+      if tab.count(lit_pick) == 0 { tab.press("right") }
+    }
+
+    expect tab.count(lit_pick) == 1
+    play(tab, "a")
+  }
+}
+
+pub fn hotel_card(tab: BrowserTab) -> Text { tab.texts(css(".venues small"))[3] }
+
 pub fn clock_at(moment: Str) -> FakeClock {
   FakeClock { ms: (time.parse(moment) else panic("not a moment")).ms() }
 }
+
+// The hen's machine for room 500.
+pub const room_500_letters = "bacabaabcaaaccefgabacdfbceefdaceaaeacca"

@@ -25,6 +25,11 @@ body { background: var(--cocoa) }
 .page [tabindex="-1"]:focus { outline: none }
 
 .masthead { grid-area: masthead; display: flex; align-items: center; gap: 2rem; min-height: 2.4rem; color: var(--cream) }
+
+/* A hotel room's number stays in view, however far a phone has scrolled. */
+.masthead:has(.room-number) { position: sticky; top: 0; z-index: 1; background: var(--cocoa) }
+:root:has(.room-number) { scroll-padding-top: 3.5rem }
+
 .masthead h1 { margin: 0; font-size: 1.5rem; color: inherit; white-space: nowrap }
 .masthead em { color: var(--yolk) }
 .masthead .tools { display: flex; gap: 0.4rem; margin-inline-start: auto }

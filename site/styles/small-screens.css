@@ -16,8 +16,11 @@
   }
 
   .masthead { flex-wrap: wrap; gap: 0.2rem 0.5rem; padding-inline: 0.3rem }
+  .masthead:has(.room-number) { top: -2.1rem; padding-bottom: 0.2rem }
   .masthead h1 { font-size: 1.3rem }
   .tally { order: 1; flex-basis: 100%; flex-wrap: wrap; justify-content: space-between; gap: 0.1rem }
+  .tally:has(.room-number) { font-size: 0.85rem }
+  .tally:has(.room-number) b { font-size: 1.1rem }
   .beads { order: 1; flex-basis: 100% }
 
   .theater { aspect-ratio: 1420 / 820; border-radius: 4px }
@@ -82,8 +85,8 @@
   .choice strong, .choice small { font-size: 0.72rem; line-height: 1.2 }
 }
 
-/* On a small one, the name takes two lines and the beads go under the counts. */
-@media (height < 34rem) and (orientation: landscape) and (width < 56rem) {
+/* If the top bar has only one short row, the name takes two lines and the beads go under the counts. */
+@media (width < 56rem) and (orientation: landscape) {
   .masthead { gap: 0.7rem }
   .masthead h1 { font-size: 0.9rem; line-height: 1.1 }
   .masthead em { display: block }

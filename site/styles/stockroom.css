@@ -26,4 +26,5 @@
 .bin .habits { display: flex; align-items: center }
 .bin .habits svg { width: 1rem; height: 1rem }
 .bin.sold-out { background: none }
-.bin.sold-out > :not(b) { opacity: 0.25; filter: grayscale(1) }
+.bin:is(.sold-out, .out-of-order) > :not(b, strong) { opacity: 0.25; filter: grayscale(1) }
+.bin.out-of-order strong { position: absolute; inset: auto 0 0; padding: 0.1rem; border-radius: 0 0 7px 7px; background: #a3291a; color: white; font-size: 0.68rem; line-height: 1; text-align: center }

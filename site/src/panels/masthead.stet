@@ -46,6 +46,9 @@ view StepCount() {
         }
       }
     </div>
+    if session.screen != :title and session.machine.room is :hotel(number) {
+      <p class="room-number">"Room " <b>"{number}"</b></p>
+    }
     if session.screen == :building {
       <p class="free-squares"><b>"{@free_squares}"</b> " squares free"</p>
     }

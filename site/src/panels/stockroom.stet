@@ -32,17 +32,19 @@ pub view Stockroom() {
 
 view Bin(device: Device) {
   live left = session.machine.stock_left(device)
+  live is_out_of_order = session.machine.room.out_of_order().has(device)
   live area = Area { x: 0, y: 0, width: device.shape.width, height: device.shape.height }
   live habits = "Makes a {device.makes.name}, and sends it ahead or {device.turn.name}."
 
   <li
     class="bin"
-    class.sold-out={@left == 0}
+    class.sold-out={@left == 0 and not @is_out_of_order}
+    class.out-of-order={@is_out_of_order}
     tabindex="0"
     data-device={device.name}
     data-tip="{device.label}. {caption(device)} {@habits}"
   >
-    <span class="sr-only">"{device.label}. {@habits} Left in stock:"</span>
+    <span class="sr-only">"{device.label}. {@habits}" if not @is_out_of_order { " Left in stock:" }</span>
     <svg class="drawing" viewBox={framing(@area)} aria-hidden="true">
       <Contraption device={device} t={0.0}/>
     </svg>
@@ -50,6 +52,6 @@ view Bin(device: Device) {
       <svg class="drawing" viewBox="-12 -12 24 24"><Token action={device.makes}/></svg>
       if device.turn == :up { "↑" } else { "↓" }
     </span>
-    <b>"{@left}"</b>
+    if @is_out_of_order { <strong>"Out of order"</strong> } else { <b>"{@left}"</b> }
   </li>
 }
