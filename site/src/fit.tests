@@ -100,4 +100,7 @@ test "on a small phone, room 999 can be won with its number and the counts alway
   tab.tap("Skip")
   expect tab.is_visible("Room 999")
   expect_counts_in_full(tab, width)
+  expect is_on_screen(tab, css(".dock h2"), height) and is_on_screen(tab, "Invite a friend", height)
+  tab.tap("Invite a friend")
+  expect "{tab.copied() else ""}".ends_with("/?room=999")
 }

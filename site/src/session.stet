@@ -123,6 +123,7 @@ fn celebrate() {
 }
 
 task open_link {
+  if sharing.linked_room() is some(number) { choose_room(:hotel(number)) }
   linked = sharing.linked_machine() else return
   choose_room(linked.room)
   @is_guest = true

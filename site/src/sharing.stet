@@ -1,8 +1,10 @@
-// Links that replay a machine.
+// Links that replay a machine, or invite a friend to a hotel room.
 import browser
 import router
 import widgets/toasts
+import ./captions { no_such_room }
 import ./rules/codes
+import ./rules/hotel { RoomNumber, read_number }
 import ./rules/machine { Machine }
 
 // The machine that this page was opened to show, if it was.
@@ -13,6 +15,14 @@ pub fn linked_machine() -> Machine? {
   }
 
   machine
+}
+
+// The room that this page was opened with an invitation to. If there's a machine, only that counts.
+pub fn linked_room() -> RoomNumber? {
+  if router.query("machine") is not none { return none }
+  number = read_number(try router.query("room"))
+  if number is none { toasts.show("That link's room isn't there. {no_such_room}") }
+  number
 }
 
 // The clipboard is behind a port so that a test can have it refuse.
@@ -28,12 +38,20 @@ pub BrowserCopier is Copier {
   }
 }
 
-pub action copy_link(machine: Machine) {
+pub fn copy_link(machine: Machine) {
+  copy_address("machine={codes.encode(machine)}", "Copied a link that replays this machine.")
+}
+
+pub fn invite(number: RoomNumber) {
+  copy_address("room={number}", "Copied a link to room {number}, which gives nothing away.")
+}
+
+action copy_address(query: Text, notice: Text) {
   skip if running
 
-  link = "{window.location.origin}{window.location.pathname}?machine={codes.encode(machine)}"
+  link = "{window.location.origin}{window.location.pathname}?{query}"
   if await Copier.put(link) is :copied {
-    toasts.show("Copied a link that replays this machine.", kind: :success)
+    toasts.show(notice, kind: :success)
   } else {
     toasts.show("Copy this link by hand: {link}", duration: 0s)
   }

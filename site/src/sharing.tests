@@ -1,5 +1,8 @@
-import test_tabs { css, open_tab, wait }
-import ./helpers { expect_nothing_spills, headline, new_game, play, step_count, winning_letters }
+import test_tabs { BrowserTab, css, open_tab, wait }
+import ./helpers {
+  at_hotel, clock_at, expect_chosen, expect_nothing_spills, expect_win, headline, hotel_card,
+  new_game, play, room_500_letters, step_count, unlikely_letters, winning_letters,
+}
 
 with test_tabs
 
@@ -73,4 +76,115 @@ test "a broken link says so, and leaves the game to play" {
   tab = open_tab("/?machine=cottage-zzz")
   expect tab.is_visible("That link's machine has a screw loose, and won't run.")
   expect tab.is_visible("Set off the alarm")
+}
+
+test "an old link still replays its win" {
+  set_time_limit(120s)
+  tab = open_tab("/?machine=cottage-{unlikely_letters}")
+  tab.set_frame_rate(10)
+  wait(44s)
+  expect step_count(tab) == "Step 40 of 40" and tab.count(css(".room-cottage .sleeper.awake")) == 1
+  wait(2s)
+  expect tab.is_checked("Cottage") and tab.count(css(".machine .part")) == 40
+}
+
+// Where each piece of furniture is, and then each device and where it is.
+fn scenery(tab: BrowserTab) -> List<Text?> {
+  var found = List<Text?>()
+  for i in 1..=tab.count(css(".furniture")) {
+    found.push(tab.attribute(css(".furniture:nth-child({i} of .furniture)"), "transform"))
+  }
+
+  for i in 1..=40 {
+    part = ".machine > :nth-child({i})"
+    found.push(tab.attribute(css(part), "data-device"))
+    found.push(tab.attribute(css("{part} g:has(> .contraption)"), "transform"))
+  }
+
+  found
+}
+
+test "a hotel win has a link that replays it, and an invitation that doesn't" {
+  set_time_limit(120s)
+  tab = at_hotel(pace: "Lazy Sunday")
+  tab.type("Room number", "500")
+  tab.click("Set off the alarm")
+  play(tab, room_500_letters)
+  expect_win(tab, "with no help")
+  tab.click("Invite a friend")
+  expect "{tab.copied() else ""}".ends_with("/?room=500")
+  tab.click("Copy a link to it")
+  link = "/?machine=hotel500-{room_500_letters}"
+  expect "{tab.copied() else ""}".ends_with(link)
+
+  friend = open_tab(link, browser: "friend")
+  expect scenery(friend) == scenery(tab)
+}
+
+test "a year later, a hotel link replays its win, and leaves the room chosen with only its alarm"
+    with Clock = clock_at("2028-01-09T12:00:00Z") {
+  set_time_limit(120s)
+  tab = open_tab("/?machine=hotel500-{room_500_letters}")
+  tab.set_frame_rate(10)
+  expect tab.is_visible("Room 500")
+  expect scenery(tab)[..5] == [
+    "translate(0 600)", "translate(0 0)", "translate(700 600)", "translate(0 200)",
+    "translate(400 100)",
+  ]
+  if each(false, true) {
+    tab.click("Build my own")
+  } else {
+    wait(44s)
+    expect step_count(tab) == "Step 40 of 40" and tab.count(css(".sleeper.awake")) == 1
+    wait(2s)
+  }
+
+  expect_chosen(tab, 500)
+  expect hotel_card(tab) == "A room a day" and tab.stored_keys(:local).is_empty()
+}
+
+test "a lost game in the hotel can invite a friend to its room, and one elsewhere can't" {
+  tab = at_hotel(pace: "Late for work")
+  tab.type("Room number", "77")
+  tab.click("Set off the alarm")
+  play(tab, "a")
+  wait(10s)
+  expect headline(tab) == "The machine stalled"
+  tab.press_in("Invite a friend", "enter")
+  expect tab.is_visible("Copied a link to room 77, which gives nothing away.")
+  expect "{tab.copied() else ""}".cut('?').1 == "room=77"
+  expect_chosen(open_tab("/?room=77", browser: "friend"), 77)
+
+  at_home = new_game(pace: "Late for work")
+  play(at_home, "a")
+  wait(10s)
+  expect headline(at_home) == "The machine stalled" and not at_home.is_visible("Invite a friend")
+}
+
+test "a link with a bad number gets a message, and the usual title screen" {
+  query = each(
+    "room=0",
+    "room=1000",
+    "room=x",
+    "room=",
+    "machine=hotel1000-a",
+    "machine=hotel-a",
+    "machine=hotel0-a&room=9",
+  )
+  tab = open_tab("/?{query}")
+  message = if query.starts_with("room") {
+    "The hotel has rooms 1 to 999."
+  } else {
+    "a screw loose"
+  }
+
+  expect tab.count(css(".toast")) == 1 and tab.has_text(css(".toast"), message)
+  expect tab.is_checked("Cottage") and tab.count(css(".room-cottage .part")) == 40
+}
+
+test "if a link has a machine and a room, only the machine counts" {
+  tab = open_tab("/?room={each("77", "0")}&machine=hotel9-a")
+  expect tab.is_visible("Room 9") and tab.count(css(".toast")) == 0
+  tab.click("Build my own")
+  expect_chosen(tab, 9)
 }

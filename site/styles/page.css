@@ -65,6 +65,7 @@ body { background: var(--cocoa) }
 .verdict { display: flex; align-items: center; justify-content: space-between; gap: 1rem 2rem; padding-inline: 2rem }
 .verdict .choices { flex: none; display: grid; grid-template-columns: 1fr 1fr; gap: 0.5rem; width: 24rem }
 .verdict button { height: 2.9rem; line-height: 1.15; white-space: normal }
+.verdict .invite { grid-column: 1 / -1 }
 .verdict.won { background: #ffe08a }
 .verdict p { margin-top: 0.3rem; font-size: 1.05rem }
 

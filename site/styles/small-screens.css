@@ -72,8 +72,10 @@
   .workbench { grid-template: minmax(0, 2fr) minmax(0, 1fr) / minmax(0, 1fr); gap: 0.5rem }
   .now-running { display: none }
 
-  .verdict { flex-direction: column; justify-content: center; text-align: center }
+  .verdict { flex-direction: column; justify-content: safe center; text-align: center }
   .verdict .choices { width: auto }
+  .verdict:has(.invite) { gap: 0.5rem }
+  .verdict:has(.invite) button { height: 2.5rem }
   .subtitles { grid-template: 1fr auto / 1fr }
   .subtitle { font-size: 1.3rem }
 

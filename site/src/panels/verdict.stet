@@ -42,6 +42,9 @@ pub view Verdict(outcome: Outcome) {
       <button on.click={session.watch_replay()}>"Watch the replay"</button>
       <button on.click={session.start()}>"Start over"</button>
       <button on.click={session.go_to_title()}>"Change room or pace"</button>
+      if session.machine.room is :hotel(number) {
+        <button class="invite" on.click={sharing.invite(number)}>"Invite a friend"</button>
+      }
     </div>
   </section>
 }
