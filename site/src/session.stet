@@ -10,6 +10,7 @@ import ./rules/calendar
 import ./rules/game { Game, Pace }
 import ./rules/hotel
 import ./rules/machine { Machine }
+import ./rules/mornings { Mornings }
 import ./rules/parts { Part }
 import ./rules/records { Records }
 import ./rules/replay { Replay }
@@ -35,12 +36,18 @@ pub live is_entry_wrong = @room is :hotel(_) and hotel.read_number(@room_entry.t
 // The day that the title screen goes by.
 pub var today = current_day()
 
+// The day on which this game's alarm was set off.
+var alarm_day = @today
+
 // Whether the replay is of a machine that came in a link.
 pub var is_guest = false
 var advice: Advice? = none
 
 live saved = storage.slot("records", Records())
 pub live records = @saved.value
+
+live saved_mornings = storage.slot("mornings", Mornings())
+pub live mornings_in_a_row = @saved_mornings.value.in_a_row(@today)
 
 // The machine as it's drawn now.
 pub live shown = if @screen is :title | :replay { @replay.run } else { @game.run }
@@ -117,8 +124,9 @@ fn advance_game(ms: u16) {
 }
 
 fn celebrate() {
-  won = @game
+  (won, day) = (@game, @alarm_day)
   @saved.change(it => it.note(won))
+  @saved_mornings.change(it => it.note(won, day))
   watch_replay()
 }
 
@@ -178,6 +186,7 @@ pub action start() {
   if not await may_clear_room() { return }
   sound.wake()
   @game = Game(@room, @pace)
+  @alarm_day = current_day()
   @advice = none
   @is_paused = false
   @screen = :building

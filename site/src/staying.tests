@@ -43,7 +43,7 @@ test "following the hen wins room 500, whose record is its own and can then be b
   tab.click("Change room or pace")
   tab.click("Take it apart")
   expect_chosen(tab, 500)
-  expect hotel_card(tab) == "✓ Served with 8 helping hands"
+  expect hotel_card(tab) == "✓ Served with 8 helping hands" and tab.count(css(".mornings")) == 0
 
   tab.click("Weekday")
   expect hotel_card(tab) == "A room a day"

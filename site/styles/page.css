@@ -39,6 +39,7 @@ body { background: var(--cocoa) }
 .tally { flex: 1; display: flex; align-items: center; gap: 1rem }
 .tally p { white-space: nowrap }
 .tally b { display: inline-block; min-width: 2ch; text-align: center; font-size: 1.3rem; color: white }
+.mornings { color: var(--yolk); font-weight: 700 }
 .beads { flex: 1; display: flex; align-items: center; gap: 2px }
 .beads i { flex: 1; height: 0.7rem; border-radius: 3px; background: var(--action, #ffffff24) }
 .beads i:nth-child(5n) { margin-inline-end: 4px }
