@@ -42,7 +42,7 @@ These must always hold:
 
 ## Limits
 
-Machines aren't saved, only records. The browser asks before a reload or a closed tab loses one, but a phone may drop a tab without asking, and a winning machine lasts only if its link was copied.
+Machines aren't saved, only records and mornings. The browser asks before a reload or a closed tab loses one, but a phone may drop a tab without asking, and a winning machine lasts only if its link was copied.
 
 ## Where the brief was silent
 
@@ -55,6 +55,10 @@ Machines aren't saved, only records. The browser asks before a reload or a close
 - Unbolting, an answer from the hen and carrying on after a loss each count as one help. Her answer counts whether you back up, decline or dismiss it, and declining changes nothing else. So a card that the mouse had lit stays lit until you point or steer again, and her last route is still the last one that she showed you.
 - Pausing is free. On a Weekday or Late for work it hides the devices, the ghost, the hen's tracks and the offers, from screen readers too. The step count and the stockroom stay, but no rack is picked out, since that would point to the offers.
 - The hen sends you back to the latest step that she knows a route from. Her search isn't exhaustive, so there may have been one from a later step.
+- The egg's shelf is furniture, and takes the two squares under the stand. So an egg on a shelf can't be reached from below.
+- Until Hotel is chosen, its card shows the record for today's room, which is the one that it would pick.
+- A room number is written in digits, and the field ignores spaces round it and zeros before it. While it holds anything else, the picture stays on the last room, and no record is shown.
+- "Start over" sets off a new alarm, and "Back up and carry on" doesn't. A morning whose date is still to come, as after a flight west, joins the run on that date.
 - Once a device has been bolted on, the page asks before it takes the machine apart for a new game, and the browser asks before it leaves the page.
 
 ## The rules, and how they're checked
@@ -63,7 +67,8 @@ These are proved for every machine, including one that's read from a link, and f
 
 - **Every device takes exactly the action that the one before it makes,** and covers the square where that arrives. Nothing follows the crack, and no machine has more than forty devices.
 - **Every offer is in stock and fits.** It covers no square of another device or the furniture, and stays inside the room. Unless it's a mallet, it keeps off the egg, and sends its action to a square that's free or is the egg's.
-- **Nothing is held back.** Until there are forty, any device that takes the action, is in stock, fits and doesn't double back is offered, and so is the mallet once the egg is reached. They stay on offer for as long as the last device runs.
+- **No machine has a device that's out of order.** So none is offered, advised or replayed, or is on the way to win that "On time!" promises.
+- **Nothing is held back.** Until there are forty, any device that takes the action, works, is in stock, fits and doesn't double back is offered, and so is the mallet once the egg is reached. They stay on offer for as long as the last device runs.
 - **A press bolts on the offer that's lit, and nothing else.** That's the one in the slot that's pointed at, or else in the middle of the reel. Nothing more is offered for 0.4 seconds, so a double press bolts on one device.
 - **The step count is the number of devices that have fired,** and the list that the story and the step numbers are drawn from is those devices, in order.
 - **A replay keeps their order.** It's of the machine that it was given, it never runs backward, and no device starts until every earlier one has finished. A frame of up to a second passes over no step. It's over within 46 seconds of play, and not before every device has finished.
@@ -71,6 +76,8 @@ These are proved for every machine, including one that's read from a link, and f
 - **The clock is fair.** While the last device runs, all the time that the game is told of counts, and it ends just when that runs out. The alarm waits for a choice, and so does any device on a Sunday. Steering and pointing change nothing but the reel. No time is given back without a help or a new device, and no device comes off without a help.
 - **Backing up and declining the hen's advice each count as exactly one help,** and declining changes nothing else in the game. That the page does one or the other for each of her answers is only tested.
 - **A record is true.** Only a win sets one, under its own room and pace and with the helps that the game counted, and a record never gets worse.
+- **Each day has the next room,** and 999 is followed by 1. That 1 January 2027 is the day of room 1 is only tested.
+- **A morning is earned just by winning the room of the alarm's day,** and is never lost. The run is the number of mornings without a gap up to today, or else up to yesterday. That the page passes the right days is only tested.
 - **"On time!" always has a way to win,** and "Too soon" is on just those offers that crack the egg early or lead straight to that. From the choice of step 35 on, every offer has a flag.
 
 That the hen's route continues your machine and ends in breakfast is checked on every search. Given that, it's proved that her tracks are the route's next steps, and that she takes off no device that was on her last route, or that her search finds a route from. That the page hands her that route, when she's asked and after a loss, is only tested.
@@ -78,14 +85,17 @@ That the hen's route continues your machine and ends in breakfast is checked on 
 The proofs stop here:
 
 - They say nothing about a call that panics, and take it that `Part.target`, `Part.with_inlet`, `Run.progress`, `Machine.with_part` and `planner.finish` return where a claim calls them.
-- They take the catalog and the rooms as they're written, and share with the code which squares a part covers and where it sends its action (parts.stet), which is only tested.
+- They take the catalog and the rooms as they're written or drawn up. That a hotel room's egg is inside it, that its furniture keeps off the egg and the alarm, and that its alarm and mallets work is checked as the page is built.
+- They share with the code which squares a part covers and where it sends its action (parts.stet), which is only tested.
 - They don't reach session.stet or the views, which pass the rules their time and the player's moves, and draw the answers.
 
 These are only tested:
 
 - No offer is listed twice or doubles back. That's compared with a slow model, on generated machines.
 - "Dead end" is never on an offer that could win. That's compared with a search that rules nothing out, over the last seven steps of generated machines and of some that win with nothing to spare. At earlier steps it's tried along a few winning machines, and its measures of space and distance are checked against machines that reached the egg at random.
-- Each room can be won, and following the hen wins it.
+- Each room can be won, and following the hen wins it. That's tried from the alarm in every one of the hotel's 999.
+- All 999 have the furniture, the egg and the three broken devices that are described above, and match a fingerprint, so that none can change unnoticed.
+- Choosing a hotel room, by date, number or link, and counting mornings across midnight and from two tabs.
 - How long each pace allows, and that the reel flicks and lights every offer before time runs out.
 - The page counts each kind of help once, so a win is "with no help" only if you never unbolted, had an answer from the hen or carried on after a loss. It saves its records, even from two tabs.
 - The page takes no moves during a pause, and hides what it should.
@@ -104,12 +114,14 @@ The drawings were checked by eye. Nobody has listened to the sounds.
 
 | In site/src | What it has |
 |-|-|
-| rules/ | The catalog, the machine, time, the game and the hen's search, with no vars or views |
+| rules/ | The catalog, the rooms, the machine, time, the game and the hen's search, with no vars or views |
 | session.stet | The page's state, and what a player can do to it |
 | art/ | Each device's drawing, as a function of time |
 | scene/ | The room, the leads between devices and the camera |
 | panels/ | The bar, the reel, the stockroom and the other HTML |
 
 A link's code names each device by its place among the offers. So a change to the catalog, the rooms or the order of the offers breaks old links, and the machines in showpieces.stet.
+
+The hotel's rooms are drawn up in rules/hotel.stet as the page is built, so every browser gets the same table, which is about 19 KB of the download. Drafts that the hen couldn't win were passed over. The rooms can't change now, so a change to her search has to go on winning all 999.
 
 The page uses Stet's look, icons, dialog, toasts, tooltips and shortcuts. It leaves extra/zoomable, because the replay's camera moves by itself and the whole room has to stay in view while you plan. It leaves extra/data_table, because the stockroom is a fixed set of pictures with nothing to sort or filter. The pause card isn't a modal dialog, so that the stockroom's tooltips and the P key still work behind it.

@@ -93,3 +93,10 @@ test "a room can be chosen and set off with only a keyboard" {
   tab.press("enter")
   expect tab.name_of(css(".screen-building .stage")).starts_with("Hotel room 77,")
 }
+
+test "no amount of random clicking and typing in the hotel makes the page panic" {
+  set_time_limit(5m)
+  tab = open_tab(each("/?room=999", "/?machine=hotel1-a"))
+  tab.set_frame_rate(10)
+  tab.run_random_steps(40)
+}
