@@ -289,4 +289,5 @@ pub proof fn the_egg_can_be_cracked_once_it_is_reached(machine: Machine, mallet:
   prove machine.stock_left(mallet) > 0
   prove every other in machine.parts { not other.area().overlaps(machine.room.egg_stand()) }
   prove machine.allows(Part { device: mallet, corner: machine.room.egg_corner() })
+  prove machine.candidates().has(Part { device: mallet, corner: machine.room.egg_corner() })
 }
