@@ -47,7 +47,9 @@ view StepCount() {
       }
     </div>
     if session.screen == :title and session.mornings_in_a_row > 0 {
-      <p class="mornings">"{session.mornings_in_a_row.with_noun("morning", "mornings")} in a row"</p>
+      <p class="mornings">
+        "{session.mornings_in_a_row.with_noun("morning", "mornings")} in a row"
+      </p>
     }
     if session.screen != :title and session.machine.room is :hotel(number) {
       <p class="room-number">"Room " <b>"{number}"</b></p>

@@ -44,7 +44,9 @@ view Bin(device: Device) {
     data-device={device.name}
     data-tip="{device.label}. {caption(device)} {@habits}"
   >
-    <span class="sr-only">"{device.label}. {@habits}" if not @is_out_of_order { " Left in stock:" }</span>
+    <span class="sr-only">
+      "{device.label}. {@habits}" if not @is_out_of_order { " Left in stock:" }
+    </span>
     <svg class="drawing" viewBox={framing(@area)} aria-hidden="true">
       <Contraption device={device} t={0.0}/>
     </svg>

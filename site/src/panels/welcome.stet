@@ -97,7 +97,13 @@ view Reception() {
 // Until the hotel is chosen, its card is for the room that choosing it would pick.
 fn hotel_blurb() -> Text {
   if session.is_entry_wrong { return Venue.hotel.blurb }
-  room_blurb(if session.room is :hotel(_) { session.room } else { :hotel(calendar.number_for(session.today)) })
+  room_blurb(
+    if session.room is :hotel(_) {
+      session.room
+    } else {
+      :hotel(calendar.number_for(session.today))
+    }
+  )
 }
 
 fn room_blurb(room: Room) -> Text {
