@@ -40,6 +40,19 @@ These must always hold:
 - A number is the same room in every browser, on every day and in every later version.
 - A device that's out of order is never offered, advised or replayed, and no flag counts on it.
 
+## Changing pace
+
+The pause card has the three paces, with the one that you last chose marked. Choosing one is free, as often as you like, and "Start over" and the title screen have it too.
+
+- **The new pace takes over** when you next bolt on a device, unbolt one, take a route from the hen or carry on after a loss. Until then the old one goes on with the time that was left, a pause hides what it hid before, and the card says "Weekday from the next step." Choosing the old pace again cancels the change.
+- **Before the game's first device** it takes over at once, as if you'd picked it on the title screen. Unbolting back to the alarm doesn't bring that back.
+- **A win's record goes under the slowest pace that you played at,** so a machine that was built on a Lazy Sunday earns no star on Late for work. A pace that never took over doesn't count, and nor does one that was left before the first device or that came in only with the winning mallet. The ticket didn't say where such a record goes, so this is open to the owner.
+
+These must always hold:
+
+- Choosing a pace never bolts on a device, takes one off or ends the pause.
+- A game in which you never change pace plays just as it would without the choice.
+
 ## Limits
 
 Machines aren't saved, only records and mornings. The browser asks before a reload or a closed tab loses one, but a phone may drop a tab without asking, and a winning machine lasts only if its link was copied.
