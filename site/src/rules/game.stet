@@ -24,7 +24,10 @@ const shortest_handover_ms = 400
 
 pub type Game {
   pub readonly run: Run,
+  // The pace that the machine is running at.
   pub readonly pace: Pace,
+  // The pace that the player chose last, which takes over at the next step.
+  pub readonly chosen_pace: Pace,
   pub readonly reel: Reel = Reel(),
   // The number of times that the player has unbolted something or been given advice.
   pub readonly helps: Int = 0,
@@ -32,8 +35,11 @@ pub type Game {
   waited_ms: Int = 0,
   // How long the action has been on its way to the part that was bolted on last.
   handover_ms: Int = 0,
+  // Whether a part has ever been bolted on, even if it has come off again.
+  has_bolted: Bool = false,
 }
   claim @helps >= 0
+  claim @has_bolted or (@run.machine.parts.size == 1 and @pace == @chosen_pace)
   // The alarm has rung, and at most one part is waiting to fire.
   claim @run.steps() >= 1 and @run.machine.parts.size - @run.steps() <= 1
   // The clock starts when the last part fires, and the game ends just when it runs out.
@@ -41,25 +47,39 @@ pub type Game {
   claim (@run.playhead == @run.last_tick()) == (@waited_ms == @allowed_ms())
   // A part that waits for the player stops short of the end of its time.
   claim @is_timed() or @run.machine.offers().is_empty() or @waited_ms <= @allowed_ms() * 2 / 3
-  claim every method { is_fair_play(old self, self) }
+  claim every method { is_fair_play(old self, self) and keeps_pace(old self, self) }
 
-// Whatever a player does, the room and the pace stay as they were and no help is forgotten. Without
-// a help, no part comes off, and only bolting one on starts the clock again.
+// Whatever a player does, the room stays as it was and no help is forgotten. Without a help, no
+// part comes off, and only bolting one on starts the clock again, or a new pace before the first
+// part.
 spec fn is_fair_play(was: Game, now: Game) -> Bool {
-  if now.pace != was.pace or now.run.machine.room != was.run.machine.room { return false }
+  if now.run.machine.room != was.run.machine.room { return false }
   if now.helps != was.helps { return now.helps == was.helps + 1 }
   now.run.machine.grew_from(was.run.machine)
     and now.run.playhead >= was.run.playhead
-    and (now.waited_ms >= was.waited_ms or now.run.machine.parts.size > was.run.machine.parts.size)
+    and (now.waited_ms >= was.waited_ms
+      or now.run.machine.parts.size > was.run.machine.parts.size
+      or (now.pace != was.pace and not now.has_bolted))
+}
+
+// Once a part has been bolted on, the pace changes only to one that was chosen beforehand, and only
+// as a new part or a help starts the clock again.
+spec fn keeps_pace(was: Game, now: Game) -> Bool {
+  if not now.has_bolted { return not was.has_bolted }
+  if now.pace == was.pace { return true }
+  now.pace == was.chosen_pace
+    and now.waited_ms == 0
+    and (now.helps > was.helps or now.run.machine.parts.size > was.run.machine.parts.size)
 }
 
 pub fn Game.new(room: Room, pace: Pace) -> Game {
   claim result.run.machine.room == room and result.pace == pace and result.helps == 0
   claim result.run.machine.parts.size == 1 and result.run.outcome() is none
+  claim result.chosen_pace == pace and not result.has_bolted
 
   var run = Run(Machine(room))
   run.play_to(1)
-  Game { run, pace }
+  Game { run, pace, chosen_pace: pace }
 }
 
 // Whether the action has yet to reach the part that was just bolted on.
@@ -95,8 +115,11 @@ fn Game.is_timed(self) -> Bool { @pace != :sunday and @run.machine.parts.size > 
 fn Game.allowed_ms(self) -> Int {
   claim result >= 2 * ticks_per_step and result > @pace.flick_ms * @run.machine.offers().size
 
-  count = @run.machine.offers().size
-  if count == 0 { last_run_ms } else { @pace.flick_ms * (count + @pace.spare_flicks) }
+  @pace.allowed_ms(@run.machine.offers().size)
+}
+
+fn Pace.allowed_ms(self, offer_count: Size) -> Int {
+  if offer_count == 0 { last_run_ms } else { @flick_ms * (offer_count + @spare_flicks) }
 }
 
 // The percentage of the time that's left for this choice, or none if there's no hurry.
@@ -111,7 +134,8 @@ pub fn Game.percent_left(self) -> Int? {
 
 pub fn Game.tick(edit self, ms: u16) {
   claim @run.machine == old @run.machine and @run.playhead >= old @run.playhead
-  claim @helps == old @helps
+  claim @helps == old @helps and @pace == old @pace and @chosen_pace == old @chosen_pace
+  claim @has_bolted == old @has_bolted
 
   // The action can't reach a new part for 0.4 seconds, and after that it always gets on toward it.
   claim if old @is_handing_over() {
@@ -155,10 +179,14 @@ pub fn Game.press(edit self) -> Bool {
   claim if old @lit() is some(part) { @run.machine.parts == old @run.machine.parts + [part] }
   claim if result { @helps == old @helps } else { identical(self, old self) }
   claim if result { @is_handing_over() and @handover_ms == 0 }
+  claim if result {
+    @pace == old @chosen_pace and @chosen_pace == @pace and @has_bolted
+  }
 
   part = @lit() else return false
   if not @run.bolt(part) { return false }
   (@reel, @waited_ms, @handover_ms) = (Reel(), 0, 0)
+  (@pace, @has_bolted) = (@chosen_pace, true)
   true
 }
 
@@ -176,6 +204,27 @@ pub fn Game.point_at(edit self, slot: Int?) {
   if not @offers().is_empty() { @reel.point_at(slot) }
 }
 
+// Until the first part is bolted on, a pace takes over at once. After that it waits for `press` or
+// `back_up`, so that it can't buy time for the choice in hand.
+pub fn Game.choose_pace(edit self, pace: Pace) {
+  claim @chosen_pace == pace and @has_bolted == old @has_bolted
+  claim identical(@run, old @run) and @helps == old @helps and @lit() == old @lit()
+  claim if old @has_bolted or pace == old @pace {
+    identical(self, Game { ..old self, chosen_pace: pace })
+  } else {
+    @pace == pace
+  }
+
+  @chosen_pace = pace
+  if @has_bolted or pace == @pace { return }
+
+  // The alarm may have rung for longer than the new pace would have counted.
+  count = @run.machine.offers().size
+  if count > 0 { @waited_ms = min(@waited_ms, pace.allowed_ms(count) * 2 / 3) }
+  @reel.restart_flick()
+  @pace = pace
+}
+
 // Advice is a help even if it isn't taken.
 pub fn Game.decline_advice(edit self) {
   claim @helps == old @helps + 1 and identical(self, Game { ..old self, helps: @helps })
@@ -189,8 +238,9 @@ pub fn Game.back_up(edit self, size: Int) {
   claim @run.machine.parts == (old @run.machine.parts)[..size] and @run.steps() == size
   claim @helps == old @helps + 1
   claim @waited_ms == 0 and @offers() == @run.machine.offers()
+  claim @pace == old @chosen_pace and @chosen_pace == @pace and @has_bolted == old @has_bolted
 
   @run.rewind(size)
   @helps += 1
-  (@reel, @waited_ms) = (Reel(), 0)
+  (@reel, @waited_ms, @pace) = (Reel(), 0, @chosen_pace)
 }

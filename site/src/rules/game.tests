@@ -79,7 +79,7 @@ test "backing up after a stall starts the choice afresh, and counts as a help" {
   expect game.run.outcome() is none and game.percent_left() == 100 and game.helps == 1
 }
 
-type Move = wait(u16) | press | steer(i8) | point(i8) | unbolt
+type Move = wait(u16) | press | steer(i8) | point(i8) | unbolt | choose(Pace)
 
 test "whatever a player does, at most one part is waiting to fire" (
   room: Room,
@@ -94,6 +94,7 @@ test "whatever a player does, at most one part is waiting to fire" (
       :steer(slot) => game.hold_at(slot)
       :point(slot) => game.point_at(slot)
       :unbolt => game.back_up(max(1, game.run.machine.parts.size - 1))
+      :choose(other) => game.choose_pace(other)
     }
 
     expect 0 <= game.run.machine.parts.size - game.run.steps() <= 1
@@ -168,4 +169,70 @@ test "however long a choice took, no press counts for 0.4 seconds after it, and 
   }
 
   expect 400 <= ms <= 800
+}
+
+test "a pace that's chosen mid-step changes nothing until the machine stalls" (
+  pace: Pace,
+  other: Pace,
+  thinking_ms: ThinkingMs,
+) {
+  var unchanged = at_step_two(pace)
+  unchanged.tick(thinking_ms)
+  var game = copy unchanged
+  game.choose_pace(other)
+  for _ in 0..200 {
+    expect (game.run, game.lit(), game.percent_left())
+      == (unchanged.run, unchanged.lit(), unchanged.percent_left())
+    game.tick(100)
+    unchanged.tick(100)
+  }
+}
+
+test "a new pace takes over with a press or a back-up, and not when advice is declined" {
+  var game = at_step_two(:weekday)
+  game.choose_pace(:late)
+  game.decline_advice()
+  expect game.pace == :weekday and game.chosen_pace == :late
+  if each(false, true) { expect game.press() } else { game.back_up(each(1, 2)) }
+  expect game.pace == :late
+}
+
+test "a press that bolts on nothing doesn't bring in a new pace" {
+  var game = Game(:cottage, :late)
+  expect game.press()
+  game.choose_pace(:sunday)
+  expect not game.press()
+  game.pass(8000)
+  expect game.run.outcome() == :stalled
+}
+
+test "before the first part a pace takes over at once, and the lit offer gets a whole flick" (
+  pace: Pace,
+  other: Pace,
+  ringing_ms: u16,
+) {
+  if other == pace { return }
+  var game = Game(:cottage, pace)
+  game.pass(ringing_ms)
+  (lit, middle) = (game.lit(), game.reel.middle)
+  game.choose_pace(other)
+  expect game.pace == other
+  game.pass(other.flick_ms - 20)
+  expect game.lit() == lit and game.reel.middle == middle
+  game.pass(20)
+  expect game.reel.middle == middle + 1
+  game.pass(60_000)
+  expect game.run.outcome() is none and game.helps == 0
+}
+
+test "it's the first part that ends that, and not a help or the size of the machine" {
+  var advised = Game(:cottage, :sunday)
+  advised.back_up(1)
+  advised.choose_pace(:late)
+  expect advised.pace == :late and advised.helps == 1
+
+  var unbolted = at_step_two(:sunday)
+  unbolted.back_up(1)
+  unbolted.choose_pace(:late)
+  expect unbolted.pace == :sunday
 }

@@ -34,6 +34,13 @@ pub fn Reel.tick(edit self, ms: Int, flick_ms: Int) {
   }
 }
 
+// The slot in the middle gets a whole flick from now, as it needs when flicks change their length.
+pub fn Reel.restart_flick(edit self) {
+  claim identical(self, Reel { ..old self, dwell_ms: 0 })
+
+  @dwell_ms = 0
+}
+
 pub fn Reel.hold_at(edit self, slot: Int) {
   claim @lit_slot() == slot and @middle == slot and @is_held
 
