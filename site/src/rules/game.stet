@@ -12,6 +12,10 @@ pub table Pace | label: Str      | blurb: Str          | flick_ms: Int | spare_f
   late         | "Late for work" | "Blink and miss it" | 600           | 4
 }
 
+fn slower(a: Pace, b: Pace) -> Pace {
+  if a.flick_ms >= b.flick_ms { a } else { b }
+}
+
 // How long a device runs when there's nothing to choose after it.
 const last_run_ms = 2400
 
@@ -28,6 +32,8 @@ pub type Game {
   pub readonly pace: Pace,
   // The pace that the player chose last, which takes over at the next step.
   pub readonly chosen_pace: Pace,
+  // The slowest pace that the game has been played at, which is the one that a win counts for.
+  pub readonly slowest_pace: Pace,
   pub readonly reel: Reel = Reel(),
   // The number of times that the player has unbolted something or been given advice.
   pub readonly helps: Int = 0,
@@ -39,7 +45,11 @@ pub type Game {
   has_bolted: Bool = false,
 }
   claim @helps >= 0
-  claim @has_bolted or (@run.machine.parts.size == 1 and @pace == @chosen_pace)
+  claim @has_bolted or (@run.machine.parts.size == 1 and @pace == @chosen_pace == @slowest_pace)
+  // No choice is ever given more time than the pace that a win would count for allows.
+  claim @run.machine.serves_breakfast()
+    or @slowest_pace == :sunday
+    or (@pace != :sunday and @allowed_ms() <= @slowest_pace.allowed_ms(@run.machine.offers().size))
   // The alarm has rung, and at most one part is waiting to fire.
   claim @run.steps() >= 1 and @run.machine.parts.size - @run.steps() <= 1
   // The clock starts when the last part fires, and the game ends just when it runs out.
@@ -48,6 +58,7 @@ pub type Game {
   // A part that waits for the player stops short of the end of its time.
   claim @is_timed() or @run.machine.offers().is_empty() or @waited_ms <= @allowed_ms() * 2 / 3
   claim every method { is_fair_play(old self, self) and keeps_pace(old self, self) }
+  claim every method { tracks_slowest_pace(old self, self) }
 
 // Whatever a player does, the room stays as it was and no help is forgotten. Without a help, no
 // part comes off, and only bolting one on starts the clock again, or a new pace before the first
@@ -72,6 +83,15 @@ spec fn keeps_pace(was: Game, now: Game) -> Bool {
     and (now.helps > was.helps or now.run.machine.parts.size > was.run.machine.parts.size)
 }
 
+// A pace counts once it has taken over, unless it was left before the first part or came in with
+// the winning mallet, when there's nothing more to choose.
+spec fn tracks_slowest_pace(was: Game, now: Game) -> Bool {
+  if not now.has_bolted { return now.slowest_pace == now.pace }
+  is_slower = (now.pace, was.slowest_pace) is (:sunday, _) | (:weekday, :late)
+  counts = is_slower and not now.run.machine.serves_breakfast()
+  now.slowest_pace == if counts { now.pace } else { was.slowest_pace }
+}
+
 pub fn Game.new(room: Room, pace: Pace) -> Game {
   claim result.run.machine.room == room and result.pace == pace and result.helps == 0
   claim result.run.machine.parts.size == 1 and result.run.outcome() is none
@@ -79,7 +99,7 @@ pub fn Game.new(room: Room, pace: Pace) -> Game {
 
   var run = Run(Machine(room))
   run.play_to(1)
-  Game { run, pace, chosen_pace: pace }
+  Game { run, pace, chosen_pace: pace, slowest_pace: pace }
 }
 
 // Whether the action has yet to reach the part that was just bolted on.
@@ -187,6 +207,7 @@ pub fn Game.press(edit self) -> Bool {
   if not @run.bolt(part) { return false }
   (@reel, @waited_ms, @handover_ms) = (Reel(), 0, 0)
   (@pace, @has_bolted) = (@chosen_pace, true)
+  if not @run.machine.serves_breakfast() { @slowest_pace = slower(@slowest_pace, @pace) }
   true
 }
 
@@ -222,7 +243,7 @@ pub fn Game.choose_pace(edit self, pace: Pace) {
   count = @run.machine.offers().size
   if count > 0 { @waited_ms = min(@waited_ms, pace.allowed_ms(count) * 2 / 3) }
   @reel.restart_flick()
-  @pace = pace
+  (@pace, @slowest_pace) = (pace, pace)
 }
 
 // Advice is a help even if it isn't taken.
@@ -243,4 +264,5 @@ pub fn Game.back_up(edit self, size: Int) {
   @run.rewind(size)
   @helps += 1
   (@reel, @waited_ms, @pace) = (Reel(), 0, @chosen_pace)
+  if not @run.machine.serves_breakfast() { @slowest_pace = slower(@slowest_pace, @pace) }
 }

@@ -18,7 +18,7 @@ pub fn Records.note(edit self, game: Game) {
   claim every room: Room {
     every pace: Pace {
       was = old @best(room, pace)
-      is_its_own = room == game.run.machine.room and pace == game.pace
+      is_its_own = room == game.run.machine.room and pace == game.slowest_pace
       if is_its_own and game.run.outcome() == :breakfast {
         @best(room, pace) == min(game.helps, was else game.helps)
       } else {
@@ -33,6 +33,6 @@ pub fn Records.note(edit self, game: Game) {
   }
 
   if game.run.outcome() != :breakfast { return }
-  (room, pace) = (game.run.machine.room, game.pace)
+  (room, pace) = (game.run.machine.room, game.slowest_pace)
   @fewest_helps[key_for(room, pace)] = min(game.helps, @best(room, pace) else game.helps)
 }
