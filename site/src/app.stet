@@ -6,7 +6,7 @@ import ./panels/masthead { Masthead }
 import ./panels/stockroom { Stockroom }
 import ./panels/story { Story, Subtitles }
 import ./panels/verdict { Verdict }
-import ./panels/welcome { Instructions, Setup }
+import ./panels/welcome { Instructions, Paces, Setup }
 import ./panels/workbench { Workbench }
 import ./scene/camera { shot_of, wide_shot }
 import ./scene/stage { Stage }
@@ -56,8 +56,14 @@ view Page() {
 view Curtain() {
   <div class="curtain">
     <h2>"Paused"</h2>
+    <Paces/>
+    <p role="status">
+      if session.game.chosen_pace != session.game.pace {
+        "{session.game.chosen_pace.label} from the next step."
+      }
+    </p>
     <button class="primary" autofocus on.click={session.toggle_pause()}>"Carry on"</button>
     <button on.click={session.start()}>"Start over"</button>
-    <button on.click={session.go_to_title()}>"Change room or pace"</button>
+    <button on.click={session.go_to_title()}>"Change room"</button>
   </div>
 }

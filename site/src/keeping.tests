@@ -44,7 +44,9 @@ test "no one click, on any button of any screen, costs more than the last device
 test "a machine that's kept is as it was, and can still be carried on with" {
   showing = each(Showing.paused, Showing.lost)
   tab = four_devices(showing)
-  tab.click(each("Start over", "Change room or pace"))
+  tab.click(
+    each("Start over", if showing == :lost { "Change room or pace" } else { "Change room" })
+  )
   expect tab.is_visible("All 4 of its steps will be lost.")
   wait(1m)
   tab.click("Keep it")
@@ -69,7 +71,7 @@ test "nothing is asked when there's nothing of the player's to lose" {
   player.click("Start over")
   play(player, "a")
   player.press("p")
-  player.click("Change room or pace")
+  player.click("Change room")
   player.click("Take it apart")
   player.reload()
   expect player.browser_messages().is_empty()

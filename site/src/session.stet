@@ -168,7 +168,10 @@ pub fn enter_room_number(entry: Str) {
   @room_entry = entry
 }
 
-pub fn choose_pace(pace: Pace) { @pace = pace }
+pub fn choose_pace(pace: Pace) {
+  @pace = pace
+  if @is_paused { @game.choose_pace(pace) }
+}
 
 pub action go_to_title() {
   skip if running

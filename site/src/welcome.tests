@@ -36,7 +36,7 @@ test "a paused game can be left, and the next one starts afresh" {
   play(tab, "a")
   tab.press("h")
   tab.click("Pause")
-  tab.click("Change room or pace")
+  tab.click("Change room")
   tab.click("Take it apart")
   expect tab.is_checked("Cottage") and tab.count(css(".hen-tracks")) == 0
   tab.click("Late for work")

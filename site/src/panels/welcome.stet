@@ -55,20 +55,24 @@ pub view Setup() {
       />
     </fieldset>
     if session.room is :hotel(_) { <Reception/> }
-    <fieldset>
-      <legend>"Pace"</legend>
-      for pace in Pace.all {
-        <Choice
-          group="pace"
-          label={pace.label}
-          blurb={pace.blurb}
-          is_chosen={pace == session.pace}
-          on.choose={session.choose_pace(pace)}
-        />
-      }
-    </fieldset>
+    <Paces/>
     <button class="primary start" autofocus>"Set off the alarm"</button>
   </form>
+}
+
+pub view Paces() {
+  <fieldset>
+    <legend>"Pace"</legend>
+    for pace in Pace.all {
+      <Choice
+        group="pace"
+        label={pace.label}
+        blurb={pace.blurb}
+        is_chosen={pace == session.pace}
+        on.choose={session.choose_pace(pace)}
+      />
+    }
+  </fieldset>
 }
 
 view Reception() {
