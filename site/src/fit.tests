@@ -1,5 +1,5 @@
 // The page at the sizes of a phone, a tablet and a laptop.
-import test_tabs { BrowserTab, css, open_tab, wait }
+import test_tabs { BrowserTab, css, open_blank_tab, open_tab, wait }
 import ./helpers {
   at_hotel, expect_counts_in_full, expect_nothing_spills, follow_hen, hasty_letters, new_game, play,
 }
@@ -103,4 +103,74 @@ test "on a small phone, room 999 can be won with its number and the counts alway
   expect is_on_screen(tab, css(".dock h2"), height) and is_on_screen(tab, "Invite a friend", height)
   tab.tap("Invite a friend")
   expect "{tab.copied() else ""}".ends_with("/?room=999")
+}
+
+fn phone_game(width: Int, height: Int, room: Str = "Cottage") -> BrowserTab {
+  tab = open_blank_tab()
+  tab.add_touch_screen()
+  tab.resize(width, height)
+  tab.visit("/")
+  tab.set_frame_rate(10)
+  for target in ["Mute", room, "Set off the alarm", "Bolt it on"] {
+    tab.tap(target)
+    wait(1s)
+  }
+
+  tab
+}
+
+// Each thing on the card is inside the room and the window, and clear of all else.
+fn expect_pause_card_in_full(tab: BrowserTab, height: Int) {
+  things = ".curtain :is(h2, .choice, p, button)"
+  (room, boxes) = (tab.bounding_box(css(".theater")), tab.bounding_boxes(css(things)))
+  expect boxes.size == 8
+  others = tab.bounding_boxes(css("{things}, .masthead, .dock, .toast"))
+  for box in boxes {
+    expect max(room.y, 0.0) <= box.y
+      and box.y + box.height <= min(room.y + room.height, F64(height))
+    expect room.x <= box.x and box.x + box.width <= room.x + room.width
+    expect others.count(other => other.overlaps(box)) == 1
+  }
+
+  expect not tab.overflows_horizontally(css("html, .curtain, {things}"))
+}
+
+test "a finger can change pace, and the whole pause card can be read and stays still" {
+  set_time_limit(120s)
+  (width, height) = each((320, 568), (568, 320), (480, 320), (390, 800), (844, 390), (700, 560))
+  tab = phone_game(width, height)
+  tab.tap("Pause")
+  buttons = tab.bounding_boxes(css(".curtain :is(.choice, button)"))
+  for pace in ["Lazy Sunday", "Late for work"] {
+    tab.tap(pace)
+    expect tab.is_checked(pace) and tab.is_visible("{pace} from the next step.")
+    expect tab.bounding_boxes(css(".curtain :is(.choice, button)")) == buttons
+    expect_pause_card_in_full(tab, height)
+  }
+
+  tab.tap("Change room")
+  expect tab.is_visible("Take this machine apart?")
+}
+
+test "the hen's notice doesn't cover the pause card" {
+  set_time_limit(120s)
+  (width, height) = each((320, 568), (568, 320))
+  tab = phone_game(width, height)
+  wait(20s)
+  for target in ["Back up and carry on", "Pause", "Lazy Sunday"] { tab.tap(target) }
+  wait(1s)
+  expect tab.count(css(".toast")) == 1
+  expect_pause_card_in_full(tab, height)
+}
+
+test "a pause brings the whole card into view, however far the page had scrolled" {
+  set_time_limit(120s)
+  (width, height) = each((320, 568), (568, 320))
+  tab = phone_game(width, height, room: "Hotel")
+  tab.scroll_by(css(".stage"), 0.0, each(40.0, 120.0, 500.0))
+  wait(1s)
+  expect tab.bounding_box(css(".page")).y < 0.0
+  tab.press("p")
+  wait(1s)
+  expect_pause_card_in_full(tab, height)
 }

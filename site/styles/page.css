@@ -50,15 +50,18 @@ body { background: var(--cocoa) }
   background: var(--action, var(--cream));
 }
 
-.theater { grid-area: theater; position: relative; overflow: hidden; border-radius: 14px }
+.theater { grid-area: theater; container: theater / size; position: relative; overflow: hidden; border-radius: 14px }
 .theater .stage { position: absolute; inset: 0; width: 100%; height: 100% }
-.curtain { position: absolute; inset: 0; display: grid; grid-template-columns: 1fr 1fr; gap: 0.4rem; width: min(23rem, 100% - 0.5rem); height: fit-content; margin: auto; padding: 0.8rem 1.2rem 1.1rem; border-radius: 14px; background: var(--cream); text-align: center; box-shadow: 0 0 0 100vmax #33241f66 }
+.curtain { position: absolute; inset: 0; display: grid; grid-template-columns: 1fr 1fr; gap: 0.4rem; width: min(23rem, 100% - 0.5rem); height: fit-content; max-height: 100%; overflow-y: auto; margin: auto; padding: 0.8rem 1.2rem 1.1rem; border-radius: 14px; background: var(--cream); text-align: center; box-shadow: 0 0 0 100vmax #33241f66 }
 .curtain > :is(h2, fieldset, p, .primary) { grid-column: 1 / -1; margin: 0 }
 .curtain fieldset { display: flex; flex-direction: row; gap: 0.3rem; padding: 0; border: 0 }
 .curtain legend { position: absolute; clip-path: inset(50%) }
 .curtain small { display: none }
 .curtain .choice { flex: auto; align-items: center; min-height: 2.4rem; padding: 0 0.2rem }
 .curtain .choice strong { font-size: 0.9rem }
+
+/* The focus scrolls this button into view, and the margin brings the rest of the card with it. */
+.curtain .primary { scroll-margin-block: 12rem 4rem }
 
 /* The line keeps its space while it's empty, so that no button moves under a finger. */
 .curtain p { min-height: 1lh; font-size: 0.85rem; line-height: 1.2 }
@@ -82,4 +85,7 @@ body { background: var(--cocoa) }
 .action svg { width: 1.35em; height: 1.35em }
 
 .toasts { --toasts-inset: 4rem 1.2rem auto auto }
+
+/* During a pause they keep to the dock, so that the card stays clear. */
+.page:has(.curtain) .toasts { --toasts-inset: auto 1.2rem 1.2rem auto; max-width: 17rem }
 .toast { overflow-wrap: anywhere }

@@ -112,6 +112,28 @@
   .reception p { flex-basis: 100%; font-size: 0.75rem }
 }
 
+/* The pause card has to fit in the room. If that's low, its buttons share a row. */
+@container theater (height < 17rem) and (width >= 18rem) {
+  .curtain { grid-template-columns: repeat(3, auto); gap: 0.25rem; padding: 0.3rem 0.4rem 0.4rem }
+  .curtain > .primary { grid-column: auto }
+  .curtain button { padding-inline: 0.3rem; font-size: 0.875rem }
+  .curtain .choice strong { font-size: 0.82rem }
+}
+
+/* If it's narrow, the paces are stacked. */
+@container theater (width < 18rem) {
+  .curtain { gap: 0.2rem; padding: 0.3rem 0.4rem 0.4rem }
+  .curtain h2 { font-size: 1.1rem; line-height: 1.1 }
+  .curtain fieldset { flex-direction: column; gap: 0.2rem }
+  .curtain .choice { min-height: 2rem }
+  .curtain p { font-size: 0.8rem }
+  .curtain button { height: 2.2rem; min-height: 0; padding: 0 0.2rem; font-size: 0.875rem; line-height: 1.1; white-space: normal }
+}
+
+@container theater (width < 13rem) {
+  .curtain p { min-height: 2lh }
+}
+
 @media (hover: none) {
   .instructions .shortcuts { display: none }
 }
