@@ -46,6 +46,7 @@ pub type Game {
 }
   claim @helps >= 0
   claim @has_bolted or (@run.machine.parts.size == 1 and @pace == @chosen_pace == @slowest_pace)
+  claim @run.machine.serves_breakfast() or not is_slower(@pace, @slowest_pace)
   // No choice is ever given more time than the pace that a win would count for allows.
   claim @run.machine.serves_breakfast()
     or @slowest_pace == :sunday
@@ -87,9 +88,12 @@ spec fn keeps_pace(was: Game, now: Game) -> Bool {
 // the winning mallet, when there's nothing more to choose.
 spec fn tracks_slowest_pace(was: Game, now: Game) -> Bool {
   if not now.has_bolted { return now.slowest_pace == now.pace }
-  is_slower = (now.pace, was.slowest_pace) is (:sunday, _) | (:weekday, :late)
-  counts = is_slower and not now.run.machine.serves_breakfast()
+  counts = is_slower(now.pace, was.slowest_pace) and not now.run.machine.serves_breakfast()
   now.slowest_pace == if counts { now.pace } else { was.slowest_pace }
+}
+
+spec fn is_slower(pace: Pace, other: Pace) -> Bool {
+  (pace, other) is (:sunday, :weekday) | (:sunday, :late) | (:weekday, :late)
 }
 
 pub fn Game.new(room: Room, pace: Pace) -> Game {
