@@ -10,7 +10,7 @@ An alarm clock rings, and that's step 1. Each device takes one action (a roll, p
 | Steer the reel, and stop it flicking | ← and →, which also put the focus back on "Bolt it on" |
 | Unbolt the last device | Backspace |
 | Ask the hen for the next five steps | H |
-| Pause | P |
+| Pause, or change pace | P. On the card, Shift+Tab goes to the paces, and the arrows choose one |
 
 When Tab has put the focus on a button, Space presses that button and does nothing else. After a click or a tap, it bolts again. A key that's held down counts once, apart from the arrows, which go on steering.
 
@@ -51,7 +51,7 @@ The pause card has the three paces, with the one that you last chose marked. Cho
 These must always hold:
 
 - Choosing a pace never bolts on a device, takes one off or ends the pause.
-- A game in which you never change pace plays just as it would without the choice.
+- A game in which you never change pace plays just as it did before paces could be changed.
 
 ## Limits
 
@@ -66,7 +66,7 @@ Machines aren't saved, only records and mornings. The browser asks before a relo
 - Under the reel is a mark for each offer, which is only to look at. It has the picture from its card's flag, or from "Hen's pick", which takes a flag's place. The lit offer's mark is square and outlined.
 - The alarm rings until the first choice is made, at any pace.
 - Unbolting, an answer from the hen and carrying on after a loss each count as one help. Her answer counts whether you back up, decline or dismiss it, and declining changes nothing else. So a card that the mouse had lit stays lit until you point or steer again, and her last route is still the last one that she showed you.
-- Pausing is free. On a Weekday or Late for work it hides the devices, the ghost, the hen's tracks and the offers, from screen readers too. The step count and the stockroom stay, but no rack is picked out, since that would point to the offers.
+- Pausing is free. While the machine runs on a Weekday or Late for work it hides the devices, the ghost, the hen's tracks and the offers, from screen readers too. The step count and the stockroom stay, but no rack is picked out, since that would point to the offers.
 - The hen sends you back to the latest step that she knows a route from. Her search isn't exhaustive, so there may have been one from a later step.
 - The egg's shelf is furniture, and takes the two squares under the stand. So an egg on a shelf can't be reached from below.
 - Until Hotel is chosen, its card shows the record for today's room, which is the one that it would pick.
@@ -86,9 +86,10 @@ These are proved for every machine, including one that's read from a link, and f
 - **The step count is the number of devices that have fired,** and the list that the story and the step numbers are drawn from is those devices, in order.
 - **A replay keeps their order.** It's of the machine that it was given, it never runs backward, and no device starts until every earlier one has finished. A frame of up to a second passes over no step. It's over within 46 seconds of play, and not before every device has finished.
 - **A finished run is a win just when the egg cracked on step 40.** Each of the four ways to lose is told from the others too.
-- **The clock is fair.** While the last device runs, all the time that the game is told of counts, and it ends just when that runs out. The alarm waits for a choice, and so does any device on a Sunday. Steering and pointing change nothing but the reel. No time is given back without a help or a new device, and no device comes off without a help.
+- **The clock is fair.** While the last device runs, all the time that the game is told of counts, and it ends just when that runs out. The alarm waits for a choice, and so does any device on a Sunday. Steering and pointing change nothing but the reel. Once a device has been bolted on, no time is given back without a help or a new device. No device comes off without a help.
+- **Choosing a pace leaves the machine, the lit offer and the helps as they were.** Before the first device it takes over at once. After that nothing changes but the choice, which takes over just when a device is bolted on or the game backs up. So the pace never changes unless you choose another. That unbolting, the hen's route and carrying on each back up, and that the pause goes on, is only tested.
 - **Backing up and declining the hen's advice each count as exactly one help,** and declining changes nothing else in the game. That the page does one or the other for each of her answers is only tested.
-- **A record is true.** Only a win sets one, under its own room and pace and with the helps that the game counted, and a record never gets worse.
+- **A record is true.** Only a win sets one, under its own room and the slowest pace that it was played at, and with the helps that the game counted. No choice in that game had more time than that pace allows, and a record never gets worse.
 - **Each day has the next room,** and 999 is followed by 1. That 1 January 2027 is the day of room 1 is only tested.
 - **A morning is earned just by winning the room of the alarm's day,** and is never lost. The run is the number of mornings without a gap up to today, or else up to yesterday. That the page passes the right days is only tested.
 - **"On time!" always has a way to win,** and "Too soon" is on just those offers that crack the egg early or lead straight to that. From the choice of step 35 on, every offer has a flag.
@@ -112,6 +113,7 @@ These are only tested:
 - How long each pace allows, and that the reel flicks and lights every offer before time runs out.
 - The page counts each kind of help once, so a win is "with no help" only if you never unbolted, had an answer from the hen or carried on after a loss. It saves its records, even from two tabs.
 - The page takes no moves during a pause, and hides what it should.
+- The pause card's paces and its line about the next step, by keyboard, mouse and touch, and that "Start over" and the title screen have the last one chosen. Nothing covers the card on a small phone.
 - One press of Space or Enter does one thing, on each button of a game, whether Tab, a click or a tap went to it.
 - Each offer has exactly one mark, which agrees with its card. Nothing on a card covers anything else.
 - The time bar's height and color.
