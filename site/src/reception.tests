@@ -73,7 +73,7 @@ test "the number stays as it is at midnight, after Start over and back on the ti
   tab.click("Start over")
   expect tab.name_of(css(".screen-building .stage")).starts_with("Hotel room 9,")
   tab.click("Pause")
-  tab.click("Change room or pace")
+  tab.click("Change room")
   expect_chosen(tab, 9)
   tab.click("Today's room")
   expect_chosen(tab, 10)
