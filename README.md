@@ -80,28 +80,29 @@ These are proved for every machine, including one that's read from a link, and f
 
 - **Every device takes exactly the action that the one before it makes,** and covers the square where that arrives. Nothing follows the crack, and no machine has more than forty devices.
 - **Every offer is in stock and fits.** It covers no square of another device or the furniture, and stays inside the room. Unless it's a mallet, it keeps off the egg, and sends its action to a square that's free or is the egg's.
-- **No machine has a device that's out of order.** So none is offered, advised or replayed, or is on the way to win that "On time!" promises.
+- **No machine has a device that's out of order.** So none is offered, advised or replayed, and "On time!" never counts on one.
 - **Nothing is held back.** Until there are forty, any device that takes the action, works, is in stock, fits and doesn't double back is offered, and so is the mallet once the egg is reached. They stay on offer for as long as the last device runs.
-- **A press bolts on the offer that's lit, and nothing else.** That's the one in the slot that's pointed at, or else in the middle of the reel. Nothing more is offered for 0.4 seconds, so a double press bolts on one device.
-- **The step count is the number of devices that have fired,** and the list that the story and the step numbers are drawn from is those devices, in order.
-- **A replay keeps their order.** It's of the machine that it was given, it never runs backward, and no device starts until every earlier one has finished. A frame of up to a second passes over no step. It's over within 46 seconds of play, and not before every device has finished.
+- **A press bolts on the offer that's lit, and nothing else.** That's the card that you point at, or else the one in the middle of the reel. Nothing more is offered for 0.4 seconds, so a double press bolts on one device.
+- **The step count is the number of devices that have fired,** and the story and the step numbers come from a list of just those devices, in order.
+- **A replay keeps their order.** It's of the machine that it was given, it never runs backward, and no device starts until every earlier one has finished. No step is skipped, even with a second between frames. It's over within 46 seconds of play, and not before every device has finished.
 - **A finished run is a win just when the egg cracked on step 40.** Each of the four ways to lose is told from the others too.
-- **The clock is fair.** While the last device runs, all the time that the game is told of counts, and it ends just when that runs out. The alarm waits for a choice, and so does any device on a Sunday. Steering and pointing change nothing but the reel. Once a device has been bolted on, no time is given back without a help or a new device. No device comes off without a help.
-- **Choosing a pace leaves the machine, the lit offer and the helps as they were.** Before the first device it takes over at once. After that nothing changes but the choice, which takes over just when a device is bolted on or the game backs up. So the pace never changes unless you choose another. That unbolting, the hen's route and carrying on each back up, and that the pause goes on, is only tested.
-- **Backing up and declining the hen's advice each count as exactly one help,** and declining changes nothing else in the game. That the page does one or the other for each of her answers is only tested.
-- **A record is true.** Only a win sets one, under its own room and the slowest pace that it was played at, and with the helps that the game counted. No choice in that game had more time than that pace allows, and a record never gets worse.
+- **The clock is fair.** A machine stalls just when the time for a choice runs out on the game's clock. The alarm waits for a choice, and so does any device on a Lazy Sunday. Steering and pointing change nothing but the reel. Once a device has been bolted on, no time is given back without a help or a new device. No device comes off without a help.
+- **Choosing a pace leaves the machine, the lit offer and the helps as they were.** Before the first device it takes over at once. After that the old pace and its time go on until you bolt on a device or back up. The pace never changes unless you choose another. That choosing one leaves the game paused is only tested.
+- **Backing up and declining the hen's advice each count as exactly one help,** and declining changes nothing else in the game. To back up is to unbolt, take the hen's route or carry on after a loss. That the page counts each of those, and each of her answers, is only tested.
+- **A record is true.** Only a win sets one, under its own room and the slowest pace that it was played at, and with the helps that the game counted. After the alarm, no choice in that game had more time on the clock than that pace allows, though backing up starts the time again. A later game never makes a record worse.
 - **Each day has the next room,** and 999 is followed by 1. That 1 January 2027 is the day of room 1 is only tested.
-- **A morning is earned just by winning the room of the alarm's day,** and is never lost. The run is the number of mornings without a gap up to today, or else up to yesterday. That the page passes the right days is only tested.
+- **A morning is earned just by winning the room of the alarm's day,** and no later game takes it away. The run is the number of mornings without a gap up to today, or else up to yesterday. That the page passes the right days is only tested.
 - **"On time!" always has a way to win,** and "Too soon" is on just those offers that crack the egg early or lead straight to that. From the choice of step 35 on, every offer has a flag.
-
-That the hen's route continues your machine and ends in breakfast is checked on every search. Given that, it's proved that her tracks are the route's next steps, and that she takes off no device that was on her last route, or that her search finds a route from. That the page hands her that route, when she's asked and after a loss, is only tested.
+- **The hen's tracks are the next steps of her route,** which is checked on every search to continue your machine and end in breakfast. She never sends you back past where you left her last route, or past a step that her search finds a route from. Her search can miss a route, so she may take many devices off a machine that could still win. That the page reminds her of her last route is only tested.
 
 The proofs stop here:
 
-- They say nothing about a call that panics, and take it that `Part.target`, `Part.with_inlet`, `Run.progress`, `Machine.with_part` and `planner.finish` return where a claim calls them.
+- They don't reach the page itself (session.stet and the views), which passes on your moves, runs the clock, draws the answers, and saves records and mornings.
+- They go by the game's clock, which isn't real time. It stops during a pause, while the tab is hidden, and while the hen or the browser asks you something. Those questions don't hide the offers, so a ★ doesn't show how long you really had to think.
+- A way to win, behind "On time!" or the hen's route, is a finished machine whose devices connect, fit and are in stock. That each of its steps will be offered to you is only tested.
 - They take the catalog and the rooms as they're written or drawn up. That a hotel room's egg is inside it, that its furniture keeps off the egg and the alarm, and that its alarm and mallets work is checked as the page is built.
 - They share with the code which squares a part covers and where it sends its action (parts.stet), which is only tested.
-- They don't reach session.stet or the views, which pass the rules their time and the player's moves, and draw the answers.
+- They say nothing about code that panics or never finishes. They assume that `Part.target`, `Part.with_inlet`, `Run.progress`, `Machine.with_part` and `planner.finish` do neither where a claim calls them.
 
 These are only tested:
 
@@ -121,7 +122,7 @@ These are only tested:
 - Tab reaches every tooltip.
 - The camera keeps the running device in view.
 - A link gives back the machine that it was made from, and is shown in full if the browser won't copy it.
-- What the page draws and says: the counts, the stock, the lit card and its ghost, the flags, the hen's tracks, the order of the replay, each of the five endings, the records, and the layout, on screens from 320 pixels wide.
+- What the page draws and says: the counts, the stock, the lit card and its ghost, the flags, the hen's tracks, the order of the replay, each of the five endings, the records, and the layout at several sizes from 320 pixels wide. REVIEWS.md has sizes where the layout fails.
 
 The drawings were checked by eye. Nobody has listened to the sounds.
 
