@@ -1,7 +1,8 @@
 // The page at the sizes of a phone, a tablet and a laptop.
-import test_tabs { BrowserTab, css, open_blank_tab, open_tab, wait }
+import test_tabs { BrowserTab, css, open_tab, wait }
 import ./helpers {
   at_hotel, expect_counts_in_full, expect_nothing_spills, follow_hen, hasty_letters, new_game, play,
+  touch_game,
 }
 
 with test_tabs
@@ -106,16 +107,10 @@ test "on a small phone, room 999 can be won with its number and the counts alway
 }
 
 fn phone_game(width: Int, height: Int, room: Str = "Cottage") -> BrowserTab {
-  tab = open_blank_tab()
-  tab.add_touch_screen()
-  tab.resize(width, height)
-  tab.visit("/")
-  tab.set_frame_rate(10)
-  for target in ["Mute", room, "Set off the alarm", "Bolt it on"] {
-    tab.tap(target)
-    wait(1s)
-  }
-
+  tab = touch_game(width, height, room: room)
+  wait(1s)
+  tab.tap("Bolt it on")
+  wait(1s)
   tab
 }
 

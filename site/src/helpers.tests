@@ -1,6 +1,6 @@
 // Steps and questions that the page tests share.
 import clock { FakeClock }
-import test_tabs { BrowserTab, css, open_tab, wait }
+import test_tabs { BrowserTab, css, open_blank_tab, open_tab, wait }
 import time
 
 // It's muted, since sound needs a real browser, which is much slower than the simulated one.
@@ -14,6 +14,27 @@ pub fn new_game(room: Str = "Cottage", pace: Str = "Weekday") -> BrowserTab {
   tab
 }
 
+// The same on a touch screen, whose buttons are larger.
+pub fn touch_game(
+  width: Int,
+  height: Int,
+  room: Str = "Cottage",
+  pace: Str = "Weekday",
+) -> BrowserTab {
+  tab = open_blank_tab()
+  tab.add_touch_screen()
+  tab.resize(width, height)
+  tab.visit("/")
+  tab.set_frame_rate(10)
+  for target in ["Mute", room, pace, "Set off the alarm"] {
+    // Two taps that come too close together count as a double tap.
+    wait(1s)
+    tab.tap(target)
+  }
+
+  tab
+}
+
 // Plays the letters of a machine's code with the keyboard, and waits for each part to fire.
 pub fn play(tab: BrowserTab, letters: Str) {
   for letter in letters.bytes {
@@ -24,6 +45,8 @@ pub fn play(tab: BrowserTab, letters: Str) {
 }
 
 pub fn step_count(tab: BrowserTab) -> Text { tab.texts(css(".step-count")).join("") }
+
+pub fn devices(tab: BrowserTab) -> Int { tab.count(css(".machine .part")) }
 
 pub fn lit_offer(tab: BrowserTab) -> Text? {
   tab.attribute(css(".offer[aria-current=true]"), "aria-label")
@@ -40,6 +63,14 @@ pub fn light(tab: BrowserTab, words: Str) {
 }
 
 pub fn time_left(tab: BrowserTab) -> Text? { tab.attribute(css("meter"), "value") }
+
+// The machine is still running one frame before this much time has passed, and not one frame after.
+pub fn expect_stall_after(tab: BrowserTab, time: Duration) {
+  wait(time - 100ms)
+  expect headline(tab) == ""
+  wait(200ms)
+  expect headline(tab) == "The machine stalled"
+}
 
 // Waits for the mallet to fall, and skips the replay.
 pub fn expect_win(tab: BrowserTab, help: Str) {

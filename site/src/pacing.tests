@@ -1,8 +1,8 @@
 // Changing pace from the pause card.
 import test_tabs { BrowserTab, css, wait }
 import ./helpers {
-  expect_win, hasty_letters, headline, light, lit_offer, new_game, offers, play, step_count,
-  time_left, unlikely_letters,
+  expect_stall_after, expect_win, hasty_letters, headline, light, lit_offer, new_game, offers, play,
+  step_count, time_left, unlikely_letters,
 }
 
 with test_tabs
@@ -15,14 +15,6 @@ fn bolt_on(tab: BrowserTab, device: Str) {
   light(tab, device)
   tab.press("space")
   while offers(tab).is_empty() { wait(100ms) }
-}
-
-// The machine is still running one frame before this much time has passed, and not one frame after.
-fn expect_stall_after(tab: BrowserTab, time: Duration) {
-  wait(time - 100ms)
-  expect headline(tab) == ""
-  wait(200ms)
-  expect headline(tab) == "The machine stalled"
 }
 
 fn paused_at_parrot(pace: Str) -> BrowserTab {

@@ -1,6 +1,6 @@
 // What one press of a key does, wherever the focus is.
 import test_tabs { BrowserTab, css, wait }
-import ./helpers { hasty_letters, lit_offer, new_game, play, step_count }
+import ./helpers { devices, hasty_letters, lit_offer, new_game, play, step_count }
 
 with test_tabs
 
@@ -50,8 +50,6 @@ test "Space bolts after a click on Mute, and presses Mute once Tab has gone to i
 const buttons: List<Text> = [
   "Pause", "Mute", "Previous offer", "Next offer", "Bolt it on", "Unbolt", "Ask the hen",
 ]
-
-fn devices(tab: BrowserTab) -> Int { tab.count(css(".machine .part")) }
 
 // The reel is held, so that two of these games stay alike.
 fn at_step_four() -> BrowserTab {
