@@ -1,0 +1,76 @@
+// Carrying on after a loss.
+import test_tabs { css, wait }
+import ./helpers {
+  at_hotel, devices, expect_stall_after, expect_win, headline, lit_offer, new_game, offers, play,
+  step_count, time_left, touch_game,
+}
+
+with test_tabs
+
+// A winning machine in the bookshop. After its first 15 letters, the hen's step is 4.
+const overlooked_letters = "hldbbdcaaacabbcbababedcacababaabbaaaaaa"
+
+test "a stalled machine that the hen would cut short can be kept whole, and wins with one help" {
+  set_time_limit(120s)
+  tab = new_game(room: "Bookshop")
+  play(tab, overlooked_letters[..15])
+  wait(13s)
+  tab.click("Back up and carry on")
+  wait(1m)
+  expect devices(tab) == 16
+  expect tab.is_visible("Back up to step 4")
+
+  tab.click("Carry on regardless")
+  expect step_count(tab) == "Step 16 of 40" and offers(tab).size == 4
+  expect tab.count(css(".hen-tracks, .advised")) == 0 and tab.is_focused("Bolt it on")
+  play(tab, overlooked_letters[15..])
+  expect_win(tab, "with 1 helping hand")
+  tab.reload()
+  expect tab.texts(css(".venues small"))[1] == "✓ Served with 1 helping hand"
+}
+
+test "carrying on regardless gives the full time, at a pace that was waiting to take over" {
+  set_time_limit(120s)
+  (pace, time) = each(("Weekday", 12100ms), ("Late for work", 4800ms))
+  tab = new_game(room: "Bookshop")
+  play(tab, overlooked_letters[..15])
+  for target in ["Pause", pace, "Carry on"] { tab.click(target) }
+  wait(13s)
+  tab.click("Back up and carry on")
+  wait(5s)
+  tab.click("Carry on regardless")
+  expect_stall_after(tab, time)
+}
+
+test "on a phone, a tap on the button only asks, and backing up then follows the hen" {
+  set_time_limit(120s)
+  tab = touch_game(390, 664, room: "Bookshop")
+  play(tab, overlooked_letters[..15])
+  wait(13s)
+  tab.tap("Back up and carry on")
+  expect devices(tab) == 16
+
+  tab.tap("Back up to step 4")
+  expect step_count(tab) == "Step 4 of 40" and tab.count(css(".hen-tracks")) == 5
+  expect (lit_offer(tab) else "").ends_with("Hen's pick")
+  expect tab.is_visible("The hen has set it going again from step 4.")
+}
+
+test "dismissing the hen after a dead end puts just the last device back in stock" {
+  tab = at_hotel(pace: "Late for work")
+  tab.type("Room number", "9")
+  tab.click("Set off the alarm")
+  play(tab, "aaafhbbbab")
+  stock = tab.texts(css(".bin b"))
+  play(tab, "a")
+  expect tab.texts(css(".bin b")) != stock
+  wait(3s)
+  expect headline(tab) == "A dead end" and step_count(tab) == "Step 12 of 40"
+
+  tab.click("Back up and carry on")
+  expect tab.is_visible("Back up to step 6")
+  tab.press("escape")
+  expect step_count(tab) == "Step 11 of 40" and time_left(tab) == "100"
+  expect tab.texts(css(".bin b")) == stock
+  expect tab.is_visible("The hen has set it going again from step 11.")
+}
