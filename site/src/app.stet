@@ -8,12 +8,22 @@ import ./panels/story { Story, Subtitles }
 import ./panels/verdict { Verdict }
 import ./panels/welcome { Instructions, Paces, Setup }
 import ./panels/workbench { Workbench }
+import ./rules/game { Game }
+import ./rules/run { Run }
 import ./scene/camera { shot_of, wide_shot }
 import ./scene/stage { Stage }
 import ./session
 import ./sharing { BrowserCopier, Copier }
 
 with Copier = BrowserCopier {}
+
+// No more than one device comes off a machine, unless its builder has agreed to that very step.
+claim before Game.back_up(game, size) {
+  size >= game.run.machine.parts.size - 1
+    or (session.agrees_to_back_up(size) returned true and dialog.confirm returned true)
+}
+
+claim never uses Run.rewind except [Game.back_up]
 
 live ghost = if session.screen == :building { session.game.lit() } else { none }
 

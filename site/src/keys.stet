@@ -5,7 +5,7 @@ import ./session
 
 pub type Order = bolt | previous | next | unbolt | ask_hen | pause
 
-pub const commands: List<Command<Order>> = [
+pub live commands: List<Command<Order>> = [
   Command { id: :bolt, label: "Bolt it on", keys: "space" },
   Command { id: :previous, label: "Previous offer", keys: "left" },
   Command { id: :next, label: "Next offer", keys: "right" },
@@ -44,7 +44,7 @@ pub fn press(event: KeyEvent) {
   note_tab(event)
   if session.screen != :building { return }
 
-  live_commands = commands.filter(command => is_live(command.id))
+  live_commands = @commands.filter(command => is_live(command.id))
   order = @listener.press(event, live_commands) else return
   if event.repeat and order is not :previous | :next { return }
   match order {
