@@ -53,6 +53,16 @@ These must always hold:
 - Choosing a pace never bolts on a device, takes one off or ends the pause.
 - A game in which you never change pace plays just as it did before paces could be changed.
 
+## Carrying on after a loss
+
+"Back up and carry on" sets the machine going again from the hen's step, with her tracks. She asks first if that's earlier than the last step that has offers, which is the step that stalled, or after any other loss the step before the last. Nothing comes off and no clock runs until you answer.
+
+"Carry on regardless", or dismissing her, goes on from that last step with the full time and no new tracks. The button and your answer together are one help, and whatever you answer, her notice names the step.
+
+This must always hold:
+
+- The page asks before it takes more than one device off your machine.
+
 ## Limits
 
 Machines aren't saved, only records and mornings. The browser asks before a reload or a closed tab loses one, but a phone may drop a tab without asking, and a winning machine lasts only if its link was copied.
@@ -89,6 +99,7 @@ These are proved for every machine, including one that's read from a link, and f
 - **The clock is fair.** A machine stalls just when the time for a choice runs out on the game's clock. The alarm waits for a choice, and so does any device on a Lazy Sunday. Steering and pointing change nothing but the reel. Once a device has been bolted on, no time is given back without a help or a new device. No device comes off without a help.
 - **Choosing a pace leaves the machine, the lit offer and the helps as they were.** Before the first device it takes over at once. After that the old pace and its time go on until you bolt on a device or back up. The pace never changes unless you choose another. That choosing one leaves the game paused is only tested.
 - **Backing up and declining the hen's advice each count as exactly one help,** and declining changes nothing else in the game. To back up is to unbolt, take the hen's route or carry on after a loss. That the page counts each of those, and each of her answers, is only tested.
+- **Backing up takes off more than one device only after a yes** to the question that's asked for that step. This one is in app.stet, and covers every button and key. That a new game asks before it clears the room is only tested.
 - **A record is true.** Only a win sets one, under its own room and the slowest pace that it was played at, and with the helps that the game counted. After the alarm, no choice in that game had more time on the clock than that pace allows, though backing up starts the time again. A later game never makes a record worse.
 - **Each day has the next room,** and 999 is followed by 1. That 1 January 2027 is the day of room 1 is only tested.
 - **A morning is earned just by winning the room of the alarm's day,** and no later game takes it away. The run is the number of mornings without a gap up to today, or else up to yesterday. That the page passes the right days is only tested.
@@ -97,7 +108,7 @@ These are proved for every machine, including one that's read from a link, and f
 
 The proofs stop here:
 
-- They don't reach the page itself (session.stet and the views), which passes on your moves, runs the clock, draws the answers, and saves records and mornings.
+- Apart from the one about asking, they don't reach the page itself (session.stet and the views), which passes on your moves, runs the clock, draws the answers, and saves records and mornings.
 - They go by the game's clock, which isn't real time. It stops during a pause, while the tab is hidden, and while the hen or the browser asks you something. Those questions don't hide the offers, so a ★ doesn't show how long you really had to think.
 - A way to win, behind "On time!" or the hen's route, is a finished machine whose devices connect, fit and are in stock. That each of its steps will be offered to you is only tested.
 - They take the catalog and the rooms as they're written or drawn up. That a hotel room's egg is inside it, that its furniture keeps off the egg and the alarm, and that its alarm and mallets work is checked as the page is built.
@@ -113,6 +124,7 @@ These are only tested:
 - Choosing a hotel room, by date, number or link, and counting mornings across midnight and from two tabs.
 - How long each pace allows, and that the reel flicks and lights every offer before time runs out.
 - The page counts each kind of help once, so a win is "with no help" only if you never unbolted, had an answer from the hen or carried on after a loss. It saves its records, even from two tabs.
+- When the hen asks after each kind of loss, what her question says, and where each answer goes on from.
 - The page takes no moves during a pause, and hides what it should.
 - The pause card's paces and its line about the next step, by keyboard, mouse and touch, and that "Start over" and the title screen have the last one chosen. Nothing covers the card on a small phone.
 - One press of Space or Enter does one thing, on each button of a game, whether Tab, a click or a tap went to it.

@@ -45,6 +45,8 @@ test "nothing spills out of its box, on any screen" {
   tab.click("Skip")
   tab.click("Back up and carry on")
   expect_nothing_spills(tab)
+  tab.click("Back up to step 6")
+  expect_nothing_spills(tab)
 }
 
 test "the top bar's counts can be read in full, however the phone is held" {

@@ -67,6 +67,7 @@ test "an early crack can be mended, and the hen then leads all the way to breakf
   play(tab, hasty_letters + "a")
   wait(3s)
   tab.click("Back up and carry on")
+  tab.click("Back up to step 6")
   expect tab.count(css(".egg.cracked")) == 0 and step_count(tab) == "Step 6 of 40"
   for _ in 6..40 {
     tab.press("h")
@@ -151,5 +152,6 @@ test "one wrong turn off the hen's route costs only that turn, whether she's ask
 
   wait(20s)
   tab.click("Back up and carry on")
+  tab.click("Back up to step 4")
   expect step_count(tab) == "Step 4 of 40"
 }

@@ -62,6 +62,7 @@ test "a fortieth step that isn't the mallet loses, and the game can still be men
   expect_loss(tab, "Forty steps, and no egg", "The fortieth step had to be the mallet.")
 
   tab.click("Back up and carry on")
+  tab.click("Back up to step 38")
   expect step_count(tab) == "Step 38 of 40"
   for _ in 38..40 {
     while tab.count(css(".offer.advised[aria-current=true]")) == 0 { tab.press("right") }

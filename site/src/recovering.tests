@@ -1,8 +1,8 @@
 // Carrying on after a loss.
 import test_tabs { css, wait }
 import ./helpers {
-  at_hotel, devices, expect_stall_after, expect_win, headline, lit_offer, new_game, offers, play,
-  step_count, time_left, touch_game,
+  at_hotel, devices, expect_stall_after, expect_win, hasty_letters, headline, lit_offer, new_game,
+  offers, play, step_count, time_left, touch_game, unlikely_letters,
 }
 
 with test_tabs
@@ -73,4 +73,35 @@ test "dismissing the hen after a dead end puts just the last device back in stoc
   expect step_count(tab) == "Step 11 of 40" and time_left(tab) == "100"
   expect tab.texts(css(".bin b")) == stock
   expect tab.is_visible("The hen has set it going again from step 11.")
+}
+
+test "after each kind of loss, the hen asks just when her step is before the last with offers" {
+  set_time_limit(120s)
+  (letters, ending, her_step, last_step) = each(
+    ("a", "The machine stalled", 2, 2),
+    (unlikely_letters[..4], "The machine stalled", 4, 5),
+    ("da", "A dead end", 2, 2),
+    (hasty_letters + "a", "Cracked too soon", 6, 8),
+    ("egcaabgbdgdaeabcbjbbcebcbbcaaccagedcbaa", "Forty steps, and no egg", 38, 39),
+  )
+  tab = new_game()
+  play(tab, letters)
+  wait(20s)
+  expect headline(tab) == ending
+  tab.click("Back up and carry on")
+  is_asking = her_step < last_step
+  expect tab.is_visible("Back up to step {her_step}") == is_asking
+  if is_asking { tab.click("Carry on regardless") }
+  expect devices(tab) == last_step and time_left(tab) == "100"
+  expect (tab.count(css(".hen-tracks")) == 0) == is_asking
+}
+
+test "the second half of a double click doesn't answer the hen" {
+  set_time_limit(120s)
+  tab = touch_game(568, 320)
+  play(tab, hasty_letters + "a")
+  wait(3s)
+  button = tab.bounding_box("Back up and carry on")
+  tab.double_click("Back up and carry on")
+  expect tab.bounding_box(css("dialog")).overlaps(button) and devices(tab) == 9
 }

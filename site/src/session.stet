@@ -260,12 +260,19 @@ fn agrees_to_back_up(step: Int) -> Bool {
   )
 }
 
-// Picks up a game that was lost, from a step that it can still be won from.
-pub fn recover() {
+// Picks up a game that was lost. The hen asks before she goes back past the last choice.
+pub action recover() {
+  skip if running
+
   answer = advise(@game.run.machine, @advice)
-  follow(answer)
+  if answer.kept >= @game.last_step_with_offers() or await agrees_to_back_up(answer.kept) {
+    follow(answer)
+  } else {
+    @game.back_up(@game.last_step_with_offers())
+  }
+
   @screen = :building
-  toasts.show("The hen has set it going again from step {answer.kept}.")
+  toasts.show("The hen has set it going again from step {@game.run.steps()}.")
 }
 
 fn follow(answer: Advice) {

@@ -37,7 +37,15 @@ test "an answer that's dismissed is one help, and one that's followed is another
   expect_win(tab, "with 2 helping hands")
 }
 
-type Way = unbolt | ask_and_follow | ask_and_back_up | decline | dismiss | recover | pause
+type Way =
+  | unbolt
+  | ask_and_follow
+  | ask_and_back_up
+  | decline
+  | dismiss
+  | recover
+  | recover_regardless
+  | pause
 
 test "every way of getting help counts once, and a pause doesn't count" {
   set_time_limit(120s)
@@ -53,9 +61,10 @@ test "every way of getting help counts once, and a pause doesn't count" {
     :ask_and_back_up => tab.click("Back up to step 4")
     :decline => tab.click("Carry on regardless")
     :dismiss => tab.press("escape")
-    :recover => {
+    :recover | :recover_regardless => {
       wait(10s)
       tab.click("Back up and carry on")
+      tab.click(if way == :recover { "Back up to step 4" } else { "Carry on regardless" })
     }
     :pause => for _ in 0..2 { tab.press("p") }
   }

@@ -257,6 +257,17 @@ pub fn Game.decline_advice(edit self) {
   @helps += 1
 }
 
+// Where a lost game can be picked up with the fewest parts taken off.
+pub fn Game.last_step_with_offers(self) -> Int {
+  spec size = @run.machine.parts.size
+  claim if @run.outcome() is some(outcome) {
+    result == if outcome == :stalled { size } else { size - 1 }
+  }
+
+  machine = @run.machine
+  if machine.offers().is_empty() { machine.parts.size - 1 } else { machine.parts.size }
+}
+
 // Goes back to when the machine had `size` parts, which counts as a help.
 pub fn Game.back_up(edit self, size: Int) {
   require 1 <= size <= @run.machine.parts.size
