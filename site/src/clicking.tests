@@ -1,6 +1,6 @@
 // What a mouse's click on the reel bolts on.
 import test_tabs { BrowserTab, css, wait }
-import ./helpers { devices, lit_offer, new_game, step_count }
+import ./helpers { devices, lit_offer, new_game, offers, step_count }
 
 with test_tabs
 
@@ -64,4 +64,69 @@ test "a mouse that hasn't moved lights nothing, so the reel flicks and Space bol
   part = part_in(tab, ".offer[aria-current=true] .part")
   tab.press("space")
   expect devices(tab) == 3 and last_part(tab) == part
+}
+
+type Place = Int where -2 <= it <= 2
+type Move = think | steer | ask_hen | press_space | unbolt | pause | move_mouse(Place)
+
+fn make(tab: BrowserTab, move: Move, edit mouse_x: F64) {
+  match move {
+    :think => wait(1500ms)
+    :steer => tab.press("left")
+    :ask_hen => for key in ["h", "escape"] { tab.press(key) }
+    :press_space => tab.press("space")
+    :unbolt => tab.press("backspace")
+    :pause => for _ in 0..2 { tab.press("p") }
+    :move_mouse(place) => {
+      reel = tab.bounding_box(css(".reel"))
+      x = reel.width / 2.0 + 111.0 * F64(place)
+      tab.point_at(css(".reel"), x, 60.0)
+      mouse_x = reel.x + x
+    }
+  }
+
+  wait(900ms)
+}
+
+test "whatever came before it, a click bolts on the offer that it lands on and no other" (
+  rounds: [(Move, Move); 3],
+) {
+  set_time_limit(5m)
+  tab = at_rest_on_step_two()
+  var mouse_x = 740.0
+  for (first, second) in rounds {
+    for move in [first, second] { make(tab, move, edit mouse_x) }
+
+    // The last few offers don't fill the reel, and a lost game has none.
+    if offers(tab).is_empty() { return }
+    if offers(tab).size < 5 { make(tab, :move_mouse(0), edit mouse_x) }
+
+    (count, part) = (devices(tab), part_in(tab, "{card_at(tab, mouse_x)} .part"))
+    click_where_it_rests(tab)
+    expect devices(tab) == count + 1 and last_part(tab) == part
+    wait(900ms)
+  }
+}
+
+test "a click that outlasts a flick or a turn of the reel bolts on the card that it began on" {
+  set_time_limit(120s)
+  tab = at_rest_on_step_two()
+  part = part_in(tab, "{card_at(tab, 740.0)} .part")
+  tab.pointer_down()
+  if each(false, true) { tab.press("left") }
+  wait(2s)
+  tab.pointer_up()
+  expect devices(tab) == 3 and last_part(tab) == part
+}
+
+test "a press that's dragged off its card bolts on nothing, and one that slips a little still does" {
+  set_time_limit(120s)
+  tab = at_rest_on_step_two()
+  (x, is_bolted) = each((90.0, true), (160.0, false), (-60.0, false))
+  card = css(card_at(tab, 740.0))
+  tab.point_at(card, 50.0, 50.0)
+  tab.pointer_down()
+  tab.point_at(card, x, 50.0)
+  tab.pointer_up()
+  expect devices(tab) == if is_bolted { 3 } else { 2 }
 }
