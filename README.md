@@ -7,10 +7,13 @@ An alarm clock rings, and that's step 1. Each device takes one action (a roll, p
 | To | Press |
 |-|-|
 | Bolt on the offer that's lit | Space, the big button, or its card. On a touch screen, a tap on any other card lights it and brings it to the middle |
+| Bolt on any offer | A mouse's click on its card |
 | Steer the reel, and stop it flicking | ← and →, which also put the focus back on "Bolt it on" |
 | Unbolt the last device | Backspace |
 | Ask the hen for the next five steps | H |
 | Pause, or change pace | P. On the card, Shift+Tab goes to the paces, and the arrows choose one |
+
+A mouse lights a card by moving on it, and one that's at rest lights nothing. Its click bolts on the card that the button went down on and no other, even if the reel moves meanwhile. Dragging off the card cancels the click.
 
 When Tab has put the focus on a button, Space presses that button and does nothing else. After a click or a tap, it bolts again. A key that's held down counts once, apart from the arrows, which go on steering.
 
@@ -92,7 +95,7 @@ These are proved for every machine, including one that's read from a link, and f
 - **Every offer is in stock and fits.** It covers no square of another device or the furniture, and stays inside the room. Unless it's a mallet, it keeps off the egg, and sends its action to a square that's free or is the egg's.
 - **No machine has a device that's out of order.** So none is offered, advised or replayed, and "On time!" never counts on one.
 - **Nothing is held back.** Until there are forty, any device that takes the action, works, is in stock, fits and doesn't double back is offered, and so is the mallet once the egg is reached. They stay on offer for as long as the last device runs.
-- **A press bolts on the offer that's lit, and nothing else.** That's the card that you point at, or else the one in the middle of the reel. Nothing more is offered for 0.4 seconds, so a double press bolts on one device.
+- **A press bolts on the offer that's lit, and nothing else.** That's the card that the page says you point at, or else the one in the middle of the reel. Nothing more is offered for 0.4 seconds, so a double press bolts on one device. That a mouse's click bolts on the card that it lands on, whether or not the mouse has moved, is only tested.
 - **The step count is the number of devices that have fired,** and the story and the step numbers come from a list of just those devices, in order.
 - **A replay keeps their order.** It's of the machine that it was given, it never runs backward, and no device starts until every earlier one has finished. No step is skipped, even with a second between frames. It's over within 46 seconds of play, and not before every device has finished.
 - **A finished run is a win just when the egg cracked on step 40.** Each of the four ways to lose is told from the others too.

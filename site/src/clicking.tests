@@ -1,6 +1,6 @@
 // What a mouse's click on the reel bolts on.
 import test_tabs { BrowserTab, css, wait }
-import ./helpers { devices, lit_offer, new_game, offers, step_count }
+import ./helpers { devices, lit_offer, new_game, step_count }
 
 with test_tabs
 
@@ -66,44 +66,39 @@ test "a mouse that hasn't moved lights nothing, so the reel flicks and Space bol
   expect devices(tab) == 3 and last_part(tab) == part
 }
 
-type Place = Int where -2 <= it <= 2
-type Move = think | steer | ask_hen | press_space | unbolt | pause | move_mouse(Place)
+type Move = think | steer | ask_hen | press_space | unbolt | pause | move_mouse
 
+// The cards are 111 pixels apart.
 fn make(tab: BrowserTab, move: Move, edit mouse_x: F64) {
   match move {
-    :think => wait(1500ms)
+    :think => wait(600ms)
     :steer => tab.press("left")
     :ask_hen => for key in ["h", "escape"] { tab.press(key) }
     :press_space => tab.press("space")
     :unbolt => tab.press("backspace")
     :pause => for _ in 0..2 { tab.press("p") }
-    :move_mouse(place) => {
-      reel = tab.bounding_box(css(".reel"))
-      x = reel.width / 2.0 + 111.0 * F64(place)
-      tab.point_at(css(".reel"), x, 60.0)
-      mouse_x = reel.x + x
+    :move_mouse => {
+      mouse_x += if mouse_x > 700.0 { -222.0 } else { 111.0 }
+      tab.point_at(css(".reel"), mouse_x - tab.bounding_box(css(".reel")).x, 60.0)
     }
   }
 
   wait(900ms)
 }
 
-test "whatever came before it, a click bolts on the offer that it lands on and no other" (
-  rounds: [(Move, Move); 3],
-) {
-  set_time_limit(5m)
+test "after any two moves, a click bolts on the offer that it lands on and no other" {
+  set_time_limit(120s)
+  first = each(Move.all)
   tab = at_rest_on_step_two()
   var mouse_x = 740.0
-  for (first, second) in rounds {
+  for second in Move.all {
     for move in [first, second] { make(tab, move, edit mouse_x) }
-
-    // The last few offers don't fill the reel, and a lost game has none.
-    if offers(tab).is_empty() { return }
-    if offers(tab).size < 5 { make(tab, :move_mouse(0), edit mouse_x) }
-
     (count, part) = (devices(tab), part_in(tab, "{card_at(tab, mouse_x)} .part"))
     click_where_it_rests(tab)
     expect devices(tab) == count + 1 and last_part(tab) == part
+
+    // This keeps the machine short of any dead end.
+    for _ in 2..=count { tab.press("backspace") }
     wait(900ms)
   }
 }

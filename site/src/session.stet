@@ -230,6 +230,11 @@ pub fn point_at(slot: Int?) {
   if @is_choosing or (slot is none and not ask_hen.running) { @game.point_at(slot) }
 }
 
+pub fn bolt_from(slot: Int) {
+  point_at(slot)
+  bolt()
+}
+
 // A finger can't hover, so a tap on a card that isn't lit only lights it.
 pub fn pick(slot: Int) {
   if slot == @game.reel.lit_slot() { bolt() } else if @is_choosing { @game.hold_at(slot) }

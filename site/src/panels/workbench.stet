@@ -143,6 +143,19 @@ view Card(slot: Int, offer: Offer, offset: Int, is_lit: Bool) {
   live device = @part.device
   live left = session.machine.stock_left(@device)
 
+  // Where a mouse's button went down. The card then gets the click even if it slides away.
+  var mouse_down: PointerEvent? = none
+
+  fn note_press(event: PointerEvent) {
+    @mouse_down = if event.touch or event.pen or event.button != 0 { none } else { event }
+    if @mouse_down is not none { session.point_at(slot) }
+  }
+
+  fn click(event: PointerEvent) {
+    down = @mouse_down.take() else return session.pick(slot)
+    if not is_dragged_off(down, event) { session.bolt_from(slot) }
+  }
+
   <button
     class="plain offer outlook-{offer.prospect.name}"
     class.advised={offer.is_advised}
@@ -150,8 +163,9 @@ view Card(slot: Int, offer: Offer, offset: Int, is_lit: Bool) {
     tabindex="-1"
     aria-current={is_lit}
     aria-label={with_flag(description(@part, @left), offer)}
+    on.pointerdown={note_press(event)}
     on.pointermove={if not event.touch { session.point_at(slot) }}
-    on.click={session.pick(slot)}
+    on.click={click(event)}
   >
     <svg class="drawing" viewBox={framing(@part.area(), arrow: @part.exit())} aria-hidden="true">
       <Mounted part={@part}/>
@@ -163,6 +177,15 @@ view Card(slot: Int, offer: Offer, offset: Int, is_lit: Bool) {
     <strong>{@device.label}</strong>
     <span class="details"><ActionChip action={@device.makes}/><small>"{@left} left"</small></span>
   </button>
+}
+
+// How many pixels a mouse may slip during a click.
+const longest_slip = 8.0
+
+// Whether it's the mouse that has left the card, and not the card that has left the mouse.
+fn is_dragged_off(down: PointerEvent, up: PointerEvent) -> Bool {
+  slip = max((up.client_x - down.client_x).abs(), (up.client_y - down.client_y).abs())
+  slip > longest_slip and not (0.0 <= up.x <= up.width and 0.0 <= up.y <= up.height)
 }
 
 // The reel may not have room for every card, so this has a mark for each.
