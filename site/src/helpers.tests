@@ -1,6 +1,6 @@
 // Steps and questions that the page tests share.
 import clock { FakeClock }
-import test_tabs { BrowserTab, css, open_blank_tab, open_tab, wait }
+import test_tabs { BoundingBox, BrowserTab, css, open_blank_tab, open_tab, wait }
 import time
 
 // It's muted, since sound needs a real browser, which is much slower than the simulated one.
@@ -87,6 +87,21 @@ pub fn headline(tab: BrowserTab) -> Text { tab.texts(css(".dock h2")).join("") }
 pub const screen_sizes: List<(Int, Int)> = [
   (320, 568), (360, 700), (844, 390), (820, 1180), (1024, 640),
 ]
+
+pub fn holds(outer: BoundingBox, inner: BoundingBox) -> Bool {
+  outer.x <= inner.x
+    and outer.y <= inner.y
+    and inner.x + inner.width <= outer.x + outer.width
+    and inner.y + inner.height <= outer.y + outer.height
+}
+
+pub fn are_apart(boxes: [BoundingBox]) -> Bool {
+  boxes.all(box => boxes.count(other => other.overlaps(box)) == 1)
+}
+
+pub fn window_of(width: Int, height: Int) -> BoundingBox {
+  BoundingBox { x: 0.0, y: 0.0, width: F64(width), height: F64(height) }
+}
 
 // At every size, each panel, question and notice has room for all that's in it.
 pub fn expect_nothing_spills(tab: BrowserTab) {

@@ -1,25 +1,13 @@
 // What the reel shows of the offers.
-import test_tabs { BoundingBox, BrowserTab, css, wait }
-import ./helpers { hasty_letters, light, new_game, offers, play, screen_sizes, unlikely_letters }
+import test_tabs { BrowserTab, css, wait }
+import ./helpers {
+  are_apart, hasty_letters, holds, light, new_game, offers, play, screen_sizes, unlikely_letters,
+  window_of,
+}
 
 with test_tabs
 
 const sizes = screen_sizes + [(568, 320), (1280, 700), (1280, 800)]
-
-fn holds(outer: BoundingBox, inner: BoundingBox) -> Bool {
-  outer.x <= inner.x
-    and outer.y <= inner.y
-    and inner.x + inner.width <= outer.x + outer.width
-    and inner.y + inner.height <= outer.y + outer.height
-}
-
-fn are_apart(boxes: [BoundingBox]) -> Bool {
-  boxes.all(box => boxes.count(other => other.overlaps(box)) == 1)
-}
-
-fn window_of(width: Int, height: Int) -> BoundingBox {
-  BoundingBox { x: 0.0, y: 0.0, width: F64(width), height: F64(height) }
-}
 
 test "on a phone, the marks show that there's a winning card at step 38" {
   set_time_limit(120s)
