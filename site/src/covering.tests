@@ -1,6 +1,6 @@
 // While there's a choice to make, nothing covers a button or a card.
 import test_tabs { BrowserTab, css, wait }
-import ./helpers { are_apart, holds, play, step_count, touch_game, window_of }
+import ./helpers { are_apart, holds, new_game, play, step_count, touch_game, window_of }
 
 with test_tabs
 
@@ -28,4 +28,35 @@ test "on a phone on its side, the buttons are apart, and a tap on the big one on
   wait(900ms)
   expect step_count(tab) == "Step 5 of 40" and tab.count(css(".hen-tracks, dialog")) == 0
   expect tab.attribute(css(".machine .running"), "data-device") == "bellows"
+}
+
+// These fall on each side of every size at which the layout changes.
+const widths = [320, 390, 540, 568, 890, 900, 1280]
+const heights = [200, 280, 320, 360, 370, 540, 550, 730, 800]
+
+// The reel stands for its cards, since it cuts off those that don't fit.
+const choosing_things = ":is(.masthead, .dock) button:not(.offer), .reel, .mark, .time-left"
+
+fn game_with(has_touch: Bool) -> BrowserTab {
+  if has_touch { touch_game(1280, 800) } else { new_game() }
+}
+
+fn sizes_where(tab: BrowserTab, is_wrong: fn() -> Bool) -> List<Text> {
+  var found = List<Text>()
+  for width in widths {
+    for height in heights {
+      tab.resize(width, height)
+      if is_wrong() { found.push("{width}x{height}") }
+    }
+  }
+
+  found
+}
+
+test "at any size, by touch or by mouse, no button covers a button, a card, a mark or the time" {
+  set_time_limit(120s)
+  tab = game_with(has_touch: each(true, false))
+  play(tab, "bc")
+  expect tab.count(css(choosing_things)) == 22
+  expect sizes_where(tab, () => not are_apart(tab.bounding_boxes(css(choosing_things)))) == []
 }
