@@ -7,7 +7,7 @@ import ./helpers {
 
 with test_tabs
 
-const sizes = screen_sizes + [(568, 320), (1280, 700), (1280, 800)]
+const sizes = screen_sizes + [(568, 320), (740, 280), (1280, 700), (1280, 800)]
 
 test "on a phone, the marks show that there's a winning card at step 38" {
   set_time_limit(120s)

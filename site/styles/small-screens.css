@@ -87,6 +87,14 @@
   .choice strong, .choice small { font-size: 0.72rem; line-height: 1.2 }
 }
 
+/* On the lowest, the buttons share a row. If even that doesn't fit, the dock scrolls. */
+@media (height < 23rem) and (orientation: landscape) {
+  .workbench { grid-template-rows: minmax(7.5rem, 1fr) auto }
+  .controls { grid-template: auto / 1fr auto auto }
+  .controls button:not(.bolt) { padding-inline: 0.4rem; font-size: 0.875rem }
+  .bolt { grid-column: auto; padding-inline: 0.4rem; font-size: 1rem }
+}
+
 /* If the top bar has only one short row, the name takes two lines and the beads go under the counts. */
 @media (width < 56rem) and (orientation: landscape) {
   .masthead { gap: 0.7rem }

@@ -62,6 +62,6 @@
 .flag-on_time { background: #24702c; color: white }
 .flag-hens_pick { background: var(--yolk); color: var(--ink) }
 
-.controls { display: grid; grid-template: minmax(0, 1fr) auto / auto auto; gap: 0.4rem }
+.controls { display: grid; grid-template: 1fr auto / auto auto; gap: 0.4rem }
 .controls button:not(.bolt) { padding-inline: 0.5rem }
 .bolt { grid-column: 1 / -1; height: auto; font-size: 1.25rem; touch-action: manipulation }
