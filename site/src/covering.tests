@@ -1,6 +1,6 @@
 // While there's a choice to make, nothing covers a button or a card.
 import test_tabs { BrowserTab, css, wait }
-import ./helpers { are_apart, holds, new_game, play, step_count, touch_game, window_of }
+import ./helpers { are_apart, devices, holds, new_game, play, step_count, touch_game, window_of }
 
 with test_tabs
 
@@ -59,4 +59,28 @@ test "at any size, by touch or by mouse, no button covers a button, a card, a ma
   play(tab, "bc")
   expect tab.count(css(choosing_things)) == 22
   expect sizes_where(tab, () => not are_apart(tab.bounding_boxes(css(choosing_things)))) == []
+}
+
+const hens_notice = "The hen has set it going again from step 2."
+
+fn stall_and_carry_on(tab: BrowserTab) {
+  wait(9s)
+  tab.tap("Back up and carry on")
+  expect step_count(tab) == "Step 2 of 40" and tab.is_visible(hens_notice)
+}
+
+test "on a phone, the hen's notice can be read, and the lit card can be tapped while it shows" {
+  set_time_limit(120s)
+  (width, height) = each((844, 390), (568, 320), (740, 280), (390, 664), (320, 568))
+  tab = touch_game(width, height, pace: "Late for work")
+  play(tab, "b")
+  stall_and_carry_on(tab)
+  wait(600ms)
+  notice = tab.bounding_box(css(".toast"))
+  expect are_apart(tab.bounding_boxes(css(choosing_things)) + [notice])
+  expect holds(window_of(width, height), notice) and holds(tab.bounding_box(css(".toasts")), notice)
+  expect not tab.overflows_horizontally(css("html, .toast"))
+
+  tap_at(tab, css(lit_card), tab.bounding_box(css(lit_card)).height / 4.0)
+  expect devices(tab) == 3
 }
