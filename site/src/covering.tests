@@ -1,6 +1,9 @@
 // While there's a choice to make, nothing covers a button or a card.
 import test_tabs { BrowserTab, css, wait }
-import ./helpers { are_apart, devices, holds, new_game, play, step_count, touch_game, window_of }
+import ./helpers {
+  RefusingCopier, are_apart, devices, holds, new_game, play, step_count, touch_game, window_of,
+}
+import ./sharing { Copier }
 
 with test_tabs
 
@@ -37,8 +40,8 @@ const heights = [200, 280, 320, 360, 370, 540, 550, 730, 800]
 // The reel stands for its cards, since it cuts off those that don't fit.
 const choosing_things = ":is(.masthead, .dock) button:not(.offer), .reel, .mark, .time-left"
 
-fn game_with(has_touch: Bool) -> BrowserTab {
-  if has_touch { touch_game(1280, 800) } else { new_game() }
+fn game_with(has_touch: Bool, room: Str = "Cottage") -> BrowserTab {
+  if has_touch { touch_game(1280, 800, room: room) } else { new_game(room: room) }
 }
 
 fn sizes_where(tab: BrowserTab, is_wrong: fn() -> Bool) -> List<Text> {
@@ -83,4 +86,43 @@ test "on a phone, the hen's notice can be read, and the lit card can be tapped w
 
   tap_at(tab, css(lit_card), tab.bounding_box(css(lit_card)).height / 4.0)
   expect devices(tab) == 3
+}
+
+// Each link that isn't copied leaves a notice that stays, and then the hen adds hers.
+fn game_with_many_notices(has_touch: Bool) -> BrowserTab {
+  tab = game_with(has_touch, room: "Hotel")
+  play(tab, "a")
+  wait(20s)
+  for _ in 0..6 { tab.press_in("Invite a friend", "enter") }
+  tab.press_in("Back up and carry on", "enter")
+  expect tab.count(css(".toast")) == 7 and tab.is_enabled("Bolt it on")
+  tab
+}
+
+fn is_covered_by_notices(tab: BrowserTab) -> Bool {
+  notices = tab.bounding_box(css(".toasts"))
+  tab.bounding_boxes(css(choosing_things)).any(box => box.overlaps(notices))
+}
+
+test "at any size, no pile of notices covers a button, a card, a mark or the time"
+    with Copier = RefusingCopier {} {
+  set_time_limit(120s)
+  tab = game_with_many_notices(has_touch: each(true, false))
+  expect sizes_where(tab, () => is_covered_by_notices(tab)) == []
+}
+
+test "nor does it cover one as the page scrolls, with the hotel's top bar staying in view"
+    with Copier = RefusingCopier {} {
+  set_time_limit(120s)
+  tab = game_with_many_notices(has_touch: true)
+  for (width, height) in [(320, 568), (480, 500), (568, 320), (900, 550)] {
+    tab.resize(width, height)
+    for _ in 0..6 {
+      tab.scroll_by("Mute", 0.0, 60.0)
+      wait(100ms)
+      expect not is_covered_by_notices(tab)
+    }
+
+    expect tab.bounding_box(css(".page")).y < 0.0
+  }
 }

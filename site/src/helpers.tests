@@ -2,6 +2,7 @@
 import clock { FakeClock }
 import test_tabs { BoundingBox, BrowserTab, css, open_blank_tab, open_tab, wait }
 import time
+import ./sharing { Copier }
 
 // It's muted, since sound needs a real browser, which is much slower than the simulated one.
 pub fn new_game(room: Str = "Cottage", pace: Str = "Weekday") -> BrowserTab {
@@ -174,6 +175,12 @@ pub fn hotel_card(tab: BrowserTab) -> Text { tab.texts(css(".venues small"))[3] 
 
 pub fn clock_at(moment: Str) -> FakeClock {
   FakeClock { ms: (time.parse(moment) else panic("not a moment")).ms() }
+}
+
+pub data RefusingCopier {}
+
+pub RefusingCopier is Copier {
+  fn put(self, _text: Str) -> Copier.put { :refused }
 }
 
 // The hen's machine for room 500.

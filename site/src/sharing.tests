@@ -1,6 +1,6 @@
 import test_tabs { BrowserTab, css, open_tab, wait }
 import ./helpers {
-  at_hotel, clock_at, expect_chosen, expect_nothing_spills, expect_win, headline, hotel_card,
+  RefusingCopier, at_hotel, clock_at, expect_chosen, expect_nothing_spills, expect_win, headline, hotel_card,
   new_game, play, room_500_letters, step_count, unlikely_letters, winning_letters,
 }
 
@@ -15,12 +15,6 @@ test "a winner can copy a link to the machine that they built" {
   tab.click("Copy a link to it")
   expect tab.is_visible("Copied a link that replays this machine.")
   expect "{tab.copied() else ""}".ends_with("/?machine=cottage-{winning_letters}")
-}
-
-type RefusingCopier {}
-
-RefusingCopier is Copier {
-  fn put(self, _text: Str) -> Copier.put { :refused }
 }
 
 test "if the browser won't copy the link, a phone shows all of it until it's dismissed"
