@@ -66,6 +66,14 @@ This must always hold:
 
 - The page asks before it takes more than one device off your machine.
 
+## Small screens
+
+On a phone on its side, the three buttons share a row if there's no height for two. During a choice on a phone, notices lie over the top of the room.
+
+This must always hold:
+
+- While you can choose, no button or notice covers a button or a card.
+
 ## Limits
 
 Machines aren't saved, only records and mornings. The browser asks before a reload or a closed tab loses one, but a phone may drop a tab without asking, and a winning machine lasts only if its link was copied.
@@ -132,6 +140,7 @@ These are only tested:
 - The pause card's paces and its line about the next step, by keyboard, mouse and touch, and that "Start over" and the title screen have the last one chosen. Nothing covers the card on a small phone.
 - One press of Space or Enter does one thing, on each button of a game, whether Tab, a click or a tap went to it.
 - Each offer has exactly one mark, which agrees with its card. Nothing on a card covers anything else.
+- During a choice, no button or notice covers a button, a card, a mark or the time bar. That's tried at 63 sizes from 320 by 200, by touch and by mouse, with seven notices up.
 - The time bar's height and color.
 - No one click loses a machine, and the browser asks before a reload does.
 - Tab reaches every tooltip.

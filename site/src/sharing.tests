@@ -1,7 +1,7 @@
 import test_tabs { BrowserTab, css, open_tab, wait }
 import ./helpers {
-  RefusingCopier, at_hotel, clock_at, expect_chosen, expect_nothing_spills, expect_win, headline, hotel_card,
-  new_game, play, room_500_letters, step_count, unlikely_letters, winning_letters,
+  RefusingCopier, at_hotel, clock_at, expect_chosen, expect_nothing_spills, expect_win, headline,
+  hotel_card, new_game, play, room_500_letters, step_count, unlikely_letters, winning_letters,
 }
 
 with test_tabs

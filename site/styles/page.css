@@ -86,6 +86,10 @@ body { background: var(--cocoa) }
 
 .toasts { --toasts-inset: 4rem 1.2rem auto auto }
 
+/* During a choice they stop short of the dock, and scroll if there are too many. The widget sets
+   its height and position inline, which is why the rules for those are important. */
+.screen-building:not(:has(.curtain)) .toasts { max-height: calc(100dvh - var(--dock-height) - 5rem) !important; overflow: auto; scrollbar-width: none }
+
 /* During a pause they keep to the dock, so that the card stays clear. */
 .page:has(.curtain) .toasts { --toasts-inset: auto 1.2rem 1.2rem auto; max-width: 17rem }
 .toast { overflow-wrap: anywhere }

@@ -28,6 +28,9 @@
   .story .scroll { max-height: 22rem }
   .stockroom { grid-template-rows: auto repeat(6, 4.4rem) }
 
+  /* Notices scroll with the room and end above its foot. They keep left of the top bar's buttons. */
+  .screen-building:not(:has(.curtain)) .toasts { --toasts-inset: 5.5rem auto auto 0.8rem; position: absolute !important; max-width: calc(100% - 7.8rem); max-height: 55vw !important }
+
   .dock { padding: 0.6rem }
   .dock h2 { font-size: 1.5rem }
 
@@ -65,6 +68,9 @@
   .masthead h1 { font-size: 1.05rem }
   .story .scroll { max-height: 14rem }
   .stockroom { grid-template-rows: auto repeat(6, 4.4rem) }
+
+  /* Notices keep to the room's side. */
+  .screen-building:not(:has(.curtain)) .toasts { --toasts-inset: 2.8rem auto auto 0.8rem; max-width: calc(100% - 20.6rem); max-height: calc(100dvh - 3.4rem) !important }
 
   .dock { overflow-y: auto; padding: 0.5rem }
   .dock h2 { font-size: 1.4rem }
