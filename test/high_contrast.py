@@ -1,0 +1,76 @@
+#!/usr/bin/env python3
+"""Looks at the page in forced colors, as in Windows' contrast themes."""
+import sys
+
+sys.dont_write_bytecode = True
+from support.chromium import open_site
+
+THEMES = ["light", "dark"]
+
+# A thing shows if at least this many pixels differ without it, by a contrast of 3 to 1.
+FEWEST_PIXELS = 8
+
+COUNT_CHANGES = """async (first, second, boxes) => {
+  const [a, b] = await Promise.all([first, second].map(async png => {
+    const image = await createImageBitmap(new Blob([Uint8Array.from(atob(png), c => c.charCodeAt(0))]));
+    const canvas = new OffscreenCanvas(image.width, image.height).getContext("2d", {willReadFrequently: true});
+    canvas.drawImage(image, 0, 0);
+    return canvas;
+  }));
+  const light = (data, at) =>
+    [0.2126, 0.7152, 0.0722].reduce((sum, share, i) => sum + share * (data[at + i] / 255) ** 2.2, 0.05);
+  return boxes.map(box => {
+    const [x, y] = [a, b].map(it => it.getImageData(box.x, box.y, box.width + 1, box.height + 1).data);
+    let count = 0;
+    for (let at = 0; at < x.length; at += 4) count += Math.abs(Math.log(light(x, at) / light(y, at))) >= Math.log(3);
+    return count;
+  });
+}"""
+
+# Each of these changes an element, and returns a function that puts it back.
+HIDE = 'it => { it.style.visibility = "hidden"; return () => it.style.visibility = "" }'
+UNCHECK = 'it => { const radio = it.querySelector("input"); radio.checked = false; return () => radio.checked = true }'
+PUT_OUT = 'it => { it.ariaCurrent = "false"; return () => it.ariaCurrent = "true" }'
+UNCLASS = """it => {
+  const was = it.className;
+  it.className = it.matches("i") ? "" : was.replace(/wanted|next/, "");
+  return () => it.className = was;
+}"""
+
+faults = []
+
+
+def shown(tab, selector, change):
+    """For each match, whether the change can be seen."""
+    boxes = tab.call("css => [...document.querySelectorAll(css)].map(it => it.getBoundingClientRect().toJSON())", selector)
+    before = tab.picture()
+    tab.call(f"css => {{ window.undo = [...document.querySelectorAll(css)].map({change}) }}", selector)
+    after = tab.picture()
+    tab.call("() => undo.forEach(it => it())")
+    return [count >= FEWEST_PIXELS for count in tab.call(COUNT_CHANGES, before, after, boxes)]
+
+
+def expect_shown(tab, what, count, selector, change):
+    for theme in THEMES:
+        tab.set_colors("active", theme)
+        if (seen := shown(tab, selector, change)) != [True] * count:
+            faults.append(f"{theme}: {what}: {sum(seen)} of {len(seen)} can be seen, and not {count}")
+
+
+with open_site() as tab:
+    tab.click("Cottage", "Weekday")
+    expect_shown(tab, "the chosen room and pace", 2, ".choice:has(:checked)", UNCHECK)
+
+    tab.click("Set off the alarm", "Next offer", "Bolt it on")
+    tab.play_for(1000)
+    expect_shown(tab, "the marks", 9, ".mark", HIDE)
+    expect_shown(tab, "the lit mark's difference", 1, ".mark[aria-current=true]", PUT_OUT)
+    expect_shown(tab, "the lit card's name and stock", 2, ".offer[aria-current=true] :is(strong, small)", HIDE)
+    expect_shown(tab, "the beads", 40, ".beads i", HIDE)
+    expect_shown(tab, "the fired beads' difference", 2, ".beads [class*=action]", UNCLASS)
+    expect_shown(tab, "the picked racks' difference", 2, ".rack:is(.wanted, .next)", UNCLASS)
+
+    tab.click("Pause")
+    expect_shown(tab, "Weekday on the pause card", 1, ".choice:has([aria-label=Weekday]:checked)", UNCHECK)
+
+sys.exit("\n".join(faults) or None)
