@@ -1,5 +1,6 @@
 #!/usr/bin/env python3
 """Looks at the page in forced colors, as in Windows' contrast themes."""
+import itertools
 import sys
 
 sys.dont_write_bytecode = True
@@ -37,6 +38,22 @@ UNCLASS = """it => {
   return () => it.className = was;
 }"""
 
+# Every element that has words of its own, or is only a patch of color. Those in drawings keep their paint.
+THINGS = """() => [...document.querySelectorAll("main :not(svg, svg *)")].filter(it =>
+  it.checkVisibility() && it.offsetWidth > 1
+    && (!it.firstChild || [...it.childNodes].some(child => child.nodeType == 3 && child.data.trim())))"""
+
+# How each member of a row or a list is painted. Telling the actions apart is left to their pictures.
+PAINTS = """() => [...document.querySelectorAll("main :is(label, li, i, .rack, .offer)")].map(it => {
+  it.style.setProperty("--action", "red");
+  it.getAnimations().forEach(it => it.finish());
+  const style = getComputedStyle(it);
+  const paint = ["background", "border", "outline", "boxShadow", "opacity"].map(name => style[name]).join();
+  const icon = it.querySelector(":scope > .glyph")?.innerHTML;
+  it.style.removeProperty("--action");
+  return {kind: it.classList[0]?.replace(/^action-.*/, "") || it.localName, paint: paint + icon};
+})"""
+
 faults = []
 
 
@@ -57,6 +74,28 @@ def expect_shown(tab, what, count, selector, change):
             faults.append(f"{theme}: {what}: {sum(seen)} of {len(seen)} can be seen, and not {count}")
 
 
+def things_shown(tab):
+    return shown(tab, "[data-thing]", HIDE)
+
+
+def expect_nothing_lost(tab, screen):
+    """Whatever can be seen in the page's own colors still can, and whatever is told apart by them still is."""
+    names = tab.call(f"""() => {{
+      document.querySelectorAll("[data-thing]").forEach(it => delete it.dataset.thing);
+      return ({THINGS})().map(it => it.dataset.thing = it.textContent.trim() || `<${{it.localName}}>`);
+    }}""")
+    tab.set_colors("none", "light")
+    usual_things, usual_paints = things_shown(tab), tab.call(PAINTS)
+    assert sum(usual_things) >= 3
+    for theme in THEMES:
+        tab.set_colors("active", theme)
+        lost = {f"{name} can't be seen" for name, was, now in zip(names, usual_things, things_shown(tab)) if was and not now}
+        for (a, forced_a), (b, forced_b) in itertools.combinations(zip(usual_paints, tab.call(PAINTS)), 2):
+            if a["kind"] == b["kind"] and a["paint"] != b["paint"] and forced_a["paint"] == forced_b["paint"]:
+                lost.add(f"one {a['kind']} looks like another")
+        faults.extend(f"{theme}: {screen}: {fault}" for fault in sorted(lost))
+
+
 with open_site() as tab:
     tab.click("Cottage", "Weekday")
     expect_shown(tab, "the chosen room and pace", 2, ".choice:has(:checked)", UNCHECK)
@@ -72,5 +111,32 @@ with open_site() as tab:
 
     tab.click("Pause")
     expect_shown(tab, "Weekday on the pause card", 1, ".choice:has([aria-label=Weekday]:checked)", UNCHECK)
+
+with open_site() as tab:
+    tab.click("Hotel")
+    expect_nothing_lost(tab, "the title screen")
+    tab.click("Set off the alarm")
+    expect_nothing_lost(tab, "the hotel")
+
+with open_site() as tab:
+    tab.click("Late for work", "Set off the alarm")
+    for _ in range(6):
+        tab.click("Bolt it on")
+        tab.play_for(900)
+    expect_nothing_lost(tab, "flagged offers and empty bins")
+    tab.click("Ask the hen")
+    expect_nothing_lost(tab, "the hen's question")
+    tab.click("Back up to step 6")
+    expect_nothing_lost(tab, "the hen's pick")
+    tab.click("Pause")
+    expect_nothing_lost(tab, "the pause card")
+    tab.click("Carry on")
+    tab.play_for(10000)
+    expect_nothing_lost(tab, "the result")
+    tab.click("Watch the replay")
+    tab.play_for(4000)
+    expect_nothing_lost(tab, "the replay")
+    tab.click("Skip", "Back up and carry on")
+    expect_nothing_lost(tab, "the hen's notice")
 
 sys.exit("\n".join(faults) or None)
