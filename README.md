@@ -23,7 +23,7 @@ It's written in Stet, whose pages are experimental, and it has only been tried i
 
     stet run --watch    # serves it at http://127.0.0.1:8080
     stet test           # needs Node 22.15 or later, and Chromium
-    stet test --scripts # also looks at pictures of the time bar, with Python 3
+    stet test --scripts # also looks at pictures of the time bar and of high contrast, with Python 3
     stet prove
     stet release        # writes the site to site/dist
 
@@ -66,9 +66,11 @@ This must always hold:
 
 - The page asks before it takes more than one device off your machine.
 
-## Small screens
+## Small screens and high contrast
 
 On a phone on its side, the three buttons share a row if there's no height for two. During a choice on a phone, notices lie over the top of the room.
+
+With forced colors, the chosen room and pace, the lit mark and the beads that have fired are filled in, and the lit card is outlined. The rack that's wanted now has a solid border, and the next one's is dashed.
 
 This must always hold:
 
@@ -141,6 +143,7 @@ These are only tested:
 - One press of Space or Enter does one thing, on each button of a game, whether Tab, a click or a tap went to it.
 - Each offer has exactly one mark, which agrees with its card. Nothing on a card covers anything else.
 - During a choice, no button or notice covers a button, a card, a mark or the time bar. That's tried at 63 sizes from 320 by 200, by touch and by mouse, with seven notices up.
+- With forced colors, light and dark, what's chosen, lit, fired or picked out can be told from the rest, and no words vanish. That's tried in Chromium's emulation, and not in Windows.
 - The time bar's height and color.
 - No one click loses a machine, and the browser asks before a reload does.
 - Tab reaches every tooltip.

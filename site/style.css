@@ -7,6 +7,7 @@
 @import "./styles/story.css";
 @import "./styles/welcome.css";
 @import "./styles/small-screens.css";
+@import "./styles/high-contrast.css";
 
 @palette { color: #c8432f; gray: warm }
 
