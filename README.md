@@ -49,7 +49,7 @@ The pause card has the three paces, with the one that you last chose marked. Cho
 
 - **The new pace takes over** when you next bolt on a device, unbolt one, take a route from the hen or carry on after a loss. Until then the old one goes on with the time that was left, a pause hides what it hid before, and the card says "Weekday from the next step." Choosing the old pace again cancels the change.
 - **Before the game's first device** it takes over at once, as if you'd picked it on the title screen. Unbolting back to the alarm doesn't bring that back.
-- **A win's record goes under the slowest pace that you played at,** so a machine that was built on a Lazy Sunday earns no star on Late for work. A pace that never took over doesn't count, and nor does one that was left before the first device or that came in only with the winning mallet. The ticket didn't say where such a record goes, so this is open to the owner.
+- **A win's record goes under the slowest pace that you played at,** so a machine that was built on a Lazy Sunday earns no star on Late for work. A pace that never took over doesn't count, and nor does one that was left before the first device or that came in only with the winning mallet.
 
 These must always hold:
 
@@ -74,11 +74,21 @@ With forced colors, the chosen room and pace, the lit mark and the beads that ha
 
 This must always hold:
 
-- While you can choose, no button or notice covers a button or a card.
+- While you can choose, no button or notice covers a button or a card. In the hotel the top bar stays in view, so what you scroll up passes under it, as it would past the window's edge.
 
 ## Limits
 
 Machines aren't saved, only records and mornings. The browser asks before a reload or a closed tab loses one, but a phone may drop a tab without asking, and a winning machine lasts only if its link was copied.
+
+- In a small window that's a little wider than it's tall, such as 412 by 400, the room, its notices and the pause card are too narrow to read. At 320 by 200 they're gone, and the page scrolls sideways.
+- In a nearly square window about 600 pixels wide, the reel is narrower than a card, and the result may scroll sideways.
+- At 320 by 568 the pause card covers most of the room, even on a Lazy Sunday.
+- The browser's question about leaving stops the clock for free, and hides nothing.
+- A win is saved about a second after the egg is seen to crack, so leaving before then loses its record.
+- A double press of Space on "Set off the alarm" also bolts on the first offer.
+- A link that's cut short replays the shorter machine, with no warning.
+- A friend's link replays in silence until Mute is pressed twice.
+- P doesn't pause on a keyboard layout that has no P, such as Russian. The button does.
 
 ## Where the brief was silent
 
@@ -117,11 +127,11 @@ These are proved for every machine, including one that's read from a link, and f
 - **Each day has the next room,** and 999 is followed by 1. That 1 January 2027 is the day of room 1 is only tested.
 - **A morning is earned just by winning the room of the alarm's day,** and no later game takes it away. The run is the number of mornings without a gap up to today, or else up to yesterday. That the page passes the right days is only tested.
 - **"On time!" always has a way to win,** and "Too soon" is on just those offers that crack the egg early or lead straight to that. From the choice of step 35 on, every offer has a flag.
-- **The hen's tracks are the next steps of her route,** which is checked on every search to continue your machine and end in breakfast. She never sends you back past where you left her last route, or past a step that her search finds a route from. Her search can miss a route, so she may take many devices off a machine that could still win. That the page reminds her of her last route is only tested.
+- **The hen's tracks are the next steps of her route,** which is checked on every search to continue your machine and end in breakfast. She never sends you back past where you left her last route, or past a step that her search finds a route from. Her search can miss a route, so she may advise taking many devices off a machine that could still win. That the page reminds her of her last route is only tested.
 
 The proofs stop here:
 
-- Apart from the one about asking, they don't reach the page itself (session.stet and the views), which passes on your moves, runs the clock, draws the answers, and saves records and mornings.
+- Apart from the one about asking, they don't reach the page itself (session.stet and the views), which passes on your moves, runs the clock, draws the answers, and saves records and mornings. That one relies on Stet's experimental model of how a page runs.
 - They go by the game's clock, which isn't real time. It stops during a pause, while the tab is hidden, and while the hen or the browser asks you something. Those questions don't hide the offers, so a ★ doesn't show how long you really had to think.
 - A way to win, behind "On time!" or the hen's route, is a finished machine whose devices connect, fit and are in stock. That each of its steps will be offered to you is only tested.
 - They take the catalog and the rooms as they're written or drawn up. That a hotel room's egg is inside it, that its furniture keeps off the egg and the alarm, and that its alarm and mallets work is checked as the page is built.
@@ -149,7 +159,7 @@ These are only tested:
 - Tab reaches every tooltip.
 - The camera keeps the running device in view.
 - A link gives back the machine that it was made from, and is shown in full if the browser won't copy it.
-- What the page draws and says: the counts, the stock, the lit card and its ghost, the flags, the hen's tracks, the order of the replay, each of the five endings, the records, and the layout at several sizes from 320 pixels wide. REVIEWS.md has sizes where the layout fails.
+- What the page draws and says: the counts, the stock, the lit card and its ghost, the flags, the hen's tracks, the order of the replay, each of the five endings, the records, and the layout at several sizes from 320 pixels wide. Limits, above, has sizes where the layout fails.
 
 The drawings were checked by eye. Nobody has listened to the sounds.
 
