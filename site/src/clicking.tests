@@ -125,3 +125,12 @@ test "a press that's dragged off its card bolts on nothing, and one that slips a
   tab.pointer_up()
   expect devices(tab) == if is_bolted { 3 } else { 2 }
 }
+
+test "a click bolts on nothing if its offer is gone by the time that it ends" {
+  set_time_limit(120s)
+  tab = at_rest_on_step_two()
+  tab.pointer_down()
+  tab.press("backspace")
+  tab.pointer_up()
+  expect devices(tab) == 1
+}

@@ -143,17 +143,18 @@ view Card(slot: Int, offer: Offer, offset: Int, is_lit: Bool) {
   live device = @part.device
   live left = session.machine.stock_left(@device)
 
-  // Where a mouse's button went down. The card then gets the click even if it slides away.
-  var mouse_down: PointerEvent? = none
+  // Where a mouse's button went down, and on which part. The card then gets the click even if it
+  // slides away, or shows another part.
+  var mouse_down: (PointerEvent, Part)? = none
 
   fn note_press(event: PointerEvent) {
-    @mouse_down = if event.touch or event.pen or event.button != 0 { none } else { event }
+    @mouse_down = if event.touch or event.pen or event.button != 0 { none } else { (event, @part) }
     if @mouse_down is not none { session.point_at(slot) }
   }
 
   fn click(event: PointerEvent) {
-    down = @mouse_down.take() else return session.pick(slot)
-    if not is_dragged_off(down, event) { session.bolt_from(slot) }
+    (down, pressed) = @mouse_down.take() else return session.pick(slot)
+    if pressed == @part and not is_dragged_off(down, event) { session.bolt_from(slot) }
   }
 
   <button
