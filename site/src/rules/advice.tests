@@ -1,18 +1,11 @@
-import ./codes
 import ./rooms { Room }
+import ./samples { built, machine_of }
 
 test "a player who wanders, and then only follows advice, gets breakfast" (
   room: Room,
-  choices: (u8, u8, u8, u8, u8, u8),
+  choices: [u8; 6],
 ) {
-  var machine = Machine(room)
-  for choice in [choices.0, choices.1, choices.2, choices.3, choices.4, choices.5] {
-    offers = machine.offers()
-    if not offers.is_empty() {
-      machine = machine.with_part(offers[Int(choice) % offers.size])
-    }
-  }
-
+  var machine = built(room, choices)
   var advice = advise(machine, none)
   machine.cut_back(advice.kept)
   while not machine.serves_breakfast() {
@@ -36,8 +29,6 @@ test "advice runs out after five steps, and lapses if it's ignored" {
   other = start.offers().first_where(part => part != machine.parts[1]) else panic("one offer")
   expect advice.ahead_of(start.with_part(other)).is_empty()
 }
-
-fn machine_of(code: Str) -> Machine { codes.decode(code) else panic("not a machine") }
 
 test "a machine of 23 that she can finish from step 15 keeps those 15" {
   expect planner.finish(machine_of("houseboat-gcaafdedfdbcec")) is not none

@@ -1,11 +1,7 @@
-test "any machine is read back from its code" (room: Room, choices: List<u8>) {
-  var machine = Machine(room)
-  for choice in choices {
-    offers = machine.offers()
-    if offers.is_empty() { break }
-    machine = machine.with_part(offers[Int(choice) % offers.size])
-  }
+import ./samples { built, machine_of }
 
+test "any machine is read back from its code" (room: Room, choices: List<u8>) {
+  machine = built(room, choices)
   expect decode(encode(machine)) == machine
 }
 
@@ -15,7 +11,7 @@ test "any letters at all are either refused or read exactly" (letters: Text) {
 }
 
 test "a code names each part by its place among the offers" {
-  machine = decode("cottage-ca") else panic("refused")
+  machine = machine_of("cottage-ca")
   expect machine.parts.map(part => part.device.name) == ["alarm_clock", "onion", "umbrella"]
 }
 

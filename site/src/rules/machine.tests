@@ -1,16 +1,5 @@
 import ./hotel { RoomNumber }
-
-// Builds by taking the offer at each position in turn, for as long as there are any.
-fn built(room: Room, choices: [u8]) -> Machine {
-  var machine = Machine(room)
-  for choice in choices {
-    offers = machine.offers()
-    if offers.is_empty() { break }
-    expect machine.bolt(offers[Int(choice) % offers.size])
-  }
-
-  machine
-}
+import ./samples { built }
 
 fn described(part: Part) -> Text { "{part.device.name} {part.target().x},{part.target().y}" }
 

@@ -1,46 +1,30 @@
 import json
-import ./machine { Machine }
-import ./planner
-import ./rooms { Room }
+import ./samples { plan_for, played }
 
 // 9 January 2027.
 const ninth = 20_827
 
-// Builds this many steps of the hen's machine, and runs it to its end.
-fn played(room: Room, steps: Int = 40) -> Game {
-  plan = planner.finish(Machine(room)) else panic("no plan")
-  var game = Game(room, :late)
-  for part in plan.parts[1..steps] {
-    game.hold_at(game.offers().find(part) else panic("not on offer"))
-    expect game.press()
-    game.tick(1000)
-  }
-
-  game.tick(60_000)
-  game
-}
-
 test "only a win in the room of the alarm's day earns a morning, and only once" {
   var mornings = Mornings()
   for game in [
-    played(:hotel(8)),
-    played(:hotel(10)),
-    played(:cottage),
-    played(:hotel(9), steps: 39),
+    played(plan_for(:hotel(8))),
+    played(plan_for(:hotel(10))),
+    played(plan_for(:cottage)),
+    played(plan_for(:hotel(9), steps: 39)),
   ] {
     mornings.note(game, ninth)
   }
 
   expect mornings == Mornings()
-  for _ in 0..2 { mornings.note(played(:hotel(9)), ninth) }
+  for _ in 0..2 { mornings.note(played(plan_for(:hotel(9))), ninth) }
 
   expect json.encode(mornings) == `{"days":[20827]}`
 }
 
 test "a run goes on from room 999 to room 1, in whichever order they were won" {
   var mornings = Mornings()
-  mornings.note(played(:hotel(1)), ninth - 8)
-  mornings.note(played(:hotel(999)), ninth - 9)
+  mornings.note(played(plan_for(:hotel(1))), ninth - 8)
+  mornings.note(played(plan_for(:hotel(999))), ninth - 9)
   expect mornings.in_a_row(ninth - 8) == 2
 }
 

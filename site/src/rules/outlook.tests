@@ -1,12 +1,10 @@
-import ./codes
 import ./rooms { Room }
+import ./samples { built, cottage_winner, machine_of, narrow_letters }
 
 fn outlooks(code: Str) -> List<Outlook> {
-  machine = codes.decode(code) else panic("not a machine")
+  machine = machine_of(code)
   machine.offers().map(part => outlook(machine, part))
 }
-
-const winner = "cottage-aabfddaaabacadacccdegcbadeabcaaffejacea"
 
 expect outlooks("cottage-").all(prospect => prospect == :open)
 
@@ -16,7 +14,7 @@ test "an offer that leads to the egg early is flagged, and so is the mallet afte
 }
 
 test "no part of a winning machine is flagged as bad, and the last six are flagged as on time" {
-  whole = codes.decode(winner) else panic("not a machine")
+  whole = cottage_winner()
   var machine = Machine(:cottage)
   for part in whole.parts[1..] {
     step = machine.parts.size + 1
@@ -26,7 +24,7 @@ test "no part of a winning machine is flagged as bad, and the last six are flagg
 }
 
 test "any offer that's on time can be followed by another, all the way to breakfast" {
-  var machine = codes.decode(winner) else panic("not a machine")
+  var machine = cottage_winner()
   machine.cut_back(34)
   while machine.parts.size < 40 {
     machine =
@@ -38,10 +36,7 @@ test "any offer that's on time can be followed by another, all the way to breakf
 
 test "an offer that nothing could follow is never left unflagged" (choices: List<u8>) {
   var machine = Machine(:houseboat)
-  for choice in choices[..min(choices.size, 30)] {
-    offers = machine.offers()
-    if offers.is_empty() { break }
-    part = offers[Int(choice) % offers.size]
+  for part in built(:houseboat, choices[..min(choices.size, 30)]).parts[1..] {
     grown = machine.with_part(part)
     if grown.offers().is_empty() { expect outlook(machine, part) is :dead_end | :too_soon }
     machine = grown
@@ -79,13 +74,13 @@ fn check_flags_from(machine: Machine) -> Bool {
 }
 
 test "the only way to breakfast is on time, though it leaves the last device a long reach" {
-  expect outlooks("cottage-egcaabgbdgdaeabcbjbbcebcbbcaaccagedc") == [:dead_end, :on_time]
+  expect outlooks("cottage-{narrow_letters}") == [:dead_end, :on_time]
 }
 
 // The planner can't be asked for these, since a shortcut that's too eager would hide them from it.
 const narrow_wins: List<Text> = [
   // The last devices have to reach as far as any can.
-  "cottage-egcaabgbdgdaeabcbjbbcebcbbcaaccagedc",
+  "cottage-{narrow_letters}",
   "cottage-aaegcbaadacbfbdhccgbgaeddafcbbdaefgd",
   "bookshop-eabddaccabbbeccadbcdfdbbdffcdbcbcbbcb",
   // The last devices have to fill every square that's still within reach.
@@ -96,7 +91,7 @@ const narrow_wins: List<Text> = [
 
 test "the flags agree with trying everything, where a win has no squares to spare" {
   set_time_limit(120s)
-  var machine = codes.decode(each(narrow_wins)) else panic("not a machine")
+  var machine = machine_of(each(narrow_wins))
   while machine.parts.size > 1 {
     if machine.parts.size == 33 { expect check_flags_from(machine) }
     part = machine.last()
@@ -107,17 +102,10 @@ test "the flags agree with trying everything, where a win has no squares to spar
 
 test "the flags agree with trying everything, over the last seven steps of any machine" (
   room: Room,
-  choices: (u8, u8, u8, u8),
+  choices: [u8; 4],
 ) {
   set_time_limit(120s)
-  var machine = Machine(room)
-  for choice in [choices.0, choices.1, choices.2, choices.3] {
-    offers = machine.offers()
-    if offers.is_empty() { break }
-    machine = machine.with_part(offers[Int(choice) % offers.size])
-  }
-
-  (_, plan) = planner.rescue(machine) else panic("no rescue")
+  (_, plan) = planner.rescue(built(room, choices)) else panic("no rescue")
   var start = plan
   start.cut_back(33)
   expect check_flags_from(start)

@@ -1,7 +1,6 @@
 import random
 import ./rooms { Room, homes }
-
-fn plan_for(room: Room) -> Machine { finish(Machine(room)) else panic("no plan") }
+import ./samples { plan_for }
 
 // Tries every way to go on, and rules none out early.
 fn can_finish_slowly(machine: Machine) -> Bool {
@@ -38,9 +37,7 @@ test "a machine that has gone wrong is rescued from an earlier step" {
 }
 
 test "a machine that can still be finished is rescued where it is" {
-  var machine = plan_for(:cottage)
-  machine.cut_back(37)
-  expect rescue(machine).map(found => found.0) == 37
+  expect rescue(plan_for(:cottage, steps: 37)).map(found => found.0) == 37
 }
 
 // Builds at random, and takes no notice of the planner, until a machine arrives at the egg.

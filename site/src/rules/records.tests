@@ -1,33 +1,11 @@
 import json
-import ./codes
-import ./machine { Machine }
-import ./parts { Part }
-import ./planner
-
-const winner = "cottage-aabfddaaabacadacccdegcbadeabcaaffejacea"
-
-// Builds a machine after taking some helps, and runs it to its end.
-fn played(code: Str, pace: Pace, helps: Int) -> Game {
-  machine = codes.decode(code) else panic("not a machine")
-  var game = Game(machine.room, pace)
-  for _ in 0..helps { game.back_up(1) }
-  build(edit game, machine.parts[1..])
-  game.tick(60_000)
-  expect game.run.outcome() is not none
-  game
-}
-
-fn build(edit game: Game, parts: [Part]) {
-  for part in parts {
-    game.hold_at(game.offers().find(part) else panic("not on offer"))
-    expect game.press()
-    game.tick(1000)
-  }
-}
+import ./samples { bolt_on, cottage_winner, machine_of, plan_for, played, winning_letters }
 
 test "a record only improves, and belongs to one room and one pace" {
   var records = Records()
-  for helps in [4, 2, 3] { records.note(played(winner, :weekday, helps)) }
+  for helps in [4, 2, 3] {
+    records.note(played(cottage_winner(), pace: :weekday, helps: helps))
+  }
 
   expect records.best(:cottage, :weekday) == 2
   expect records.best(:cottage, :late) is none and records.best(:bookshop, :weekday) is none
@@ -35,7 +13,7 @@ test "a record only improves, and belongs to one room and one pace" {
 
 test "a game that's lost or unfinished sets no record" {
   var records = Records()
-  records.note(played(each("cottage-a", "cottage-aaaaaaaa", winner[..winner.size - 1]), :late, 0))
+  records.note(played(machine_of("cottage-{each("a", "aaaaaaaa", winning_letters[..38])}")))
   records.note(Game(:cottage, :late))
   expect records == Records()
 }
@@ -46,9 +24,8 @@ test "records that players have already saved are still read" {
 }
 
 test "each hotel room has its own record" {
-  plan = planner.finish(Machine(:hotel(500))) else panic("no plan")
   var records = Records()
-  records.note(played(codes.encode(plan), :sunday, 8))
+  records.note(played(plan_for(:hotel(500)), pace: :sunday, helps: 8))
   expect json.encode(records) == `{"fewest_helps":{"hotel500 sunday":8}}`
   expect records.best(:hotel(500), :sunday) == 8
   expect records.best(:hotel(500), :weekday) is none and records.best(:hotel(50), :sunday) is none
@@ -75,24 +52,24 @@ table recorded_for(first: Pace, step: Int, second: Pace) -> Pace {
 
 test "a win with a change of pace is recorded at the slowest pace that a choice was made at" {
   (first, step, second) = (each(Pace.all), each(1, 2, 38, 39, 40), each(Pace.all))
-  machine = codes.decode(winner) else panic("not a machine")
+  machine = cottage_winner()
   var game = Game(:cottage, first)
-  build(edit game, machine.parts[1..step])
+  bolt_on(edit game, machine.parts[1..step])
   game.choose_pace(second)
-  build(edit game, machine.parts[step..])
+  bolt_on(edit game, machine.parts[step..])
   expect recorded_paces(game) == [recorded_for(first, step, second)]
 }
 
 test "a slow pace counts however briefly it took over, and not if it was canceled" {
-  machine = codes.decode(winner) else panic("not a machine")
+  machine = cottage_winner()
   var game = Game(:cottage, :late)
-  build(edit game, machine.parts[1..20])
+  bolt_on(edit game, machine.parts[1..20])
   game.choose_pace(:sunday)
   way = each("cancel", "bolt", "back up")
-  if way == "bolt" { build(edit game, machine.parts[20..21]) }
+  if way == "bolt" { bolt_on(edit game, machine.parts[20..21]) }
   if way == "back up" { game.back_up(20) }
   game.choose_pace(:late)
   game.back_up(20)
-  build(edit game, machine.parts[20..])
+  bolt_on(edit game, machine.parts[20..])
   expect recorded_paces(game) == [if way == "cancel" { Pace.late } else { Pace.sunday }]
 }

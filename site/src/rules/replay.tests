@@ -1,7 +1,7 @@
-import ./codes
+import ./samples { machine_of }
 
 test "a replay fires every part once, in the order that they were bolted on" {
-  machine = codes.decode(each("cottage-", "cottage-aaaaaaaa")) else panic("not a machine")
+  machine = machine_of(each("cottage-", "cottage-aaaaaaaa"))
   var replay = Replay(machine), order = List<Int>()
   while not replay.is_over() {
     replay.tick(50)
@@ -13,7 +13,7 @@ test "a replay fires every part once, in the order that they were bolted on" {
 }
 
 test "each part takes a second, and the last takes three" {
-  var replay = Replay(codes.decode("cottage-aa") else panic("not a machine"))
+  var replay = Replay(machine_of("cottage-aa"))
   for playhead in [0, 1000, 2000, 2333, 2666, 3000, 3000] {
     replay.tick(1000)
     expect replay.run.playhead == playhead

@@ -1,5 +1,5 @@
-import ./planner
 import ./rooms { homes }
+import ./samples { plan_for }
 
 fn finished(machine: Machine) -> Run {
   var run = Run(machine)
@@ -7,14 +7,8 @@ fn finished(machine: Machine) -> Run {
   run
 }
 
-fn winner(size: Int = 40) -> Machine {
-  var machine = planner.finish(Machine(:cottage)) else panic("no plan")
-  machine.cut_back(size)
-  machine
-}
-
 test "a part counts as a step from its first tick" {
-  var run = Run(winner(size: 3))
+  var run = Run(plan_for(:cottage, steps: 3))
   for (tick, steps) in [(0, 0), (1, 1), (1000, 1), (1001, 2), (2500, 3), (9999, 3)] {
     run.play_to(tick)
     expect run.steps() == steps and run.fired() == run.machine.parts[..steps]
@@ -22,19 +16,19 @@ test "a part counts as a step from its first tick" {
 }
 
 test "only the current part is partway through" {
-  var run = Run(winner(size: 3))
+  var run = Run(plan_for(:cottage, steps: 3))
   run.play_to(1250)
   expect (run.progress(0), run.progress(1), run.progress(2)) == (1000, 250, 0)
   expect run.current() == 1 and run.outcome() is none
 }
 
 test "a machine that's cut short has stalled, and a whole one serves breakfast" {
-  expect finished(winner(size: 39)).outcome() == :stalled
-  expect finished(winner()).outcome() == :breakfast
+  expect finished(plan_for(:cottage, steps: 39)).outcome() == :stalled
+  expect finished(plan_for(:cottage)).outcome() == :breakfast
 }
 
 test "a fortieth part that isn't the mallet is too late" {
-  machine = winner(size: 37)
+  machine = plan_for(:cottage, steps: 37)
   late = machine.offers()
     .map(part => machine.with_part(part))
     .flat_map(grown => grown.offers().map(part => grown.with_part(part)))
