@@ -1,7 +1,8 @@
 import test_tabs { becomes_true, css, wait }
 import ./helpers {
-  hasty_letters, headline, lit_offer, new_game, offers, play, step_count, winning_letters,
+  clear_room, devices, headline, lit_card, lit_offer, new_game, offers, play, step_count, time_left,
 }
+import ./rules/samples { hasty_letters, winning_letters }
 
 with test_tabs
 
@@ -43,7 +44,7 @@ test "a double press, or a key that's held down, bolts on one part" {
   wait(900ms)
   tab.key_repeat("space")
   tab.key_up("space")
-  expect tab.count(css(".machine .part")) == 3
+  expect devices(tab) == 3
 }
 
 test "a double press bolts on one part when it comes after a think, too" {
@@ -56,7 +57,7 @@ test "a double press bolts on one part when it comes after a think, too" {
     wait(200ms)
   }
 
-  expect tab.count(css(".machine .part")) == 3
+  expect devices(tab) == 3
 }
 
 test "the arrows steer the reel and stop it flicking" {
@@ -83,7 +84,7 @@ test "a finger taps a card once to see it, and again to bolt it on" {
   tab = new_game()
   tab.tap("Onion, sends a drip right, 3 left")
   wait(3s)
-  expect tab.count(css(".machine .part")) == 1
+  expect devices(tab) == 1
   tab.tap("Onion, sends a drip right, 3 left")
   expect tab.count(css(".machine .part[data-device=onion]")) == 1
 }
@@ -97,9 +98,8 @@ test "a machine that's left alone stalls, and a late press does nothing" {
   expect headline(tab) == "The machine stalled"
   expect tab.is_visible("Step 2 ran out with nothing bolted on to take its puff.")
   tab.press("space")
-  expect headline(tab) == "The machine stalled" and tab.count(css(".machine .part")) == 2
-  tab.click("Start over")
-  tab.click("Take it apart")
+  expect headline(tab) == "The machine stalled" and devices(tab) == 2
+  clear_room(tab, "Start over")
   expect step_count(tab) == "Step 1 of 40"
 }
 
@@ -108,7 +108,7 @@ test "steering, pointing and pausing don't put off a stall" {
   play(tab, "a")
   for _ in 0..7 {
     tab.press("right")
-    tab.hover(css(".offer[aria-current=true]"))
+    tab.hover(css(lit_card))
     tab.click("Pause")
     tab.click("Carry on")
     expect headline(tab) == ""
@@ -122,14 +122,14 @@ test "a pause stops the clock, the reel and the button" {
   tab = new_game()
   play(tab, "a")
   lit = lit_offer(tab)
-  time_left = tab.attribute(css("meter"), "value")
+  time = time_left(tab)
   tab.press("p")
   wait(60s)
   tab.press("right")
   tab.press_in("Bolt it on", "space")
   tab.click("Carry on")
-  expect lit_offer(tab) == lit and tab.attribute(css("meter"), "value") == time_left
-  expect tab.count(css(".machine .part")) == 2
+  expect lit_offer(tab) == lit and time_left(tab) == time
+  expect devices(tab) == 2
   wait(2s)
   expect lit_offer(tab) != lit and headline(tab) == ""
 }
@@ -263,9 +263,9 @@ test "a press bolts on the very part that the lit card and the ghost show" {
   expect offers(tab).size == 9
   for _ in 0..each(0, 4, 10) { tab.press("left") }
   if each(false, true) { tab.hover("Sailboat, sends a roll left, 3 left") }
-  name = tab.texts(css(".offer[aria-current=true] strong"))
+  name = tab.texts(css("{lit_card} strong"))
   place = tab.attribute(css(".ghost-part g:has(> .contraption)"), "transform")
-  expect tab.attribute(css(".offer[aria-current=true] g:has(> .contraption)"), "transform") == place
+  expect tab.attribute(css("{lit_card} g:has(> .contraption)"), "transform") == place
   play(tab, "a")
   expect tab.texts(css(".now-running figcaption")).join("").starts_with(name.join(""))
   expect tab.attribute(css(".machine .running g:has(> .contraption)"), "transform") == place
@@ -274,13 +274,13 @@ test "a press bolts on the very part that the lit card and the ghost show" {
 test "each card says what its device makes and has left, and the meter runs down" {
   tab = new_game()
   play(tab, "aaa")
-  expect tab.texts(css(".offer[aria-current=true] .details > *")) == ["ring", "2 left"]
+  expect tab.texts(css("{lit_card} .details > *")) == ["ring", "2 left"]
 
   // Seven offers allow 15.4 seconds, so three of those are a fifth.
   expect offers(tab).size == 7
   for percent in ["80", "60"] {
     wait(3s)
-    expect tab.attribute(css("meter"), "value") == percent
+    expect time_left(tab) == percent
   }
 }
 

@@ -1,6 +1,6 @@
 // What a mouse's click on the reel bolts on.
 import test_tabs { BrowserTab, css, wait }
-import ./helpers { devices, lit_offer, new_game, step_count }
+import ./helpers { devices, lit_card, lit_offer, new_game, step_count }
 
 with test_tabs
 
@@ -61,7 +61,7 @@ test "a mouse that hasn't moved lights nothing, so the reel flicks and Space bol
   expect lit_offer(tab) == "Trumpet, sends a ring left, 3 left"
   wait(1500ms)
   expect lit_offer(tab) == "Trumpet, sends a ring right, 3 left"
-  part = part_in(tab, ".offer[aria-current=true] .part")
+  part = part_in(tab, "{lit_card} .part")
   tab.press("space")
   expect devices(tab) == 3 and last_part(tab) == part
 }

@@ -1,13 +1,11 @@
 // While there's a choice to make, nothing covers a button or a card.
 import test_tabs { BrowserTab, css, wait }
 import ./helpers {
-  RefusingCopier, are_apart, devices, holds, new_game, play, step_count, touch_game, window_of,
+  RefusingCopier, are_apart, devices, holds, lit_card, new_game, play, step_count, window_of,
 }
 import ./sharing { Copier }
 
 with test_tabs
-
-const lit_card = ".offer[aria-current=true]"
 
 // Taps the middle of the target's width, this many pixels below its top.
 fn tap_at(tab: BrowserTab, target: Str, y: F64) {
@@ -18,7 +16,7 @@ fn tap_at(tab: BrowserTab, target: Str, y: F64) {
 test "on a phone on its side, the buttons are apart, and a tap on the big one only bolts" {
   set_time_limit(120s)
   (width, height) = each((740, 280), (667, 300), (568, 320))
-  tab = touch_game(width, height, pace: "Lazy Sunday")
+  tab = new_game(pace: "Lazy Sunday", touch_screen: (width, height))
   play(tab, "bef")
   boxes = tab.bounding_boxes(css(".controls button, {lit_card}"))
   expect boxes.size == 4 and are_apart(boxes)
@@ -40,9 +38,7 @@ const heights = [200, 280, 320, 360, 370, 540, 550, 730, 800]
 // The reel stands for its cards, since it cuts off those that don't fit.
 const choosing_things = ":is(.masthead, .dock) button:not(.offer), .reel, .mark, .time-left"
 
-fn game_with(has_touch: Bool, room: Str = "Cottage") -> BrowserTab {
-  if has_touch { touch_game(1280, 800, room: room) } else { new_game(room: room) }
-}
+const touch_or_mouse: List<(Int, Int)?> = [(1280, 800), none]
 
 fn sizes_where(tab: BrowserTab, is_wrong: fn() -> Bool) -> List<Text> {
   var found = List<Text>()
@@ -58,7 +54,7 @@ fn sizes_where(tab: BrowserTab, is_wrong: fn() -> Bool) -> List<Text> {
 
 test "at any size, by touch or by mouse, no button covers a button, a card, a mark or the time" {
   set_time_limit(120s)
-  tab = game_with(has_touch: each(true, false))
+  tab = new_game(touch_screen: each(touch_or_mouse))
   play(tab, "bc")
   expect tab.count(css(choosing_things)) == 22
   expect sizes_where(tab, () => not are_apart(tab.bounding_boxes(css(choosing_things)))) == []
@@ -75,7 +71,7 @@ fn stall_and_carry_on(tab: BrowserTab) {
 test "on a phone, the hen's notice can be read, and the lit card can be tapped while it shows" {
   set_time_limit(120s)
   (width, height) = each((844, 390), (568, 320), (740, 280), (390, 664), (320, 568))
-  tab = touch_game(width, height, pace: "Late for work")
+  tab = new_game(pace: "Late for work", touch_screen: (width, height))
   play(tab, "b")
   stall_and_carry_on(tab)
   wait(600ms)
@@ -89,8 +85,8 @@ test "on a phone, the hen's notice can be read, and the lit card can be tapped w
 }
 
 // Each link that isn't copied leaves a notice that stays, and then the hen adds hers.
-fn game_with_many_notices(has_touch: Bool) -> BrowserTab {
-  tab = game_with(has_touch, room: "Hotel")
+fn game_with_many_notices(touch_screen: (Int, Int)?) -> BrowserTab {
+  tab = new_game(room: "Hotel", touch_screen: touch_screen)
   play(tab, "a")
   wait(20s)
   for _ in 0..6 { tab.press_in("Invite a friend", "enter") }
@@ -107,14 +103,14 @@ fn is_covered_by_notices(tab: BrowserTab) -> Bool {
 test "at any size, no pile of notices covers a button, a card, a mark or the time"
     with Copier = RefusingCopier {} {
   set_time_limit(120s)
-  tab = game_with_many_notices(has_touch: each(true, false))
+  tab = game_with_many_notices(touch_screen: each(touch_or_mouse))
   expect sizes_where(tab, () => is_covered_by_notices(tab)) == []
 }
 
 test "nor does it cover one as the page scrolls, with the hotel's top bar staying in view"
     with Copier = RefusingCopier {} {
   set_time_limit(120s)
-  tab = game_with_many_notices(has_touch: true)
+  tab = game_with_many_notices(touch_screen: (1280, 800))
   for (width, height) in [(320, 568), (480, 500), (568, 320), (900, 550)] {
     tab.resize(width, height)
     for _ in 0..6 {

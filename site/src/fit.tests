@@ -1,9 +1,10 @@
 // The page at the sizes of a phone, a tablet and a laptop.
 import test_tabs { BrowserTab, css, open_tab, wait }
 import ./helpers {
-  at_hotel, expect_counts_in_full, expect_nothing_spills, follow_hen, hasty_letters, new_game, play,
-  touch_game,
+  clear_room, expect_counts_in_full, expect_nothing_spills, follow_hen, new_game, play, tap_afresh,
+  title_screen,
 }
+import ./rules/samples { hasty_letters }
 
 with test_tabs
 
@@ -21,8 +22,7 @@ test "the room and the main button are in view together, without scrolling" {
   expect is_on_screen(tab, css(".stage"), height) and is_on_screen(tab, "Bolt it on", height)
   wait(16s)
   expect is_on_screen(tab, "Back up and carry on", height)
-  tab.click("Change room or pace")
-  tab.click("Take it apart")
+  clear_room(tab, "Change room or pace")
   expect is_on_screen(tab, "Set off the alarm", height)
 }
 
@@ -62,7 +62,7 @@ test "the top bar's counts can be read in full, however the phone is held" {
 
 test "the hotel's title screen fits, and a finger can choose a room there" {
   set_time_limit(120s)
-  tab = at_hotel()
+  tab = title_screen(room: "Hotel")
   expect_nothing_spills(tab)
   for (width, height) in [(320, 568), (568, 320), (1024, 640)] {
     tab.resize(width, height)
@@ -82,7 +82,7 @@ test "the hotel's title screen fits, and a finger can choose a room there" {
 test "on a small phone, room 999 can be won with its number and the counts always in full" {
   set_time_limit(5m)
   (width, height) = each((320, 568), (568, 320))
-  tab = at_hotel(pace: "Lazy Sunday")
+  tab = title_screen(room: "Hotel", pace: "Lazy Sunday")
   tab.resize(width, height)
   tab.type("Room number", "999")
   tab.tap("Set off the alarm")
@@ -108,12 +108,9 @@ test "on a small phone, room 999 can be won with its number and the counts alway
   expect "{tab.copied() else ""}".ends_with("/?room=999")
 }
 
-fn phone_game(width: Int, height: Int, room: Str = "Cottage") -> BrowserTab {
-  tab = touch_game(width, height, room: room)
+fn tap_on_a_device(tab: BrowserTab) {
+  tap_afresh(tab, "Bolt it on")
   wait(1s)
-  tab.tap("Bolt it on")
-  wait(1s)
-  tab
 }
 
 // Each thing on the card is inside the room and the window, and clear of all else.
@@ -135,7 +132,8 @@ fn expect_pause_card_in_full(tab: BrowserTab, height: Int) {
 test "a finger can change pace, and the whole pause card can be read and stays still" {
   set_time_limit(120s)
   (width, height) = each((320, 568), (568, 320), (480, 320), (390, 800), (844, 390), (700, 560))
-  tab = phone_game(width, height)
+  tab = new_game(touch_screen: (width, height))
+  tap_on_a_device(tab)
   tab.tap("Pause")
   buttons = tab.bounding_boxes(css(".curtain :is(.choice, button)"))
   for pace in ["Lazy Sunday", "Late for work"] {
@@ -152,7 +150,8 @@ test "a finger can change pace, and the whole pause card can be read and stays s
 test "the hen's notice doesn't cover the pause card" {
   set_time_limit(120s)
   (width, height) = each((320, 568), (568, 320))
-  tab = phone_game(width, height)
+  tab = new_game(touch_screen: (width, height))
+  tap_on_a_device(tab)
   wait(20s)
   for target in ["Back up and carry on", "Pause", "Lazy Sunday"] { tab.tap(target) }
   wait(1s)
@@ -163,7 +162,8 @@ test "the hen's notice doesn't cover the pause card" {
 test "a pause brings the whole card into view, however far the page had scrolled" {
   set_time_limit(120s)
   (width, height) = each((320, 568), (568, 320))
-  tab = phone_game(width, height, room: "Hotel")
+  tab = new_game(room: "Hotel", touch_screen: (width, height))
+  tap_on_a_device(tab)
   tab.scroll_by(css(".stage"), 0.0, each(40.0, 120.0, 500.0))
   wait(1s)
   expect tab.bounding_box(css(".page")).y < 0.0

@@ -1,6 +1,9 @@
 // Unbolting, asking the hen and recovering a lost game.
 import test_tabs { css, wait }
-import ./helpers { hasty_letters, headline, light, lit_offer, new_game, play, step_count }
+import ./helpers {
+  devices, expect_win, headline, light, light_hens_pick, lit_offer, new_game, play, step_count,
+}
+import ./rules/samples { hasty_letters }
 
 with test_tabs
 
@@ -10,11 +13,11 @@ test "unbolting gives back the step, the squares and the stock" {
   play(tab, "e")
   expect tab.texts(css(".bin[data-device=cat] b")) == ["2"]
   tab.press("backspace")
-  expect step_count(tab) == "Step 1 of 40" and tab.count(css(".machine .part")) == 1
+  expect step_count(tab) == "Step 1 of 40" and devices(tab) == 1
   expect tab.texts(css(".bin[data-device=cat] b")) == ["3"]
   expect tab.texts(css(".free-squares")) == ["96 squares free"]
   tab.press("backspace")
-  expect tab.count(css(".machine .part")) == 1
+  expect devices(tab) == 1
 }
 
 test "a part can be unbolted before the action reaches it" {
@@ -23,7 +26,7 @@ test "a part can be unbolted before the action reaches it" {
   tab.press("space")
   tab.click("Unbolt")
   wait(1s)
-  expect step_count(tab) == "Step 2 of 40" and tab.count(css(".machine .part")) == 2
+  expect step_count(tab) == "Step 2 of 40" and devices(tab) == 2
 }
 
 test "the hen lights her pick and leaves five tracks, which go if she's ignored" {
@@ -74,10 +77,7 @@ test "an early crack can be mended, and the hen then leads all the way to breakf
     play(tab, "a")
   }
 
-  wait(3s)
-  tab.click("Skip")
-  expect headline(tab) == "Breakfast is served!"
-  expect tab.is_visible("The egg cracked on exactly the fortieth step, with 35 helping hands.")
+  expect_win(tab, "with 35 helping hands")
 }
 
 test "the hen's tracks aren't carried into a new game, where they'd be a free help" {
@@ -106,7 +106,7 @@ test "during a pause, nothing is unbolted, advised or steered" {
   }
 
   expect lit_offer(tab) == lit and lit != card and tab.count(css(".hen-tracks")) == 0
-  expect tab.count(css(".machine .part")) == 2
+  expect devices(tab) == 2
 }
 
 test "the hen says nothing until the part that was bolted on has fired" {
@@ -126,7 +126,7 @@ test "each of the hen's tracks marks the squares where her pick for that step la
   })
 
   for i, mark in marks {
-    while tab.count(css(".offer.advised[aria-current=true]")) == 0 { tab.press("right") }
+    light_hens_pick(tab)
     play(tab, "a")
     expect tab.attribute(css(".step-number", text: "{i + 2}"), "transform") == mark
   }

@@ -1,39 +1,61 @@
 // Steps and questions that the page tests share.
 import clock { FakeClock }
-import test_tabs { BoundingBox, BrowserTab, css, open_blank_tab, open_tab, wait }
+import test_tabs { BoundingBox, BrowserTab, css, open_blank_tab, wait }
 import time
 import ./sharing { Copier }
 
-// It's muted, since sound needs a real browser, which is much slower than the simulated one.
-pub fn new_game(room: Str = "Cottage", pace: Str = "Weekday") -> BrowserTab {
-  tab = open_tab("/")
+pub const lit_card = ".offer[aria-current=true]"
+
+// The title screen, with a room and a pace chosen. It's muted, since sound needs a real browser,
+// which is much slower than the simulated one. A touch screen is given by its width and height, and
+// has larger buttons.
+pub fn title_screen(
+  room: Str = "Cottage",
+  pace: Str = "Weekday",
+  touch_screen: (Int, Int)? = none,
+) -> BrowserTab {
+  tab = open_blank_tab()
+  if touch_screen is some((width, height)) {
+    tab.add_touch_screen()
+    tab.resize(width, height)
+  }
+
+  tab.visit("/")
   tab.set_frame_rate(10)
-  if tab.attribute("Mute", "aria-pressed") == "false" { tab.click("Mute") }
-  tab.click(room)
-  tab.click(pace)
-  tab.click("Set off the alarm")
+  by_touch = touch_screen is not none
+  if not is_muted(tab) { choose(tab, "Mute", by_touch) }
+  choose(tab, room, by_touch)
+  choose(tab, pace, by_touch)
   tab
 }
 
-// The same on a touch screen, whose buttons are larger.
-pub fn touch_game(
-  width: Int,
-  height: Int,
+// The same, once the alarm has been set off.
+pub fn new_game(
   room: Str = "Cottage",
   pace: Str = "Weekday",
+  touch_screen: (Int, Int)? = none,
 ) -> BrowserTab {
-  tab = open_blank_tab()
-  tab.add_touch_screen()
-  tab.resize(width, height)
-  tab.visit("/")
-  tab.set_frame_rate(10)
-  for target in ["Mute", room, pace, "Set off the alarm"] {
-    // Two taps that come too close together count as a double tap.
-    wait(1s)
-    tab.tap(target)
-  }
-
+  tab = title_screen(room: room, pace: pace, touch_screen: touch_screen)
+  choose(tab, "Set off the alarm", touch_screen is not none)
   tab
+}
+
+fn choose(tab: BrowserTab, target: Str, by_touch: Bool) {
+  if by_touch { tap_afresh(tab, target) } else { tab.click(target) }
+}
+
+// Two taps that come too close together count as a double tap.
+pub fn tap_afresh(tab: BrowserTab, target: Str) {
+  wait(1s)
+  tab.tap(target)
+}
+
+pub fn is_muted(tab: BrowserTab) -> Bool { tab.attribute("Mute", "aria-pressed") == "true" }
+
+// Presses a button that takes the machine apart, and agrees to that.
+pub fn clear_room(tab: BrowserTab, button: Str) {
+  tab.click(button)
+  tab.click("Take it apart")
 }
 
 // Plays the letters of a machine's code with the keyboard, and waits for each part to fire.
@@ -49,9 +71,7 @@ pub fn step_count(tab: BrowserTab) -> Text { tab.texts(css(".step-count")).join(
 
 pub fn devices(tab: BrowserTab) -> Int { tab.count(css(".machine .part")) }
 
-pub fn lit_offer(tab: BrowserTab) -> Text? {
-  tab.attribute(css(".offer[aria-current=true]"), "aria-label")
-}
+pub fn lit_offer(tab: BrowserTab) -> Text? { tab.attribute(css(lit_card), "aria-label") }
 
 // Steers the reel to the card whose description begins with these words.
 pub fn light(tab: BrowserTab, words: Str) {
@@ -77,6 +97,7 @@ pub fn expect_stall_after(tab: BrowserTab, time: Duration) {
 pub fn expect_win(tab: BrowserTab, help: Str) {
   wait(3s)
   tab.click("Skip")
+  expect headline(tab) == "Breakfast is served!"
   expect tab.texts(css(".explanation")) == ["The egg cracked on exactly the fortieth step, {help}."]
 }
 
@@ -130,25 +151,6 @@ pub fn expect_counts_in_full(tab: BrowserTab, width: Int) {
   expect not tab.overflows_horizontally(css("html, .masthead, .tally, .tally p, .beads"))
 }
 
-// The letters for a whole machine in the cottage.
-pub const winning_letters = "aabfddaaabacadacccdegcbadeabcaaffejacea"
-
-// Another, for which the hen sees no way on after the first four letters.
-pub const unlikely_letters = "befcaecbaacbcaabdfddcgbbdbdfadgcacdfcda"
-
-// Three parrots and three trumpets in a row, and then an onion that drips on the egg's stand.
-pub const hasty_letters = "aaaaaaa"
-
-// The title screen, with the hotel chosen. It's muted, as in `new_game`.
-pub fn at_hotel(pace: Str = "Weekday") -> BrowserTab {
-  tab = open_tab("/")
-  tab.set_frame_rate(10)
-  if tab.attribute("Mute", "aria-pressed") == "false" { tab.click("Mute") }
-  tab.click("Hotel")
-  tab.click(pace)
-  tab
-}
-
 // The title screen has this hotel room chosen, and shows it with only its alarm.
 pub fn expect_chosen(tab: BrowserTab, number: Int) {
   expect tab.is_checked("Hotel") and tab.value("Room number") == "{number}"
@@ -157,18 +159,37 @@ pub fn expect_chosen(tab: BrowserTab, number: Int) {
   expect tab.attribute(css(".stage .part"), "data-device") == "alarm_clock"
 }
 
+pub fn light_hens_pick(tab: BrowserTab) {
+  lit_pick = css("{lit_card}.advised")
+  for _ in offers(tab) {
+    if tab.count(lit_pick) == 0 { tab.press("right") }
+  }
+
+  expect tab.count(lit_pick) == 1
+}
+
 // Bolts on the hen's picks up to this step, and asks her only when her tracks have run out.
 pub fn follow_hen(tab: BrowserTab, until: Int = 40) {
-  lit_pick = css(".offer.advised[aria-current=true]")
-  while tab.count(css(".machine .part")) < until {
+  while devices(tab) < until {
     if tab.count(css(".hen-tracks")) == 0 { tab.press("h") }
-    for _ in offers(tab) {
-      if tab.count(lit_pick) == 0 { tab.press("right") }
-    }
-
-    expect tab.count(lit_pick) == 1
+    light_hens_pick(tab)
     play(tab, "a")
   }
+}
+
+// Every record that the title screen shows after a reload, at any pace, outside the hotel.
+pub fn records(tab: BrowserTab) -> List<Text> {
+  tab.reload()
+  var found = List<Text>()
+  for pace in ["Lazy Sunday", "Weekday", "Late for work"] {
+    tab.click(pace)
+    blurbs = tab.texts(css(".choice small"))
+    for i, room in ["Cottage", "Bookshop", "Houseboat"] {
+      if blurbs[i].contains("Served") { found.push("{room}, {pace}: {blurbs[i]}") }
+    }
+  }
+
+  found
 }
 
 pub fn hotel_card(tab: BrowserTab) -> Text { tab.texts(css(".venues small"))[3] }
@@ -182,6 +203,3 @@ pub data RefusingCopier {}
 pub RefusingCopier is Copier {
   fn put(self, _text: Str) -> Copier.put { :refused }
 }
-
-// The hen's machine for room 500.
-pub const room_500_letters = "bacabaabcaaaccefgabacdfbceefdaceaaeacca"

@@ -1,6 +1,6 @@
 // A machine isn't lost unless its builder means it to be.
 import test_tabs { BrowserTab, css, open_tab, wait }
-import ./helpers { headline, new_game, play }
+import ./helpers { clear_room, headline, new_game, play }
 
 with test_tabs
 
@@ -71,8 +71,7 @@ test "nothing is asked when there's nothing of the player's to lose" {
   player.click("Start over")
   play(player, "a")
   player.press("p")
-  player.click("Change room")
-  player.click("Take it apart")
+  clear_room(player, "Change room")
   player.reload()
   expect player.browser_messages().is_empty()
 }

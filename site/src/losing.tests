@@ -1,11 +1,9 @@
 // How each loss is foretold and announced.
 import test_tabs { BrowserTab, css, wait }
-import ./helpers { hasty_letters, headline, new_game, play, step_count }
+import ./helpers { expect_win, headline, light_hens_pick, lit_card, new_game, play, step_count }
+import ./rules/samples { hasty_letters, narrow_letters }
 
 with test_tabs
-
-// After these, the onion that sends its drip down is the only way to breakfast.
-const narrow_letters = "egcaabgbdgdaeabcbjbbcebcbbcaaccagedc"
 
 fn expect_loss(tab: BrowserTab, title: Str, explanation: Str) {
   expect headline(tab) == title and tab.texts(css(".explanation")) == [explanation]
@@ -18,7 +16,7 @@ fn expect_loss(tab: BrowserTab, title: Str, explanation: Str) {
 // The name and the flag of each card, from the one that's lit onward.
 fn cards(tab: BrowserTab) -> List<Text> {
   List.filled_by(tab.count(css(".offer")), _ => {
-    words = tab.texts(css(".offer[aria-current=true] strong, .offer[aria-current=true] .flag"))
+    words = tab.texts(css("{lit_card} strong, {lit_card} .flag"))
     tab.press("right")
     words.join(": ")
   })
@@ -65,12 +63,10 @@ test "a fortieth step that isn't the mallet loses, and the game can still be men
   tab.click("Back up to step 38")
   expect step_count(tab) == "Step 38 of 40"
   for _ in 38..40 {
-    while tab.count(css(".offer.advised[aria-current=true]")) == 0 { tab.press("right") }
+    light_hens_pick(tab)
     play(tab, "a")
   }
 
-  wait(3s)
-  tab.click("Skip")
-  expect headline(tab) == "Breakfast is served!" and tab.count(css(".verdict.won")) == 1
-  expect tab.is_visible("The egg cracked on exactly the fortieth step, with 1 helping hand.")
+  expect_win(tab, "with 1 helping hand")
+  expect tab.count(css(".verdict.won")) == 1
 }

@@ -1,9 +1,10 @@
 // Changing pace from the pause card.
 import test_tabs { BrowserTab, css, wait }
 import ./helpers {
-  expect_stall_after, expect_win, hasty_letters, headline, light, lit_offer, new_game, offers, play,
-  step_count, time_left, unlikely_letters,
+  clear_room, devices, expect_stall_after, expect_win, headline, light, lit_offer, new_game, offers,
+  play, records, step_count, time_left,
 }
+import ./rules/samples { hasty_letters, unlikely_letters }
 
 with test_tabs
 
@@ -36,16 +37,6 @@ fn notice(tab: BrowserTab) -> Text { tab.texts(css(".curtain [role=status]")).jo
 
 fn is_machine_hidden(tab: BrowserTab) -> Bool { tab.count(css(".part, .ghost-part, .offer")) == 0 }
 
-// What the title screen says of the cottage at each pace, from the slowest.
-fn cottage_records(tab: BrowserTab) -> List<Text> {
-  tab.reload()
-  ["Lazy Sunday", "Weekday", "Late for work"].map(pace => {
-    tab.click(pace)
-    blurb = tab.texts(css(".venues small"))[0]
-    if blurb.contains("Served") { blurb } else { "" }
-  })
-}
-
 test "the old pace runs out, and the new one takes over after the loss" {
   tab = paused_at_parrot("Late for work")
   expect marked(tab) == ["Late for work"] and notice(tab) == "" and tab.is_focused("Carry on")
@@ -68,12 +59,10 @@ test "a new pace takes over with the next device, and lasts into the next game a
   expect marked(tab) == ["Weekday"] and notice(tab) == ""
   tab.press("p")
   expect_stall_after(tab, 16500ms)
-  tab.click("Start over")
-  tab.click("Take it apart")
+  clear_room(tab, "Start over")
   bolt_on(tab, parrot)
   expect_stall_after(tab, 17600ms)
-  tab.click("Change room or pace")
-  tab.click("Take it apart")
+  clear_room(tab, "Change room or pace")
   expect tab.is_checked("Weekday")
 }
 
@@ -81,8 +70,7 @@ test "Start over and the title screen have a pace that hadn't yet taken over" {
   tab = paused_at_parrot("Weekday")
   tab.click("Late for work")
   button = each("Start over", "Change room")
-  tab.click(button)
-  tab.click("Take it apart")
+  clear_room(tab, button)
   if button == "Change room" {
     expect tab.is_checked("Late for work")
     tab.click("Set off the alarm")
@@ -101,9 +89,9 @@ test "a pause hides what the running pace hides, and unbolting brings in a new o
   wait(1m)
   expect headline(tab) == "" and step_count(tab) == "Step 3 of 40"
   tab.press("p")
-  expect tab.count(css(".machine .part")) == 3 and not offers(tab).is_empty()
+  expect devices(tab) == 3 and not offers(tab).is_empty()
   tab.click("Late for work")
-  expect tab.count(css(".machine .part")) == 3 and not offers(tab).is_empty()
+  expect devices(tab) == 3 and not offers(tab).is_empty()
   tab.click("Carry on")
   tab.click("Unbolt")
   expect_stall_after(tab, 7800ms)
@@ -135,7 +123,7 @@ test "a change before the first device takes over at once, and the win is that p
   tab.click("Carry on")
   play(tab, unlikely_letters)
   expect_win(tab, "with no help")
-  expect cottage_records(tab) == ["", "", "★ Served with no help"]
+  expect records(tab) == ["Cottage, Late for work: ★ Served with no help"]
 }
 
 test "a change later on isn't a help, and the win is the slower pace's alone" {
@@ -146,7 +134,7 @@ test "a change later on isn't a help, and the win is the slower pace's alone" {
   change_pace(tab, second)
   play(tab, unlikely_letters[20..])
   expect_win(tab, "with no help")
-  expect cottage_records(tab) == ["★ Served with no help", "", ""]
+  expect records(tab) == ["Cottage, Lazy Sunday: ★ Served with no help"]
 }
 
 test "a route from the hen brings in a new pace, and one that's declined doesn't" {

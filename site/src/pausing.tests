@@ -1,8 +1,7 @@
 // What a pause hides, and what it leaves.
 import test_tabs { css, wait }
-import ./helpers {
-  expect_win, hasty_letters, lit_offer, new_game, play, step_count, time_left, unlikely_letters,
-}
+import ./helpers { devices, expect_win, lit_offer, new_game, play, step_count, time_left }
+import ./rules/samples { hasty_letters, unlikely_letters }
 
 with test_tabs
 
@@ -29,7 +28,7 @@ test "a pause on Lazy Sunday hides nothing" {
   tab.press("p")
   expect tab.count(css(":is(.theater, .dock, .aside) *"))
     == count + tab.count(css(".curtain, .curtain *"))
-  expect tab.count(css(".machine .part")) == 4 and tab.is_visible(css(".ghost-part"))
+  expect devices(tab) == 4 and tab.is_visible(css(".ghost-part"))
   expect tab.is_visible(css(".offer.advised")) and tab.count(css(".rack.wanted, .rack.next")) == 2
 }
 

@@ -1,6 +1,7 @@
 // What one press of a key does, wherever the focus is.
 import test_tabs { BrowserTab, css, wait }
-import ./helpers { devices, hasty_letters, lit_offer, new_game, play, step_count }
+import ./helpers { devices, is_muted, lit_offer, new_game, play, step_count }
+import ./rules/samples { hasty_letters }
 
 with test_tabs
 
@@ -12,8 +13,6 @@ fn tab_to(tab: BrowserTab, target: Str, key: Str = "tab") {
 
   panic("{key} never came to {target}")
 }
-
-fn is_muted(tab: BrowserTab) -> Bool { tab.attribute("Mute", "aria-pressed") == "true" }
 
 test "Space unbolts after Tab has gone to Unbolt, and bolts again after an arrow" {
   tab = new_game()

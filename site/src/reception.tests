@@ -1,6 +1,6 @@
 // Choosing a room in the hotel.
 import test_tabs { css, open_blank_tab, open_tab, wait }
-import ./helpers { at_hotel, clock_at, expect_chosen, step_count }
+import ./helpers { clock_at, expect_chosen, step_count, title_screen }
 
 with test_tabs
 with Clock = clock_at("2027-01-09T12:00:00Z")
@@ -8,7 +8,7 @@ with Clock = clock_at("2027-01-09T12:00:00Z")
 const message = "The hotel has rooms 1 to 999."
 
 test "switching to the hotel picks today's room, shows only its alarm and names what's out of order" {
-  tab = at_hotel()
+  tab = title_screen(room: "Hotel")
   expect_chosen(tab, 9)
   expect tab.texts(css("#room-notice")) == ["Out of order: Bellows, Parrot, Trumpet"]
   expect tab.count(css(".stage .furniture")) == 6
@@ -44,7 +44,7 @@ test "today's room goes by the player's own calendar" {
 }
 
 test "anything but a room's number gets a message, and no game in the hotel" {
-  tab = at_hotel()
+  tab = title_screen(room: "Hotel")
   tab.type("Room number", each("0", "1000", "2.5", "", "-3", "9x", "1e2"))
   expect tab.is_visible(message) and tab.attribute("Room number", "aria-invalid") == "true"
   tab.click("Set off the alarm")
@@ -65,7 +65,7 @@ test "anything but a room's number gets a message, and no game in the hotel" {
 
 test "the number stays as it is at midnight, after Start over and back on the title screen"
     with Clock = clock_at("2027-01-09T23:59:55Z") {
-  tab = at_hotel()
+  tab = title_screen(room: "Hotel")
   wait(10s)
   expect_chosen(tab, 9)
   tab.click("Set off the alarm")

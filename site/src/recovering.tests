@@ -1,9 +1,10 @@
 // Carrying on after a loss.
 import test_tabs { css, wait }
 import ./helpers {
-  at_hotel, devices, expect_stall_after, expect_win, hasty_letters, headline, lit_offer, new_game,
-  offers, play, step_count, time_left, touch_game, unlikely_letters,
+  devices, expect_stall_after, expect_win, headline, lit_offer, new_game, offers, play, step_count,
+  time_left, title_screen,
 }
+import ./rules/samples { hasty_letters, narrow_letters, unlikely_letters }
 
 with test_tabs
 
@@ -44,7 +45,7 @@ test "carrying on regardless gives the full time, at a pace that was waiting to 
 
 test "on a phone, a tap on the button only asks, and backing up then follows the hen" {
   set_time_limit(120s)
-  tab = touch_game(390, 664, room: "Bookshop")
+  tab = new_game(room: "Bookshop", touch_screen: (390, 664))
   play(tab, overlooked_letters[..15])
   wait(13s)
   tab.tap("Back up and carry on")
@@ -57,7 +58,7 @@ test "on a phone, a tap on the button only asks, and backing up then follows the
 }
 
 test "dismissing the hen after a dead end puts just the last device back in stock" {
-  tab = at_hotel(pace: "Late for work")
+  tab = title_screen(room: "Hotel", pace: "Late for work")
   tab.type("Room number", "9")
   tab.click("Set off the alarm")
   play(tab, "aaafhbbbab")
@@ -82,7 +83,7 @@ test "after each kind of loss, the hen asks just when her step is before the las
     (unlikely_letters[..4], "The machine stalled", 4, 5),
     ("da", "A dead end", 2, 2),
     (hasty_letters + "a", "Cracked too soon", 6, 8),
-    ("egcaabgbdgdaeabcbjbbcebcbbcaaccagedcbaa", "Forty steps, and no egg", 38, 39),
+    (narrow_letters + "baa", "Forty steps, and no egg", 38, 39),
   )
   tab = new_game()
   play(tab, letters)
@@ -98,7 +99,7 @@ test "after each kind of loss, the hen asks just when her step is before the las
 
 test "the second half of a double click doesn't answer the hen" {
   set_time_limit(120s)
-  tab = touch_game(568, 320)
+  tab = new_game(touch_screen: (568, 320))
   play(tab, hasty_letters + "a")
   wait(3s)
   button = tab.bounding_box("Back up and carry on")

@@ -1,9 +1,9 @@
 // What the reel shows of the offers.
 import test_tabs { BrowserTab, css, wait }
 import ./helpers {
-  are_apart, hasty_letters, holds, light, new_game, offers, play, screen_sizes, unlikely_letters,
-  window_of,
+  are_apart, devices, holds, light, lit_card, new_game, offers, play, screen_sizes, window_of,
 }
+import ./rules/samples { hasty_letters, unlikely_letters }
 
 with test_tabs
 
@@ -27,7 +27,7 @@ test "on a phone, the marks show that there's a winning card at step 38" {
   light(tab, "Bucket, sends a pull left, 3 left")
   wait(300ms)
   expect tab.texts(css(".mark[aria-current=true]")) == ["Bucket. On time!"]
-  words = css(".offer[aria-current=true] :is(.flag, .action, small)")
+  words = css("{lit_card} :is(.flag, .action, small)")
   expect tab.texts(words) == ["On time!", "pull", "3 left"] and are_apart(tab.bounding_boxes(words))
 }
 
@@ -37,8 +37,8 @@ fn expect_marks_agree(tab: BrowserTab, edit pictures: Map<Text, Text>) {
   marks = tab.texts(css(".mark"))
   expect marks.size == offers(tab).size
   for i, mark in marks {
-    name = tab.texts(css(".offer[aria-current=true] strong"))
-    flag = tab.texts(css(".offer[aria-current=true] .flag"))
+    name = tab.texts(css("{lit_card} strong"))
+    flag = tab.texts(css("{lit_card} .flag"))
     expect mark == (name + flag).join(". ")
     expect tab.count(css(".mark[aria-current=true]")) == 1
     expect tab.attribute(css(".mark:nth-child({i + 1})"), "aria-current") == "true"
@@ -93,7 +93,7 @@ test "a mark is only to look at" {
   tab = new_game()
   tab.click(css(".mark:nth-child({each(1, 3)})"))
   expect tab.attribute(css(".mark:first-child"), "aria-current") == "true"
-  expect tab.count(css(".machine .part")) == 1
+  expect devices(tab) == 1
   expect tab.count(css(".marks :is(button, a, [tabindex])")) == 0
 }
 
@@ -124,16 +124,16 @@ test "whatever its flag, and at every size, nothing on a card is covered or cut 
   tab = new_game(pace: "Lazy Sunday")
   play(tab, letters)
   for key in ["right", "left"] + keys.words().list() { tab.press(key) }
-  expect tab.texts(css(".offer[aria-current=true] .flag")).join("") == flag
+  expect tab.texts(css("{lit_card} .flag")).join("") == flag
 
-  pieces = css(".offer[aria-current=true] :is(.offer > svg, .flag, strong, .action, small)")
+  pieces = css("{lit_card} :is(.offer > svg, .flag, strong, .action, small)")
   for (width, height) in sizes {
     tab.resize(width, height)
-    (card, boxes) = (tab.bounding_box(css(".offer[aria-current=true]")), tab.bounding_boxes(pieces))
+    (card, boxes) = (tab.bounding_box(css(lit_card)), tab.bounding_boxes(pieces))
     expect boxes.size == if flag == "" { 4 } else { 5 }
     expect are_apart(boxes) and boxes.all(box => holds(card, box))
     expect holds(tab.bounding_box(css(".reel")), card)
-    expect tab.bounding_box(css(".offer[aria-current=true] > svg")).height >= 40.0
+    expect tab.bounding_box(css("{lit_card} > svg")).height >= 40.0
     expect tab.texts(css(".offer .details")).size == offers(tab).size
   }
 }

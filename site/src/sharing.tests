@@ -1,8 +1,9 @@
 import test_tabs { BrowserTab, css, open_tab, wait }
 import ./helpers {
-  RefusingCopier, at_hotel, clock_at, expect_chosen, expect_nothing_spills, expect_win, headline,
-  hotel_card, new_game, play, room_500_letters, step_count, unlikely_letters, winning_letters,
+  RefusingCopier, clock_at, devices, expect_chosen, expect_nothing_spills, expect_win, headline,
+  hotel_card, new_game, play, step_count, title_screen,
 }
+import ./rules/samples { room_500_letters, unlikely_letters, winning_letters }
 
 with test_tabs
 
@@ -10,8 +11,7 @@ test "a winner can copy a link to the machine that they built" {
   set_time_limit(120s)
   tab = new_game()
   play(tab, winning_letters)
-  wait(3s)
-  tab.click("Skip")
+  expect_win(tab, "with no help")
   tab.click("Copy a link to it")
   expect tab.is_visible("Copied a link that replays this machine.")
   expect "{tab.copied() else ""}".ends_with("/?machine=cottage-{winning_letters}")
@@ -22,8 +22,7 @@ test "if the browser won't copy the link, a phone shows all of it until it's dis
   set_time_limit(5m)
   tab = new_game()
   play(tab, winning_letters)
-  wait(3s)
-  tab.click("Skip")
+  expect_win(tab, "with no help")
   tab.click("Copy a link to it")
   wait(1m)
   expect tab.has_text(css(".toast"), "Copy this link by hand: http")
@@ -44,7 +43,7 @@ test "a link replays its machine, and then offers a game in the same room" {
   wait(6s)
   expect tab.is_checked("Houseboat")
   tab.click("Set off the alarm")
-  expect step_count(tab) == "Step 1 of 40" and tab.count(css(".machine .part")) == 1
+  expect step_count(tab) == "Step 1 of 40" and devices(tab) == 1
 }
 
 test "after a link's replay, a replay of your own game ends at its result" {
@@ -79,7 +78,7 @@ test "an old link still replays its win" {
   wait(44s)
   expect step_count(tab) == "Step 40 of 40" and tab.count(css(".room-cottage .sleeper.awake")) == 1
   wait(2s)
-  expect tab.is_checked("Cottage") and tab.count(css(".machine .part")) == 40
+  expect tab.is_checked("Cottage") and devices(tab) == 40
 }
 
 // Where each piece of furniture is, and then each device and where it is.
@@ -100,7 +99,7 @@ fn scenery(tab: BrowserTab) -> List<Text?> {
 
 test "a hotel win has a link that replays it, and an invitation that doesn't" {
   set_time_limit(120s)
-  tab = at_hotel(pace: "Lazy Sunday")
+  tab = title_screen(room: "Hotel", pace: "Lazy Sunday")
   tab.type("Room number", "500")
   tab.click("Set off the alarm")
   play(tab, room_500_letters)
@@ -138,7 +137,7 @@ test "a year later, a hotel link replays its win, and leaves the room chosen wit
 }
 
 test "a lost game in the hotel can invite a friend to its room, and one elsewhere can't" {
-  tab = at_hotel(pace: "Late for work")
+  tab = title_screen(room: "Hotel", pace: "Late for work")
   tab.type("Room number", "77")
   tab.click("Set off the alarm")
   play(tab, "a")

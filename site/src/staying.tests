@@ -1,15 +1,16 @@
 // Playing in the hotel.
 import test_tabs { css, open_blank_tab, wait }
 import ./helpers {
-  at_hotel, clock_at, expect_chosen, expect_win, follow_hen, hotel_card, new_game, offers, play,
-  room_500_letters,
+  clear_room, clock_at, expect_chosen, expect_win, follow_hen, hotel_card, new_game, offers, play,
+  title_screen,
 }
+import ./rules/samples { room_500_letters }
 
 with test_tabs
 with Clock = clock_at("2027-01-09T12:00:00Z")
 
 test "the stockroom marks the three that the title screen named, and the rest have their usual stock" {
-  tab = at_hotel()
+  tab = title_screen(room: "Hotel")
   tab.type("Room number", "500")
   expect tab.texts(css("#room-notice")) == ["Out of order: Sailboat, Water wheel, Matchbox"]
   tab.click("Set off the alarm")
@@ -32,7 +33,7 @@ test "the stockroom marks the three that the title screen named, and the rest ha
 
 test "following the hen wins room 500, whose record is its own and can then be bettered" {
   set_time_limit(120s)
-  tab = at_hotel(pace: "Lazy Sunday")
+  tab = title_screen(room: "Hotel", pace: "Lazy Sunday")
   tab.type("Room number", "500")
   expect hotel_card(tab) == "A room a day"
   tab.click("Set off the alarm")
@@ -40,8 +41,7 @@ test "following the hen wins room 500, whose record is its own and can then be b
   follow_hen(tab)
   expect_win(tab, "with 8 helping hands")
   expect tab.is_visible("Room 500")
-  tab.click("Change room or pace")
-  tab.click("Take it apart")
+  clear_room(tab, "Change room or pace")
   expect_chosen(tab, 500)
   expect hotel_card(tab) == "✓ Served with 8 helping hands" and tab.count(css(".mornings")) == 0
 
@@ -65,8 +65,7 @@ test "following the hen wins room 500, whose record is its own and can then be b
 }
 
 test "a hotel game can be paused, stall and be carried on, with its number in view" {
-  tab = at_hotel(pace: "Late for work")
-  tab.click("Set off the alarm")
+  tab = new_game(room: "Hotel", pace: "Late for work")
   play(tab, "a")
   tab.press("p")
   expect tab.count(css(".part, .offer")) == 0 and tab.is_visible("Room 9")
@@ -87,8 +86,7 @@ test "old records still show after a win in the hotel, and the cottage has nothi
     "records",
     `{"fewest_helps":{"cottage weekday":0,"bookshop weekday":1,"houseboat weekday":3}}`,
   )
-  tab = at_hotel()
-  tab.click("Set off the alarm")
+  tab = new_game(room: "Hotel")
   follow_hen(tab)
   expect_win(tab, "with 8 helping hands")
   tab.reload()

@@ -1,7 +1,9 @@
 // The mornings that the page counts.
 import test_tabs { BrowserTab, css, open_blank_tab, open_tab, wait }
 import time
-import ./helpers { at_hotel, clock_at, expect_counts_in_full, follow_hen, play }
+import ./helpers {
+  clear_room, clock_at, expect_counts_in_full, expect_win, follow_hen, new_game, play, title_screen,
+}
 
 with test_tabs
 with Clock = clock_at("2027-01-09T12:00:00Z")
@@ -15,28 +17,17 @@ fn wait_until(moment: Str) {
 fn come_back(edit tab: BrowserTab, moment: Str) {
   tab.close()
   wait_until(moment)
-  tab = at_hotel(pace: "Lazy Sunday")
-}
-
-fn win(tab: BrowserTab) {
-  follow_hen(tab)
-  wait(3s)
-  tab.click("Skip")
-  expect tab.is_visible("Breakfast is served!")
-}
-
-fn clear_room(tab: BrowserTab, button: Str) {
-  tab.click(button)
-  tab.click("Take it apart")
+  tab = title_screen(room: "Hotel", pace: "Lazy Sunday")
 }
 
 test "a morning counts once, for the day of its alarm, and a run ends when a day is missed" {
   set_time_limit(5m)
-  var tab = at_hotel(pace: "Lazy Sunday")
+  var tab = title_screen(room: "Hotel", pace: "Lazy Sunday")
   expect mornings(tab) == ""
   for _ in 0..2 {
     tab.click("Set off the alarm")
-    win(tab)
+    follow_hen(tab)
+    expect_win(tab, "with 8 helping hands")
     clear_room(tab, "Change room or pace")
     expect mornings(tab) == "1 morning in a row"
   }
@@ -49,10 +40,12 @@ test "a morning counts once, for the day of its alarm, and a run ends when a day
   tab.hide()
   wait_until("2027-01-11T00:04:20Z")
   tab.show()
-  win(tab)
+  follow_hen(tab)
+  expect_win(tab, "with 8 helping hands")
   clear_room(tab, "Start over")
   expect tab.is_visible("Room 10")
-  win(tab)
+  follow_hen(tab)
+  expect_win(tab, "with 8 helping hands")
   clear_room(tab, "Change room or pace")
   expect mornings(tab) == "2 mornings in a row"
 
@@ -63,7 +56,8 @@ test "a morning counts once, for the day of its alarm, and a run ends when a day
   tab.click("Today's room")
   tab.click("Set off the alarm")
   expect tab.is_visible("Room 12")
-  win(tab)
+  follow_hen(tab)
+  expect_win(tab, "with 8 helping hands")
   clear_room(tab, "Change room or pace")
   expect mornings(tab) == "1 morning in a row"
 }
@@ -71,13 +65,13 @@ test "a morning counts once, for the day of its alarm, and a run ends when a day
 test "after midnight, carrying on keeps the alarm's day, and starting over is a new alarm"
     with Clock = clock_at("2027-01-09T23:59:55Z") {
   set_time_limit(120s)
-  tab = at_hotel(pace: "Late for work")
-  tab.click("Set off the alarm")
+  tab = new_game(room: "Hotel", pace: "Late for work")
   play(tab, "a")
   wait(10s)
   carries_on = each(false, true)
   if carries_on { tab.click("Back up and carry on") } else { clear_room(tab, "Start over") }
-  win(tab)
+  follow_hen(tab)
+  expect_win(tab, "with 8 helping hands")
   clear_room(tab, "Change room or pace")
   expect mornings(tab) == if carries_on { "1 morning in a row" } else { "" }
 }
@@ -85,10 +79,11 @@ test "after midnight, carrying on keeps the alarm's day, and starting over is a 
 test "tomorrow's room earns nothing, even if it's today's by the time that it's won"
     with Clock = clock_at("2027-01-09T23:59:55Z") {
   set_time_limit(120s)
-  tab = at_hotel()
+  tab = title_screen(room: "Hotel")
   tab.type("Room number", "10")
   tab.click("Set off the alarm")
-  win(tab)
+  follow_hen(tab)
+  expect_win(tab, "with 8 helping hands")
   clear_room(tab, "Change room or pace")
   expect mornings(tab) == ""
 }
@@ -96,11 +91,9 @@ test "tomorrow's room earns nothing, even if it's today's by the time that it's 
 test "two tabs that win two days' rooms at the same moment both keep their mornings"
     with Clock = clock_at("2027-01-09T23:59:55Z") {
   set_time_limit(120s)
-  first = at_hotel(pace: "Lazy Sunday")
-  first.click("Set off the alarm")
+  first = new_game(room: "Hotel", pace: "Lazy Sunday")
   follow_hen(first, until: 39)
-  second = at_hotel(pace: "Lazy Sunday")
-  second.click("Set off the alarm")
+  second = new_game(room: "Hotel", pace: "Lazy Sunday")
   follow_hen(second, until: 39)
   first.press("space")
   second.press("space")

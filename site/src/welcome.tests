@@ -1,6 +1,6 @@
 // The title screen.
 import test_tabs { css, open_tab, wait }
-import ./helpers { headline, new_game, play, step_count }
+import ./helpers { clear_room, devices, headline, new_game, play, step_count }
 
 with test_tabs
 
@@ -8,7 +8,7 @@ test "the title screen runs a finished machine, over and over" {
   set_time_limit(120s)
   tab = open_tab("/")
   tab.set_frame_rate(10)
-  expect tab.count(css(".machine .part")) == 40
+  expect devices(tab) == 40
   wait(3500ms)
   expect step_count(tab) == "Step 3 of 40"
   wait(40s)
@@ -36,8 +36,7 @@ test "a paused game can be left, and the next one starts afresh" {
   play(tab, "a")
   tab.press("h")
   tab.click("Pause")
-  tab.click("Change room")
-  tab.click("Take it apart")
+  clear_room(tab, "Change room")
   expect tab.is_checked("Cottage") and tab.count(css(".hen-tracks")) == 0
   tab.click("Late for work")
   tab.click("Set off the alarm")
@@ -45,8 +44,7 @@ test "a paused game can be left, and the next one starts afresh" {
   play(tab, "a")
   wait(7s)
   expect headline(tab) == "The machine stalled"
-  tab.click("Change room or pace")
-  tab.click("Take it apart")
+  clear_room(tab, "Change room or pace")
   expect tab.is_visible("Room to wander")
 }
 
@@ -55,7 +53,7 @@ test "Space ends a pause, and bolts nothing on" {
   tab.press("p")
   expect tab.is_visible("Paused")
   tab.press("space")
-  expect not tab.is_visible("Paused") and tab.count(css(".machine .part")) == 1
+  expect not tab.is_visible("Paused") and devices(tab) == 1
 }
 
 test "a game goes on with sound and without, and muting is remembered" {

@@ -1,26 +1,12 @@
 // The records that the page keeps.
-import test_tabs { BrowserTab, css, wait }
-import ./helpers { hasty_letters, new_game, play, winning_letters }
+import test_tabs { wait }
+import ./helpers { clear_room, expect_win, new_game, play, records }
+import ./rules/samples { hasty_letters, winning_letters }
 
 with test_tabs
 
 const bookshop_letters = "cbfaccbcbabbfabaefababhfcbbfdagababaaaa"
 const houseboat_letters = "baccadaacdbfeacaccacdceebfbdcbebdabdaaa"
-
-// Every record that the title screen shows after a reload, at any pace.
-fn records(tab: BrowserTab) -> List<Text> {
-  tab.reload()
-  var found = List<Text>()
-  for pace in ["Lazy Sunday", "Weekday", "Late for work"] {
-    tab.click(pace)
-    blurbs = tab.texts(css(".choice small"))
-    for i, room in ["Cottage", "Bookshop", "Houseboat"] {
-      if blurbs[i].contains("Served") { found.push("{room}, {pace}: {blurbs[i]}") }
-    }
-  }
-
-  found
-}
 
 test "a record counts each kind of help, under the room and the pace that it was won at" {
   set_time_limit(120s)
@@ -35,9 +21,7 @@ test "a record counts each kind of help, under the room and the pace that it was
   for key in ["backspace", "p", "h", "p"] { tab.press(key) }
 
   play(tab, houseboat_letters)
-  wait(3s)
-  tab.click("Skip")
-  expect tab.is_visible("The egg cracked on exactly the fortieth step, with 3 helping hands.")
+  expect_win(tab, "with 3 helping hands")
   expect records(tab) == ["Houseboat, Late for work: ✓ Served with 3 helping hands"]
 }
 
@@ -50,8 +34,7 @@ test "a loss sets no record, and starting over forgets its helps" {
   wait(3s)
   expect tab.stored(:local, "records") is none
 
-  tab.click("Start over")
-  tab.click("Take it apart")
+  clear_room(tab, "Start over")
   play(tab, winning_letters)
 
   // A stray key can't spoil the win while the mallet falls.
