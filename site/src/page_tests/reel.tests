@@ -3,7 +3,7 @@ import test_tabs { BrowserTab, css, wait }
 import ./helpers {
   are_apart, devices, holds, light, lit_card, new_game, offers, play, screen_sizes, window_of,
 }
-import ./rules/samples { hasty_letters, unlikely_letters }
+import ../rules/samples { hasty_letters, unlikely_letters }
 
 with test_tabs
 

@@ -4,7 +4,7 @@ import ./helpers {
   clear_room, devices, expect_stall_after, expect_win, headline, light, lit_offer, new_game, offers,
   play, records, step_count, time_left,
 }
-import ./rules/samples { hasty_letters, unlikely_letters }
+import ../rules/samples { hasty_letters, unlikely_letters }
 
 with test_tabs
 

@@ -3,7 +3,7 @@ import test_tabs { css, wait }
 import ./helpers {
   devices, expect_win, headline, light, light_hens_pick, lit_offer, new_game, play, step_count,
 }
-import ./rules/samples { hasty_letters }
+import ../rules/samples { hasty_letters }
 
 with test_tabs
 

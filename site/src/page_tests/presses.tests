@@ -1,7 +1,7 @@
 // What one press of a key does, wherever the focus is.
 import test_tabs { BrowserTab, css, wait }
 import ./helpers { devices, is_muted, lit_offer, new_game, play, step_count }
-import ./rules/samples { hasty_letters }
+import ../rules/samples { hasty_letters }
 
 with test_tabs
 

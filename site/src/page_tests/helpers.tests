@@ -2,7 +2,7 @@
 import clock { FakeClock }
 import test_tabs { BoundingBox, BrowserTab, css, open_blank_tab, wait }
 import time
-import ./sharing { Copier }
+import ../sharing { Copier }
 
 pub const lit_card = ".offer[aria-current=true]"
 

@@ -4,7 +4,7 @@ import ./helpers {
   clear_room, expect_counts_in_full, expect_nothing_spills, follow_hen, new_game, play, tap_afresh,
   title_screen,
 }
-import ./rules/samples { hasty_letters }
+import ../rules/samples { hasty_letters }
 
 with test_tabs
 

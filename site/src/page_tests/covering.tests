@@ -3,7 +3,7 @@ import test_tabs { BrowserTab, css, wait }
 import ./helpers {
   RefusingCopier, are_apart, devices, holds, lit_card, new_game, play, step_count, window_of,
 }
-import ./sharing { Copier }
+import ../sharing { Copier }
 
 with test_tabs
 

@@ -1,9 +1,10 @@
 import test_tabs { BrowserTab, css, open_tab, wait }
+import ../rules/samples { room_500_letters, unlikely_letters, winning_letters }
+import ../sharing { Copier }
 import ./helpers {
   RefusingCopier, clock_at, devices, expect_chosen, expect_nothing_spills, expect_win, headline,
   hotel_card, new_game, play, step_count, title_screen,
 }
-import ./rules/samples { room_500_letters, unlikely_letters, winning_letters }
 
 with test_tabs
 

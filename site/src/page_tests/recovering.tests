@@ -4,7 +4,7 @@ import ./helpers {
   devices, expect_stall_after, expect_win, headline, lit_offer, new_game, offers, play, step_count,
   time_left, title_screen,
 }
-import ./rules/samples { hasty_letters, narrow_letters, unlikely_letters }
+import ../rules/samples { hasty_letters, narrow_letters, unlikely_letters }
 
 with test_tabs
 

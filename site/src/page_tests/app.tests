@@ -2,7 +2,7 @@ import test_tabs { becomes_true, css, wait }
 import ./helpers {
   clear_room, devices, headline, lit_card, lit_offer, new_game, offers, play, step_count, time_left,
 }
-import ./rules/samples { hasty_letters, winning_letters }
+import ../rules/samples { hasty_letters, winning_letters }
 
 with test_tabs
 
