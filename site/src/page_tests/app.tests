@@ -1,8 +1,6 @@
-import test_tabs { becomes_true, css, wait }
-import ./helpers {
-  clear_room, devices, headline, lit_card, lit_offer, new_game, offers, play, step_count, time_left,
-}
+import test_tabs { css, wait }
 import ../rules/samples { hasty_letters, winning_letters }
+import ./helpers { clear_room, devices, headline, lit_card, lit_offer, new_game, offers, play, step_count, time_left }
 
 with test_tabs
 
@@ -14,79 +12,6 @@ test "a game opens with the alarm ringing, and offers what takes a ring" {
   expect tab.texts(css(".free-squares")) == ["96 squares free"]
   expect offers(tab).sorted()
     == ["Cat", "Cat", "Hamster", "Hamster", "Onion", "Onion", "Parrot", "Parrot"]
-}
-
-test "the offers flick past, and a press bolts on the one that's lit" {
-  tab = new_game()
-  expect lit_offer(tab) == "Parrot, sends a puff right, 3 left"
-  wait(1400ms)
-  expect lit_offer(tab) == "Parrot, sends a puff up, 3 left"
-  expect tab.attribute(css(".next-square"), "transform") == "translate(300 500)"
-  wait(3300ms)
-  expect lit_offer(tab) == "Cat, sends a roll right, 3 left"
-  expect tab.attribute(css(".ghost-part .part"), "data-device") == "cat"
-
-  tab.click("Bolt it on")
-  expect tab.count(css(".machine .part[data-device=cat]")) == 1
-  expect tab.texts(css(".free-squares")) == ["94 squares free"]
-  expect step_count(tab) == "Step 1 of 40"
-  wait(900ms)
-  expect step_count(tab) == "Step 2 of 40" and tab.count(css(".machine .fired")) == 2
-  expect tab.texts(css(".now-running figcaption")) == ["Cat roll"]
-  expect Set.of(offers(tab)) == Set.of(["Bellows", "Xylophone", "Dominoes", "Bucket"])
-}
-
-test "a double press, or a key that's held down, bolts on one part" {
-  tab = new_game()
-  tab.double_click("Bolt it on")
-  wait(900ms)
-  tab.key_down("space")
-  wait(900ms)
-  tab.key_repeat("space")
-  tab.key_up("space")
-  expect devices(tab) == 3
-}
-
-test "a double press bolts on one part when it comes after a think, too" {
-  tab = new_game()
-  play(tab, "a")
-  wait(5s)
-  is_by_key = each(false, true)
-  for _ in 0..2 {
-    if is_by_key { tab.press("space") } else { tab.click("Bolt it on") }
-    wait(200ms)
-  }
-
-  expect devices(tab) == 3
-}
-
-test "the arrows steer the reel and stop it flicking" {
-  tab = new_game()
-  tab.press("left")
-  wait(5s)
-  expect lit_offer(tab) == "Hamster, sends a spark right and up, 2 left"
-  tab.click("Next offer")
-  expect lit_offer(tab) == "Parrot, sends a puff right, 3 left"
-}
-
-test "a card is lit while the mouse is on it, and a click bolts it on" {
-  tab = new_game()
-  tab.hover("Onion, sends a drip down, 3 left")
-  wait(5s)
-  expect lit_offer(tab) == "Onion, sends a drip down, 3 left"
-  tab.hover(css("h1"))
-  expect lit_offer(tab) == "Parrot, sends a puff right, 3 left"
-  tab.click("Onion, sends a drip right, 3 left")
-  expect tab.count(css(".machine .part[data-device=onion]")) == 1
-}
-
-test "a finger taps a card once to see it, and again to bolt it on" {
-  tab = new_game()
-  tab.tap("Onion, sends a drip right, 3 left")
-  wait(3s)
-  expect devices(tab) == 1
-  tab.tap("Onion, sends a drip right, 3 left")
-  expect tab.count(css(".machine .part[data-device=onion]")) == 1
 }
 
 test "a machine that's left alone stalls, and a late press does nothing" {
@@ -174,24 +99,6 @@ test "forty steps serve breakfast" {
   expect tab.texts(css(".choice small")).first() == "Room to wander"
 }
 
-test "a card warns of an early crack" {
-  tab = new_game()
-  play(tab, hasty_letters[..6])
-  expect lit_offer(tab) == "Onion, sends a drip right, 3 left. Too soon"
-}
-
-test "the cards show the way in over the last few steps" {
-  set_time_limit(120s)
-  tab = new_game()
-  play(tab, winning_letters[..37])
-  expect tab.texts(css(".flag")).size == offers(tab).size
-  expect tab.count(css(".outlook-on_time")) > 0 and tab.count(css(".outlook-dead_end")) > 0
-  while not (lit_offer(tab) else "").ends_with("On time!") { tab.press("right") }
-
-  play(tab, "aa")
-  expect becomes_true(5s, () => tab.is_visible("Skip"))
-}
-
 test "the stockroom counts down, and what has run out isn't offered" {
   tab = new_game()
   expect tab.count(css(".bin")) == 24
@@ -255,33 +162,6 @@ test "a part is drawn where it stands and the way that it faces, and its bead ha
   expect tab.attribute(arrow, "transform") == "translate(450 600) rotate(90)"
   tab.hover("Trumpet, sends a ring up, 3 left")
   expect tab.attribute(arrow, "transform") == "translate(350 500) rotate(270)"
-}
-
-test "a press bolts on the very part that the lit card and the ghost show" {
-  tab = new_game()
-  play(tab, "b")
-  expect offers(tab).size == 9
-  for _ in 0..each(0, 4, 10) { tab.press("left") }
-  if each(false, true) { tab.hover("Sailboat, sends a roll left, 3 left") }
-  name = tab.texts(css("{lit_card} strong"))
-  place = tab.attribute(css(".ghost-part g:has(> .contraption)"), "transform")
-  expect tab.attribute(css("{lit_card} g:has(> .contraption)"), "transform") == place
-  play(tab, "a")
-  expect tab.texts(css(".now-running figcaption")).join("").starts_with(name.join(""))
-  expect tab.attribute(css(".machine .running g:has(> .contraption)"), "transform") == place
-}
-
-test "each card says what its device makes and has left, and the meter runs down" {
-  tab = new_game()
-  play(tab, "aaa")
-  expect tab.texts(css("{lit_card} .details > *")) == ["ring", "2 left"]
-
-  // Seven offers allow 15.4 seconds, so three of those are a fifth.
-  expect offers(tab).size == 7
-  for percent in ["80", "60"] {
-    wait(3s)
-    expect time_left(tab) == percent
-  }
 }
 
 test "each step's number is drawn on its own part" {

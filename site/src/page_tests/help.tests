@@ -1,9 +1,9 @@
 // Unbolting, asking the hen and recovering a lost game.
 import test_tabs { css, wait }
+import ../rules/samples { hasty_letters }
 import ./helpers {
   devices, expect_win, headline, light, light_hens_pick, lit_offer, new_game, play, step_count,
 }
-import ../rules/samples { hasty_letters }
 
 with test_tabs
 

@@ -1,7 +1,7 @@
 // How each loss is foretold and announced.
 import test_tabs { BrowserTab, css, wait }
-import ./helpers { expect_win, headline, light_hens_pick, lit_card, new_game, play, step_count }
 import ../rules/samples { hasty_letters, narrow_letters }
+import ./helpers { expect_win, headline, light_hens_pick, lit_card, new_game, play, step_count }
 
 with test_tabs
 

@@ -1,10 +1,10 @@
 // Changing pace from the pause card.
 import test_tabs { BrowserTab, css, wait }
+import ../rules/samples { hasty_letters, unlikely_letters }
 import ./helpers {
   clear_room, devices, expect_stall_after, expect_win, headline, light, lit_offer, new_game, offers,
   play, records, step_count, time_left,
 }
-import ../rules/samples { hasty_letters, unlikely_letters }
 
 with test_tabs
 

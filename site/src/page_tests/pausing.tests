@@ -1,7 +1,7 @@
 // What a pause hides, and what it leaves.
 import test_tabs { css, wait }
-import ./helpers { devices, expect_win, lit_offer, new_game, play, step_count, time_left }
 import ../rules/samples { hasty_letters, unlikely_letters }
+import ./helpers { devices, expect_win, lit_offer, new_game, play, step_count, time_left }
 
 with test_tabs
 

@@ -1,10 +1,10 @@
 // Carrying on after a loss.
 import test_tabs { css, wait }
+import ../rules/samples { hasty_letters, narrow_letters, unlikely_letters }
 import ./helpers {
   devices, expect_stall_after, expect_win, headline, lit_offer, new_game, offers, play, step_count,
   time_left, title_screen,
 }
-import ../rules/samples { hasty_letters, narrow_letters, unlikely_letters }
 
 with test_tabs
 

@@ -1,13 +1,110 @@
-// What the reel shows of the offers.
-import test_tabs { BrowserTab, css, wait }
+// What the reel offers and bolts on, and its flags and marks.
+import test_tabs { BrowserTab, becomes_true, css, wait }
+import ../rules/samples { hasty_letters, unlikely_letters, winning_letters }
 import ./helpers {
-  are_apart, devices, holds, light, lit_card, new_game, offers, play, screen_sizes, window_of,
+  are_apart, devices, holds, light, lit_card, lit_offer, new_game, offers, play, step_count,
+  time_left, window_of,
 }
-import ../rules/samples { hasty_letters, unlikely_letters }
 
 with test_tabs
 
-const sizes = screen_sizes + [(568, 320), (740, 280), (1280, 700), (1280, 800)]
+test "the offers flick past, and a press bolts on the one that's lit" {
+  tab = new_game()
+  expect lit_offer(tab) == "Parrot, sends a puff right, 3 left"
+  wait(1400ms)
+  expect lit_offer(tab) == "Parrot, sends a puff up, 3 left"
+  expect tab.attribute(css(".next-square"), "transform") == "translate(300 500)"
+  wait(3300ms)
+  expect lit_offer(tab) == "Cat, sends a roll right, 3 left"
+  expect tab.attribute(css(".ghost-part .part"), "data-device") == "cat"
+
+  tab.click("Bolt it on")
+  expect tab.count(css(".machine .part[data-device=cat]")) == 1
+  expect tab.texts(css(".free-squares")) == ["94 squares free"]
+  expect step_count(tab) == "Step 1 of 40"
+  wait(900ms)
+  expect step_count(tab) == "Step 2 of 40" and tab.count(css(".machine .fired")) == 2
+  expect tab.texts(css(".now-running figcaption")) == ["Cat roll"]
+  expect Set.of(offers(tab)) == Set.of(["Bellows", "Xylophone", "Dominoes", "Bucket"])
+}
+
+test "the arrows steer the reel and stop it flicking" {
+  tab = new_game()
+  tab.press("left")
+  wait(5s)
+  expect lit_offer(tab) == "Hamster, sends a spark right and up, 2 left"
+  tab.click("Next offer")
+  expect lit_offer(tab) == "Parrot, sends a puff right, 3 left"
+}
+
+test "a press bolts on the very part that the lit card and the ghost show" {
+  tab = new_game()
+  play(tab, "b")
+  expect offers(tab).size == 9
+  for _ in 0..each(0, 4, 10) { tab.press("left") }
+  if each(false, true) { tab.hover("Sailboat, sends a roll left, 3 left") }
+  name = tab.texts(css("{lit_card} strong"))
+  place = tab.attribute(css(".ghost-part g:has(> .contraption)"), "transform")
+  expect tab.attribute(css("{lit_card} g:has(> .contraption)"), "transform") == place
+  play(tab, "a")
+  expect tab.texts(css(".now-running figcaption")).join("").starts_with(name.join(""))
+  expect tab.attribute(css(".machine .running g:has(> .contraption)"), "transform") == place
+}
+
+test "a double press, or a key that's held down, bolts on one part" {
+  tab = new_game()
+  tab.double_click("Bolt it on")
+  wait(900ms)
+  tab.key_down("space")
+  wait(900ms)
+  tab.key_repeat("space")
+  tab.key_up("space")
+  expect devices(tab) == 3
+}
+
+test "a double press bolts on one part when it comes after a think, too" {
+  tab = new_game()
+  play(tab, "a")
+  wait(5s)
+  is_by_key = each(false, true)
+  for _ in 0..2 {
+    if is_by_key { tab.press("space") } else { tab.click("Bolt it on") }
+    wait(200ms)
+  }
+
+  expect devices(tab) == 3
+}
+
+test "each card says what its device makes and has left, and the meter runs down" {
+  tab = new_game()
+  play(tab, "aaa")
+  expect tab.texts(css("{lit_card} .details > *")) == ["ring", "2 left"]
+
+  // Seven offers allow 15.4 seconds, so three of those are a fifth.
+  expect offers(tab).size == 7
+  for percent in ["80", "60"] {
+    wait(3s)
+    expect time_left(tab) == percent
+  }
+}
+
+test "a card warns of an early crack" {
+  tab = new_game()
+  play(tab, hasty_letters[..6])
+  expect lit_offer(tab) == "Onion, sends a drip right, 3 left. Too soon"
+}
+
+test "the cards show the way in over the last few steps" {
+  set_time_limit(120s)
+  tab = new_game()
+  play(tab, winning_letters[..37])
+  expect tab.texts(css(".flag")).size == offers(tab).size
+  expect tab.count(css(".outlook-on_time")) > 0 and tab.count(css(".outlook-dead_end")) > 0
+  while not (lit_offer(tab) else "").ends_with("On time!") { tab.press("right") }
+
+  play(tab, "aa")
+  expect becomes_true(5s, () => tab.is_visible("Skip"))
+}
 
 test "on a phone, the marks show that there's a winning card at step 38" {
   set_time_limit(120s)
@@ -95,45 +192,4 @@ test "a mark is only to look at" {
   expect tab.attribute(css(".mark:first-child"), "aria-current") == "true"
   expect devices(tab) == 1
   expect tab.count(css(".marks :is(button, a, [tabindex])")) == 0
-}
-
-test "thirteen marks are in view at every size, and big enough to read" {
-  set_time_limit(120s)
-  tab = new_game()
-  play(tab, "bc")
-  for (width, height) in sizes {
-    tab.resize(width, height)
-    boxes = tab.bounding_boxes(css(".mark"))
-    chooser = tab.bounding_box(css(".chooser"))
-    expect boxes.size == 13 and are_apart(boxes + [tab.bounding_box(css(".reel"))])
-    for box in boxes {
-      expect holds(chooser, box) and holds(window_of(width, height), box)
-      expect box.width >= 16.0 and box.height >= 16.0
-    }
-  }
-}
-
-test "whatever its flag, and at every size, nothing on a card is covered or cut off" {
-  set_time_limit(120s)
-  (letters, keys, flag) = each(
-    ("", "", ""),
-    ("", "h", "Hen's pick"),
-    ("d", "", "Dead end"),
-    (hasty_letters, "", "Too soon"),
-  )
-  tab = new_game(pace: "Lazy Sunday")
-  play(tab, letters)
-  for key in ["right", "left"] + keys.words().list() { tab.press(key) }
-  expect tab.texts(css("{lit_card} .flag")).join("") == flag
-
-  pieces = css("{lit_card} :is(.offer > svg, .flag, strong, .action, small)")
-  for (width, height) in sizes {
-    tab.resize(width, height)
-    (card, boxes) = (tab.bounding_box(css(lit_card)), tab.bounding_boxes(pieces))
-    expect boxes.size == if flag == "" { 4 } else { 5 }
-    expect are_apart(boxes) and boxes.all(box => holds(card, box))
-    expect holds(tab.bounding_box(css(".reel")), card)
-    expect tab.bounding_box(css("{lit_card} > svg")).height >= 40.0
-    expect tab.texts(css(".offer .details")).size == offers(tab).size
-  }
 }

@@ -1,7 +1,7 @@
 // What counts as a help, and so costs the star.
 import test_tabs { css, wait }
-import ./helpers { expect_win, light, lit_offer, new_game, play, step_count, time_left }
 import ../rules/samples { unlikely_letters }
+import ./helpers { expect_win, light, lit_offer, new_game, play, step_count, time_left }
 
 with test_tabs
 

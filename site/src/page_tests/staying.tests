@@ -1,10 +1,10 @@
 // Playing in the hotel.
 import test_tabs { css, open_blank_tab, wait }
+import ../rules/samples { room_500_letters }
 import ./helpers {
   clear_room, clock_at, expect_chosen, expect_win, follow_hen, hotel_card, new_game, offers, play,
   title_screen,
 }
-import ../rules/samples { room_500_letters }
 
 with test_tabs
 with Clock = clock_at("2027-01-09T12:00:00Z")

@@ -1,7 +1,7 @@
 // The records that the page keeps.
 import test_tabs { wait }
-import ./helpers { clear_room, expect_win, new_game, play, records }
 import ../rules/samples { hasty_letters, winning_letters }
+import ./helpers { clear_room, expect_win, new_game, play, records }
 
 with test_tabs
 

@@ -1,8 +1,28 @@
-// What a mouse's click on the reel bolts on.
+// What a mouse or a finger does on the reel.
 import test_tabs { BrowserTab, css, wait }
 import ./helpers { devices, lit_card, lit_offer, new_game, step_count }
 
 with test_tabs
+
+test "a card is lit while the mouse is on it, and a click bolts it on" {
+  tab = new_game()
+  tab.hover("Onion, sends a drip down, 3 left")
+  wait(5s)
+  expect lit_offer(tab) == "Onion, sends a drip down, 3 left"
+  tab.hover(css("h1"))
+  expect lit_offer(tab) == "Parrot, sends a puff right, 3 left"
+  tab.click("Onion, sends a drip right, 3 left")
+  expect tab.count(css(".machine .part[data-device=onion]")) == 1
+}
+
+test "a finger taps a card once to see it, and again to bolt it on" {
+  tab = new_game()
+  tab.tap("Onion, sends a drip right, 3 left")
+  wait(3s)
+  expect devices(tab) == 1
+  tab.tap("Onion, sends a drip right, 3 left")
+  expect tab.count(css(".machine .part[data-device=onion]")) == 1
+}
 
 // A part is known by its device, where it stands, and the lead that its action leaves by.
 fn part_in(tab: BrowserTab, selector: Str) -> List<Text?> {
