@@ -12,18 +12,13 @@ THEMES = ["light", "dark"]
 FEWEST_PIXELS = 8
 
 COUNT_CHANGES = """async (first, second, boxes) => {
-  const [a, b] = await Promise.all([first, second].map(async png => {
-    const image = await createImageBitmap(new Blob([Uint8Array.from(atob(png), c => c.charCodeAt(0))]));
-    const canvas = new OffscreenCanvas(image.width, image.height).getContext("2d", {willReadFrequently: true});
-    canvas.drawImage(image, 0, 0);
-    return canvas;
-  }));
+  const with_edges = boxes.map(box => ({...box, width: box.width + 1, height: box.height + 1}));
+  const [a, b] = await Promise.all([first, second].map(png => read_pixels(png, with_edges)));
   const light = (data, at) =>
     [0.2126, 0.7152, 0.0722].reduce((sum, share, i) => sum + share * (data[at + i] / 255) ** 2.2, 0.05);
-  return boxes.map(box => {
-    const [x, y] = [a, b].map(it => it.getImageData(box.x, box.y, box.width + 1, box.height + 1).data);
+  return a.map((x, i) => {
     let count = 0;
-    for (let at = 0; at < x.length; at += 4) count += Math.abs(Math.log(light(x, at) / light(y, at))) >= Math.log(3);
+    for (let at = 0; at < x.length; at += 4) count += Math.abs(Math.log(light(x, at) / light(b[i], at))) >= Math.log(3);
     return count;
   });
 }"""
@@ -59,7 +54,7 @@ faults = []
 
 def shown(tab, selector, change):
     """For each match, whether the change can be seen."""
-    boxes = tab.call("css => [...document.querySelectorAll(css)].map(it => it.getBoundingClientRect().toJSON())", selector)
+    boxes = tab.boxes(selector)
     before = tab.picture()
     tab.call(f"css => {{ window.undo = [...document.querySelectorAll(css)].map({change}) }}", selector)
     after = tab.picture()

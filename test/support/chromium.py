@@ -1,4 +1,4 @@
-"""Drives the built site in Chromium, for what a page test can't set, such as forced colors."""
+"""Drives the built site in Chromium, for what a page test can't set or see, such as forced colors and pixels."""
 import contextlib
 import functools
 import http.server
@@ -15,9 +15,17 @@ STILL_CLOCK = """{
   let now = 0;
   window.requestAnimationFrame = draw => next_frame(() => draw(now));
   window.play_for = async ms => {
-    for (const end = now + ms; now < end; now += 100) await new Promise(next_frame);
+    for (const end = now + ms; now < end; now = Math.min(now + 100, end)) await new Promise(next_frame);
     await new Promise(next_frame);
   };
+}"""
+
+# For each box of a picture, this gives the red, green, blue and opacity of its pixels, row by row.
+READ_PIXELS = """window.read_pixels = async (png, boxes) => {
+  const image = await createImageBitmap(new Blob([Uint8Array.from(atob(png), c => c.charCodeAt(0))]));
+  const canvas = new OffscreenCanvas(image.width, image.height).getContext("2d", {willReadFrequently: true});
+  canvas.drawImage(image, 0, 0);
+  return boxes.map(box => canvas.getImageData(box.x, box.y, box.width, box.height).data);
 }"""
 
 
@@ -54,6 +62,12 @@ class Tab:
     def set_colors(self, forced, theme):
         features = {"forced-colors": forced, "prefers-color-scheme": theme, "prefers-reduced-motion": "reduce"}
         self.send("Emulation.setEmulatedMedia", features=[{"name": k, "value": v} for k, v in features.items()])
+
+    def resize(self, width, height):
+        self.send("Emulation.setDeviceMetricsOverride", width=width, height=height, deviceScaleFactor=1, mobile=False)
+
+    def boxes(self, selector):
+        return self.call("css => [...document.querySelectorAll(css)].map(it => it.getBoundingClientRect().toJSON())", selector)
 
     def click(self, *labels):
         for label in labels:
@@ -92,8 +106,9 @@ def open_site():
         with subprocess.Popen(shell + [program] + flags, stdin=subprocess.PIPE, stdout=subprocess.PIPE) as browser:
             tab = Tab(browser.stdin, browser.stdout)
             tab.send("Page.enable")
-            tab.send("Page.addScriptToEvaluateOnNewDocument", source=STILL_CLOCK)
-            tab.send("Emulation.setDeviceMetricsOverride", width=1280, height=800, deviceScaleFactor=1, mobile=False)
+            for script in [STILL_CLOCK, READ_PIXELS]:
+                tab.send("Page.addScriptToEvaluateOnNewDocument", source=script)
+            tab.resize(1280, 800)
             tab.set_colors("none", "light")
             tab.send("Page.navigate", url=f"http://127.0.0.1:{server.server_port}/")
             tab.wait_for(lambda message: message.get("method") == "Page.loadEventFired")
