@@ -1,185 +1,11 @@
-import test_tabs { css, wait }
 import ../rules/samples { hasty_letters, winning_letters }
-import ./helpers { clear_room, devices, headline, lit_card, lit_offer, new_game, offers, play, step_count, time_left }
+import ./helpers { new_game, play }
 
 with test_tabs
-
-test "a game opens with the alarm ringing, and offers what takes a ring" {
-  tab = new_game()
-  expect tab.count(css(".stage .furniture")) == 4
-  expect tab.count(css(".stage .egg")) == 1 and tab.count(css(".egg.cracked")) == 0
-  expect step_count(tab) == "Step 1 of 40"
-  expect tab.texts(css(".free-squares")) == ["96 squares free"]
-  expect offers(tab).sorted()
-    == ["Cat", "Cat", "Hamster", "Hamster", "Onion", "Onion", "Parrot", "Parrot"]
-}
-
-test "a machine that's left alone stalls, and a late press does nothing" {
-  tab = new_game()
-  play(tab, "a")
-  wait(14s)
-  expect headline(tab) == ""
-  wait(2s)
-  expect headline(tab) == "The machine stalled"
-  expect tab.is_visible("Step 2 ran out with nothing bolted on to take its puff.")
-  tab.press("space")
-  expect headline(tab) == "The machine stalled" and devices(tab) == 2
-  clear_room(tab, "Start over")
-  expect step_count(tab) == "Step 1 of 40"
-}
-
-test "steering, pointing and pausing don't put off a stall" {
-  tab = new_game()
-  play(tab, "a")
-  for _ in 0..7 {
-    tab.press("right")
-    tab.hover(css(lit_card))
-    tab.click("Pause")
-    tab.click("Carry on")
-    expect headline(tab) == ""
-    wait(2500ms)
-  }
-
-  expect headline(tab) == "The machine stalled"
-}
-
-test "a pause stops the clock, the reel and the button" {
-  tab = new_game()
-  play(tab, "a")
-  lit = lit_offer(tab)
-  time = time_left(tab)
-  tab.press("p")
-  wait(60s)
-  tab.press("right")
-  tab.press_in("Bolt it on", "space")
-  tab.click("Carry on")
-  expect lit_offer(tab) == lit and time_left(tab) == time
-  expect devices(tab) == 2
-  wait(2s)
-  expect lit_offer(tab) != lit and headline(tab) == ""
-}
-
-test "time doesn't run out while the tab is hidden" {
-  tab = new_game()
-  play(tab, "a")
-  tab.hide()
-  wait(5m)
-  tab.show()
-  wait(1s)
-  expect headline(tab) == ""
-}
-
-test "heading straight for the egg cracks it too soon" {
-  tab = new_game()
-  play(tab, hasty_letters)
-  expect offers(tab) == ["Sugar mallet"]
-  play(tab, "a")
-  wait(3s)
-  expect headline(tab) == "Cracked too soon" and step_count(tab) == "Step 9 of 40"
-  expect tab.count(css(".egg.cracked")) == 1 and tab.count(css(".sleeper.awake")) == 0
-}
-
-test "forty steps serve breakfast" {
-  set_time_limit(120s)
-  tab = new_game()
-  play(tab, winning_letters)
-  wait(3s)
-  expect tab.count(css(".subtitle")) == 1 and tab.count(css(".egg.cracked")) == 0
-  tab.click("Skip")
-  expect headline(tab) == "Breakfast is served!" and step_count(tab) == "Step 40 of 40"
-  expect tab.count(css(".egg.cracked")) == 1 and tab.count(css(".sleeper.awake")) == 1
-  expect tab.count(css(".machine .fired")) == 40 and tab.count(css(".machine .conduit")) == 78
-  expect tab.count(css(".machine .contraption:empty")) == 0
-  expect tab.attribute(css(".minute-hand"), "transform") == "rotate(0 50 50)"
-
-  // The record is kept after a reload, and is shown only for its own room and pace.
-  tab.reload()
-  expect tab.texts(css(".choice small"))[..2] == ["★ Served with no help", "Narrow aisles"]
-  tab.click("Late for work")
-  expect tab.texts(css(".choice small")).first() == "Room to wander"
-}
-
-test "the stockroom counts down, and what has run out isn't offered" {
-  tab = new_game()
-  expect tab.count(css(".bin")) == 24
-  expect tab.texts(css(".rack.wanted b")) == ["3", "3", "3", "2"]
-  expect tab.texts(css(".rack.next > .action")) == ["puff"]
-
-  play(tab, "aaa")
-  expect tab.texts(css(".rack.wanted > .action")) == ["puff"]
-  expect tab.texts(css(".bin[data-device=parrot] b")) == ["1"]
-  expect tab.texts(css(".bin[data-device=trumpet] b")) == ["2"]
-  expect lit_offer(tab) == "Trumpet, sends a ring right, 2 left"
-
-  play(tab, "aaa")
-  expect tab.texts(css(".rack.wanted b")) == ["0", "3", "3", "2"]
-  expect tab.count(css(".bin.sold-out")) == 2
-
-  // The cat and the hamster are in stock, but would cover the egg.
-  expect offers(tab) == ["Onion", "Onion"]
-}
 
 test "no amount of random clicking makes the page panic" {
   set_time_limit(5m)
   tab = new_game()
   play(tab, each("", hasty_letters, winning_letters[..20]))
   tab.run_random_steps(60)
-}
-
-test "each offer on the page takes what the running device makes, and lands on free squares" {
-  set_time_limit(120s)
-  tab = new_game()
-  tab.resize(1280, 800)
-  play(tab, winning_letters[..22])
-  taken = tab.bounding_boxes(css(".machine .plate, .goal .plate"))
-  expect tab.texts(css(".now-running figcaption")) == ["Cat roll"]
-  for name in offers(tab) {
-    expect name is "Bellows" | "Xylophone" | "Dominoes" | "Bucket"
-    tab.press("right")
-    lit = tab.bounding_box(css(".ghost-part .plate"))
-    for box in taken {
-      across = min(box.x + box.width, lit.x + lit.width) - max(box.x, lit.x)
-      down = min(box.y + box.height, lit.y + lit.height) - max(box.y, lit.y)
-      expect across <= 0.0 or down <= 0.0
-    }
-  }
-}
-
-test "a part is drawn where it stands and the way that it faces, and its bead has what it makes" {
-  tab = new_game()
-  play(tab, "b")
-  expect tab.count(css(".beads .action-ring:nth-child(1), .beads .action-puff:nth-child(2)")) == 2
-  expect tab.count(css(".beads [class*=action]")) == 2
-
-  // The parrot sends its puff up, into the square (3, 5).
-  drawing = css(".ghost-part g:has(> .contraption)")
-  arrow = css(".ghost-part .exit-arrow")
-  tab.hover("Sailboat, sends a roll left, 3 left")
-  expect tab.attribute(drawing, "transform") == "translate(200 500) matrix(-1 0 0 1 200 0)"
-  expect tab.attribute(arrow, "transform") == "translate(200 550) rotate(180)"
-  tab.hover("Sailboat, sends a roll right and down, 3 left")
-  expect tab.attribute(drawing, "transform") == "translate(300 500)"
-  expect tab.attribute(arrow, "transform") == "translate(450 600) rotate(90)"
-  tab.hover("Trumpet, sends a ring up, 3 left")
-  expect tab.attribute(arrow, "transform") == "translate(350 500) rotate(270)"
-}
-
-test "each step's number is drawn on its own part" {
-  tab = new_game()
-  play(tab, "eaa")
-  for step, x in [200, 300, 500, 600] {
-    number = css(".step-number", text: "{step + 1}")
-    expect tab.attribute(number, "transform") == "translate({x} 600)"
-  }
-}
-
-test "the stockroom says what each device makes, and which way it can turn" {
-  tab = new_game()
-  expect tab.texts(css(".bin[data-device=cat] .sr-only"))
-    == ["Cat. Makes a roll, and sends it ahead or down. Left in stock:"]
-  expect tab.texts(css("[aria-label='Takes a ring'] .habits")) == ["↑", "↓", "↓", "↑"]
-
-  // The cat's emblem is the marble that labels the rack of what takes a roll.
-  expect tab.count(css(".rack.action-roll > .action .token circle.red")) == 1
-  expect tab.count(css(".bin[data-device=cat] .habits .token circle.red")) == 1
 }

@@ -1,9 +1,47 @@
-// What a pause hides, and what it leaves.
+// What a pause stops and hides, and how it ends.
 import test_tabs { css, wait }
 import ../rules/samples { hasty_letters, unlikely_letters }
-import ./helpers { devices, expect_win, lit_offer, new_game, play, step_count, time_left }
+import ./helpers {
+  clear_room, devices, expect_win, headline, lit_offer, new_game, play, step_count, time_left,
+}
 
 with test_tabs
+
+test "a pause stops the clock, the reel and the button" {
+  tab = new_game()
+  play(tab, "a")
+  lit = lit_offer(tab)
+  time = time_left(tab)
+  tab.press("p")
+  wait(60s)
+  tab.press("right")
+  tab.press_in("Bolt it on", "space")
+  tab.click("Carry on")
+  expect lit_offer(tab) == lit and time_left(tab) == time
+  expect devices(tab) == 2
+  wait(2s)
+  expect lit_offer(tab) != lit and headline(tab) == ""
+}
+
+test "during a pause, nothing is unbolted, advised or steered" {
+  pace = each("Lazy Sunday", "Weekday")
+  tab = new_game(pace: pace)
+  play(tab, "a")
+  lit = lit_offer(tab)
+  tab.click("Pause")
+  expect tab.is_disabled("Unbolt")
+  tab.press_in("Ask the hen", "enter")
+  card = "Embers, sends a spark right, 3 left"
+  if pace == "Lazy Sunday" {
+    tab.hover(card)
+    tab.click(card)
+  } else {
+    tab.click("Carry on")
+  }
+
+  expect lit_offer(tab) == lit and lit != card and tab.count(css(".hen-tracks")) == 0
+  expect devices(tab) == 2
+}
 
 test "a pause on Late for work hides the machine and the offers, and costs nothing" {
   set_time_limit(120s)
@@ -65,4 +103,29 @@ test "the card under the mouse is still lit after a pause" {
   wait(5s)
   tab.press("p")
   expect lit_offer(tab) == card
+}
+
+test "Space ends a pause, and bolts nothing on" {
+  tab = new_game()
+  tab.press("p")
+  expect tab.is_visible("Paused")
+  tab.press("space")
+  expect not tab.is_visible("Paused") and devices(tab) == 1
+}
+
+test "a paused game can be left, and the next one starts afresh" {
+  tab = new_game()
+  play(tab, "a")
+  tab.press("h")
+  tab.click("Pause")
+  clear_room(tab, "Change room")
+  expect tab.is_checked("Cottage") and tab.count(css(".hen-tracks")) == 0
+  tab.click("Late for work")
+  tab.click("Set off the alarm")
+  expect step_count(tab) == "Step 1 of 40" and tab.count(css(".hen-tracks")) == 0
+  play(tab, "a")
+  wait(7s)
+  expect headline(tab) == "The machine stalled"
+  clear_room(tab, "Change room or pace")
+  expect tab.is_visible("Room to wander")
 }

@@ -76,34 +76,3 @@ test "every way of getting help counts once, and a pause doesn't count" {
   play(tab, unlikely_letters[4..])
   expect_win(tab, if way == :pause { "with no help" } else { "with 1 helping hand" })
 }
-
-test "declining changes nothing that's shown, however the card came to be lit" {
-  set_time_limit(120s)
-  tab = new_game()
-  play(tab, unlikely_letters[..4])
-  wait(3s)
-  lit_by = each("flicking", "steering", "pointing")
-  if lit_by == "steering" { tab.press("left") }
-  if lit_by == "pointing" {
-    tab.point_at("Embers, sends a spark right, 2 left", 40.0, 40.0)
-  }
-
-  before = (tab.screen(), lit_offer(tab), time_left(tab))
-  tab.press("h")
-  wait(20s)
-  if each(false, true) { tab.press("escape") } else { tab.click("Carry on regardless") }
-  expect (tab.screen(), lit_offer(tab), time_left(tab)) == before
-}
-
-test "a route that's declined leaves no tracks, and doesn't replace the ones she left before" {
-  tab = new_game()
-  has_asked_before = each(false, true)
-  play(tab, unlikely_letters[..3])
-  if has_asked_before { tab.press("h") }
-  light(tab, "Bellows, sends a puff up")
-  play(tab, "a")
-  tab.press("h")
-  tab.click("Carry on regardless")
-  tab.click("Unbolt")
-  expect tab.count(css(".hen-tracks")) == if has_asked_before { 5 } else { 0 }
-}

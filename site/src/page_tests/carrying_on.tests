@@ -8,6 +8,31 @@ import ./helpers {
 
 with test_tabs
 
+test "a stalled machine carries on from where it stopped" {
+  tab = new_game()
+  play(tab, "a")
+  wait(20s)
+  tab.click("Back up and carry on")
+  expect tab.is_visible("The hen has set it going again from step 2.")
+  expect step_count(tab) == "Step 2 of 40" and headline(tab) == ""
+}
+
+test "an early crack can be mended, and the hen then leads all the way to breakfast" {
+  set_time_limit(120s)
+  tab = new_game()
+  play(tab, hasty_letters + "a")
+  wait(3s)
+  tab.click("Back up and carry on")
+  tab.click("Back up to step 6")
+  expect tab.count(css(".egg.cracked")) == 0 and step_count(tab) == "Step 6 of 40"
+  for _ in 6..40 {
+    tab.press("h")
+    play(tab, "a")
+  }
+
+  expect_win(tab, "with 35 helping hands")
+}
+
 // A winning machine in the bookshop. After its first 15 letters, the hen's step is 4.
 const overlooked_letters = "hldbbdcaaacabbcbababedcacababaabbaaaaaa"
 

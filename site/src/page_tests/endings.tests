@@ -1,9 +1,41 @@
-// How each loss is foretold and announced.
+// The win and the four ways to lose, and how each is announced.
 import test_tabs { BrowserTab, css, wait }
-import ../rules/samples { hasty_letters, narrow_letters }
-import ./helpers { expect_win, headline, light_hens_pick, lit_card, new_game, play, step_count }
+import ../rules/samples { hasty_letters, narrow_letters, winning_letters }
+import ./helpers {
+  expect_win, headline, light_hens_pick, lit_card, new_game, offers, play, step_count,
+}
 
 with test_tabs
+
+test "forty steps serve breakfast" {
+  set_time_limit(120s)
+  tab = new_game()
+  play(tab, winning_letters)
+  wait(3s)
+  expect tab.count(css(".subtitle")) == 1 and tab.count(css(".egg.cracked")) == 0
+  tab.click("Skip")
+  expect headline(tab) == "Breakfast is served!" and step_count(tab) == "Step 40 of 40"
+  expect tab.count(css(".egg.cracked")) == 1 and tab.count(css(".sleeper.awake")) == 1
+  expect tab.count(css(".machine .fired")) == 40 and tab.count(css(".machine .conduit")) == 78
+  expect tab.count(css(".machine .contraption:empty")) == 0
+  expect tab.attribute(css(".minute-hand"), "transform") == "rotate(0 50 50)"
+
+  // The record is kept after a reload, and is shown only for its own room and pace.
+  tab.reload()
+  expect tab.texts(css(".choice small"))[..2] == ["★ Served with no help", "Narrow aisles"]
+  tab.click("Late for work")
+  expect tab.texts(css(".choice small")).first() == "Room to wander"
+}
+
+test "heading straight for the egg cracks it too soon" {
+  tab = new_game()
+  play(tab, hasty_letters)
+  expect offers(tab) == ["Sugar mallet"]
+  play(tab, "a")
+  wait(3s)
+  expect headline(tab) == "Cracked too soon" and step_count(tab) == "Step 9 of 40"
+  expect tab.count(css(".egg.cracked")) == 1 and tab.count(css(".sleeper.awake")) == 0
+}
 
 fn expect_loss(tab: BrowserTab, title: Str, explanation: Str) {
   expect headline(tab) == title and tab.texts(css(".explanation")) == [explanation]
