@@ -67,6 +67,12 @@ pub fn play(tab: BrowserTab, letters: Str) {
   }
 }
 
+pub fn change_pace(tab: BrowserTab, pace: Str) {
+  tab.press("p")
+  tab.click(pace)
+  tab.click("Carry on")
+}
+
 pub fn step_count(tab: BrowserTab) -> Text { tab.texts(css(".step-count")).join("") }
 
 pub fn devices(tab: BrowserTab) -> Int { tab.count(css(".machine .part")) }

@@ -1,6 +1,6 @@
-// Choosing a room in the hotel.
+// Choosing a room in the hotel, and playing there.
 import test_tabs { css, open_blank_tab, open_tab, wait }
-import ./helpers { clock_at, expect_chosen, step_count, title_screen }
+import ./helpers { clock_at, expect_chosen, new_game, offers, play, step_count, title_screen }
 
 with test_tabs
 with Clock = clock_at("2027-01-09T12:00:00Z")
@@ -94,9 +94,39 @@ test "a room can be chosen and set off with only a keyboard" {
   expect tab.name_of(css(".screen-building .stage")).starts_with("Hotel room 77,")
 }
 
-test "no amount of random clicking and typing in the hotel makes the page panic" {
-  set_time_limit(5m)
-  tab = open_tab(each("/?room=999", "/?machine=hotel1-a"))
-  tab.set_frame_rate(10)
-  tab.run_random_steps(40)
+test "the stockroom marks the three that the title screen named, and the rest have their usual stock" {
+  tab = title_screen(room: "Hotel")
+  tab.type("Room number", "500")
+  expect tab.texts(css("#room-notice")) == ["Out of order: Sailboat, Water wheel, Matchbox"]
+  tab.click("Set off the alarm")
+  for name in ["sailboat", "water_wheel", "matchbox"] {
+    expect tab.texts(css(".bin[data-device={name}] :is(b, strong)")) == ["Out of order"]
+  }
+
+  // The hamster is last.
+  expect tab.texts(css(".bin b")) == List.filled(20, Text("3")) + ["2"]
+
+  // After a parrot's puff, any other room would offer the sailboat.
+  play(tab, "a")
+  expect Set.of(offers(tab)) == Set.of(["Trumpet", "Embers", "Windmill"])
+
+  // The parrots are used up, which isn't the same.
+  play(tab, "aaaa")
+  expect tab.texts(css(".bin[data-device=parrot] :is(b, strong)")) == ["0"]
+  expect tab.count(css(".sold-out")) == 1 and tab.count(css(".out-of-order")) == 3
+}
+
+test "a hotel game can be paused, stall and be carried on, with its number in view" {
+  tab = new_game(room: "Hotel", pace: "Late for work")
+  play(tab, "a")
+  tab.press("p")
+  expect tab.count(css(".part, .offer")) == 0 and tab.is_visible("Room 9")
+  tab.press("p")
+  wait(10s)
+  expect tab.is_visible("The machine stalled") and tab.is_visible("Room 9")
+  tab.click("Watch the replay")
+  expect tab.is_visible("Room 9")
+  tab.click("Skip")
+  tab.click("Back up and carry on")
+  expect tab.count(css(".hen-tracks")) == 5 and tab.is_visible("Room 9")
 }

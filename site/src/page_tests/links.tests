@@ -1,3 +1,4 @@
+// Links that replay a machine, or invite a friend to a hotel room.
 import test_tabs { BrowserTab, css, open_tab, wait }
 import ../rules/samples { room_500_letters, unlikely_letters, winning_letters }
 import ../sharing { Copier }

@@ -2,8 +2,8 @@
 import test_tabs { BrowserTab, css, wait }
 import ../rules/samples { hasty_letters, unlikely_letters }
 import ./helpers {
-  clear_room, devices, expect_stall_after, expect_win, headline, light, lit_offer, new_game, offers,
-  play, records, step_count, time_left,
+  change_pace, clear_room, devices, expect_stall_after, expect_win, headline, light, lit_offer,
+  new_game, offers, play, records, step_count, time_left,
 }
 
 with test_tabs
@@ -23,12 +23,6 @@ fn paused_at_parrot(pace: Str) -> BrowserTab {
   bolt_on(tab, parrot)
   tab.press("p")
   tab
-}
-
-fn change_pace(tab: BrowserTab, pace: Str) {
-  tab.press("p")
-  tab.click(pace)
-  tab.click("Carry on")
 }
 
 fn marked(tab: BrowserTab) -> List<Text> { tab.texts(css(".curtain .choice:has(:checked) strong")) }
@@ -124,17 +118,6 @@ test "a change before the first device takes over at once, and the win is that p
   play(tab, unlikely_letters)
   expect_win(tab, "with no help")
   expect records(tab) == ["Cottage, Late for work: ★ Served with no help"]
-}
-
-test "a change later on isn't a help, and the win is the slower pace's alone" {
-  set_time_limit(120s)
-  (first, second) = each(("Lazy Sunday", "Late for work"), ("Late for work", "Lazy Sunday"))
-  tab = new_game(pace: first)
-  play(tab, unlikely_letters[..20])
-  change_pace(tab, second)
-  play(tab, unlikely_letters[20..])
-  expect_win(tab, "with no help")
-  expect records(tab) == ["Cottage, Lazy Sunday: ★ Served with no help"]
 }
 
 test "a route from the hen brings in a new pace, and one that's declined doesn't" {

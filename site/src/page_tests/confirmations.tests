@@ -1,4 +1,4 @@
-// A machine isn't lost unless its builder means it to be.
+// The page and the browser ask before a machine is lost.
 import test_tabs { BrowserTab, css, open_tab, wait }
 import ./helpers { clear_room, headline, new_game, play }
 
