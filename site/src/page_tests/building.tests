@@ -1,7 +1,7 @@
 // What's offered, how the machine and the stock are drawn, and unbolting.
 import test_tabs { css, wait }
 import ../rules/samples { winning_letters }
-import ./helpers { devices, lit_offer, new_game, offers, play, step_count }
+import ./helpers { devices, light, lit_card, lit_offer, new_game, offers, play, step_count }
 
 with test_tabs
 
@@ -113,4 +113,18 @@ test "a part can be unbolted before the action reaches it" {
   tab.click("Unbolt")
   wait(1s)
   expect step_count(tab) == "Step 2 of 40" and devices(tab) == 2
+}
+
+test "the first game in README.md goes as it says" {
+  tab = new_game(pace: "Lazy Sunday")
+  expect step_count(tab) == "Step 1 of 40" and offers(tab).size == 8
+  light(tab, "Cat")
+  expect tab.attribute(css(".ghost-part .part"), "data-device") == "cat"
+  play(tab, "a")
+  expect step_count(tab) == "Step 2 of 40" and tab.texts(css(".rack.wanted > .action")) == ["roll"]
+  tab.press("backspace")
+  expect step_count(tab) == "Step 1 of 40"
+  tab.press("h")
+  expect tab.texts(css(".hen-tracks")) == ["2", "3", "4", "5", "6"]
+  expect tab.count(css("{lit_card}.advised")) == 1
 }

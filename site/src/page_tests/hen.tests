@@ -2,7 +2,8 @@
 import test_tabs { css, wait }
 import ../rules/samples { hasty_letters, unlikely_letters }
 import ./helpers {
-  headline, light, light_hens_pick, lit_offer, new_game, play, step_count, time_left,
+  devices, expect_win, headline, light, light_hens_pick, lit_card, lit_offer, new_game, play,
+  step_count, time_left,
 }
 
 with test_tabs
@@ -118,4 +119,48 @@ test "a route that's declined leaves no tracks, and doesn't replace the ones she
   tab.click("Carry on regardless")
   tab.click("Unbolt")
   expect tab.count(css(".hen-tracks")) == if has_asked_before { 5 } else { 0 }
+}
+
+test "her tracks outlast a loss that's carried on from regardless, and each answer is one help" {
+  set_time_limit(120s)
+  tracks: List<Text> = ["5", "6", "7", "8", "9"]
+  tab = new_game()
+  play(tab, unlikely_letters[..3])
+  tab.press("h")
+  expect tab.texts(css(".hen-tracks")) == tracks
+  light(tab, "Bellows, sends a puff up")
+  expect tab.count(css("{lit_card}.advised")) == 0
+  play(tab, "a")
+  wait(20s)
+  tab.click("Back up and carry on")
+  tab.click("Carry on regardless")
+  expect step_count(tab) == "Step 5 of 40" and tab.count(css(".hen-tracks")) == 0
+  tab.click("Unbolt")
+  expect tab.texts(css(".hen-tracks")) == tracks
+  play(tab, unlikely_letters[3..])
+  expect_win(tab, "with 3 helping hands")
+}
+
+test "while she asks, no key pauses, unbolts, steers or asks again" {
+  tab = new_game()
+  play(tab, unlikely_letters[..4])
+  wait(2s)
+  before = (lit_offer(tab), time_left(tab))
+  for key in ["h", "p", "backspace", "h", "right"] { tab.press(key) }
+  wait(30s)
+  expect tab.is_visible("She knows one from step 4.")
+  tab.press("escape")
+  expect tab.count(css(".curtain, dialog")) == 0 and devices(tab) == 5
+  expect (lit_offer(tab), time_left(tab)) == before
+}
+
+test "when she has nothing to ask, the clock starts again without missing a frame" {
+  tab = new_game(pace: "Late for work")
+  play(tab, "a")
+  tab.press("h")
+  expect time_left(tab) == "100"
+
+  // Seven offers allow 6.6 seconds.
+  wait(3300ms)
+  expect time_left(tab) == "50"
 }

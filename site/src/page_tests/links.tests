@@ -183,3 +183,29 @@ test "if a link has a machine and a room, only the machine counts" {
   tab.click("Build my own")
   expect_chosen(tab, 9)
 }
+
+test "a friend's machine stays on the title screen until another room is chosen" {
+  tab = open_tab("/?machine=houseboat-ea")
+  tab.set_frame_rate(10)
+  wait(2500ms)
+  tab.click("Build my own")
+  expect tab.is_checked("Houseboat") and devices(tab) == 3
+
+  // It goes on from where its replay had got to, and then starts again.
+  expect step_count(tab) == "Step 2 of 40"
+  wait(6500ms)
+  expect step_count(tab) == "Step 0 of 40"
+  wait(13500ms)
+  expect tab.is_checked("Houseboat") and devices(tab) == 3
+
+  for room in ["Cottage", "Houseboat"] { tab.click(room) }
+  expect tab.count(css(".room-houseboat")) == 1 and devices(tab) == 40
+}
+
+test "a link's room number may begin with zeros" {
+  tab = open_tab("/?machine=hotel009-a")
+  expect tab.is_visible("Room 9") and devices(tab) == 2 and tab.count(css(".screen-replay")) == 1
+  tab.click("Build my own")
+  expect_chosen(tab, 9)
+  expect_chosen(open_tab("/?room=009"), 9)
+}

@@ -206,3 +206,32 @@ test "old records still show after a win in the hotel, and the cottage has nothi
   expect cottage.count(css(".bin b")) == 24
     and cottage.count(css(".out-of-order, .room-number")) == 0
 }
+
+test "a slower pace that comes in with the mallet doesn't count, and one a device earlier does" {
+  set_time_limit(120s)
+  (size, pace) = each((39, "Late for work"), (38, "Lazy Sunday"))
+  tab = new_game(pace: "Late for work")
+  play(tab, unlikely_letters[..size - 1])
+  change_pace(tab, "Lazy Sunday")
+  play(tab, unlikely_letters[size - 1..])
+  expect_win(tab, "with no help")
+  clear_room(tab, "Change room or pace")
+  expect tab.is_checked("Lazy Sunday")
+  expect tab.is_visible("Room to wander") == (pace != "Lazy Sunday")
+  expect records(tab) == ["Cottage, {pace}: ★ Served with no help"]
+}
+
+test "saved records and mornings that can't be read are passed over, and a win is still saved" {
+  set_time_limit(120s)
+  blank = open_blank_tab()
+  blank.store(:local, "records", "oops")
+  blank.store(:local, "mornings", "[1")
+  tab = title_screen()
+  expect tab.texts(css(".venues small"))
+    == ["Room to wander", "Narrow aisles", "Mind the mast", "A room a day"]
+  expect tab.count(css(".mornings, .toast, [role=alert]")) == 0
+  tab.click("Set off the alarm")
+  play(tab, unlikely_letters)
+  expect_win(tab, "with no help")
+  expect records(tab) == ["Cottage, Weekday: ★ Served with no help"]
+}

@@ -1,5 +1,5 @@
 // What the title screen shows, and the game that it starts.
-import test_tabs { css, open_tab, wait }
+import test_tabs { css, open_blank_tab, open_tab, wait }
 import ./helpers { devices, headline, play, step_count }
 
 with test_tabs
@@ -29,4 +29,20 @@ test "a game is played in the room and at the pace that were chosen" {
   play(tab, "a")
   wait(40s)
   expect headline(tab) == "" and tab.is_visible("No hurry. This one runs until you choose.")
+}
+
+test "with reduced motion the title screen stands still, and a link plays with no camera" {
+  set_time_limit(120s)
+  tab = open_blank_tab()
+  tab.set_reduced_motion(true)
+  tab.visit("/")
+  tab.set_frame_rate(10)
+  wait(10s)
+  expect tab.count(css(".room-cottage")) == 1 and devices(tab) == 40
+  expect step_count(tab) == "Step 0 of 40"
+
+  tab.visit("/?machine=houseboat-ea")
+  wait(2500ms)
+  expect step_count(tab) == "Step 2 of 40"
+  expect tab.attribute(css(".stage"), "viewBox") == "-10 -10 1420 820"
 }
