@@ -16,6 +16,12 @@ fn slower(a: Pace, b: Pace) -> Pace {
   if a.flick_ms >= b.flick_ms { a } else { b }
 }
 
+// The chosen pace takes over, and counts toward the record unless there's nothing more to choose.
+fn take_over(chosen: Pace, machine: Machine, edit pace: Pace, edit slowest_pace: Pace) {
+  pace = chosen
+  if not machine.serves_breakfast() { slowest_pace = slower(slowest_pace, chosen) }
+}
+
 // How long a device runs when there's nothing to choose after it.
 const last_run_ms = 2400
 
@@ -146,6 +152,9 @@ fn Pace.allowed_ms(self, offer_count: Size) -> Int {
   if offer_count == 0 { last_run_ms } else { @flick_ms * (offer_count + @spare_flicks) }
 }
 
+// How far into its time a patient device gets, before it stops and waits for the player.
+fn waiting_point_ms(allowed_ms: Int) -> Int { allowed_ms * 2 / 3 }
+
 // The percentage of the time that's left for this choice, or none if there's no hurry.
 pub fn Game.percent_left(self) -> Int? {
   claim (result is none)
@@ -160,38 +169,49 @@ pub fn Game.tick(edit self, ms: u16) {
   claim @run.machine == old @run.machine and @run.playhead >= old @run.playhead
   claim @helps == old @helps and @pace == old @pace and @chosen_pace == old @chosen_pace
   claim @has_bolted == old @has_bolted
-
-  // The action can't reach a new part for 0.4 seconds, and after that it always gets on toward it.
   claim if old @is_handing_over() {
-    @handover_ms == old @handover_ms + ms
-      and if @handover_ms < 400 {
-        @is_handing_over()
-      } else {
-        ms == 0 or @run.playhead > old @run.playhead
-      }
+    is_fair_handover(old self, self, ms)
+  } else {
+    is_fair_choice(old self, self, ms)
   }
 
-  // The alarm waits for a choice, and so does any part on a Sunday. Otherwise all of the time
-  // counts.
-  claim if not old @is_handing_over() {
-    if (@pace == :sunday or @run.machine.parts.size == 1) and not old @offers().is_empty() {
-      @run.outcome() is none
-    } else {
-      @waited_ms == min(old @waited_ms + ms, @allowed_ms())
-    }
-  }
+  if @is_handing_over() { @tick_handover(ms) } else { @tick_choice(ms) }
+}
+
+// The action can't reach a new part for 0.4 seconds, and after that it always gets on toward it.
+spec fn is_fair_handover(was: Game, now: Game, ms: u16) -> Bool {
+  if now.handover_ms != was.handover_ms + ms { return false }
+  if now.handover_ms < 400 { return now.is_handing_over() }
+  ms == 0 or now.run.playhead > was.run.playhead
+}
+
+fn Game.tick_handover(edit self, ms: u16) {
+  proved require @is_handing_over()
+  claim is_fair_handover(old self, self, ms)
 
   start = @run.last_tick() - ticks_per_step
-  if @is_handing_over() {
-    @handover_ms += ms
-    furthest = if @handover_ms < shortest_handover_ms { start - 1 } else { start + 1 }
-    @run.play_to(min(@run.playhead + 3 * Int(ms) / 2, furthest))
-    return
-  }
+  @handover_ms += ms
+  furthest = if @handover_ms < shortest_handover_ms { start - 1 } else { start + 1 }
+  @run.play_to(min(@run.playhead + 3 * Int(ms) / 2, furthest))
+}
 
+// The alarm waits for a choice, and so does any part on a Sunday. Otherwise all of the time counts.
+spec fn is_fair_choice(was: Game, now: Game, ms: u16) -> Bool {
+  if (now.pace == :sunday or now.run.machine.parts.size == 1) and not was.offers().is_empty() {
+    now.run.outcome() is none
+  } else {
+    now.waited_ms == min(was.waited_ms + ms, now.allowed_ms())
+  }
+}
+
+fn Game.tick_choice(edit self, ms: u16) {
+  proved require not @is_handing_over()
+  claim is_fair_choice(old self, self, ms)
+
+  start = @run.last_tick() - ticks_per_step
   allowed = @allowed_ms()
   is_patient = not @is_timed() and not @offers().is_empty()
-  @waited_ms = min(@waited_ms + ms, if is_patient { allowed * 2 / 3 } else { allowed })
+  @waited_ms = min(@waited_ms + ms, if is_patient { waiting_point_ms(allowed) } else { allowed })
   crawled = ticks_per_step - crawl_ticks + crawl_ticks * @waited_ms / allowed
   @run.play_to(start + min(@waited_ms / 2, crawled))
   @reel.tick(ms, @pace.flick_ms)
@@ -209,9 +229,8 @@ pub fn Game.press(edit self) -> Bool {
 
   part = @lit() else return false
   if not @run.bolt(part) { return false }
-  (@reel, @waited_ms, @handover_ms) = (Reel(), 0, 0)
-  (@pace, @has_bolted) = (@chosen_pace, true)
-  if not @run.machine.serves_breakfast() { @slowest_pace = slower(@slowest_pace, @pace) }
+  (@reel, @waited_ms, @handover_ms, @has_bolted) = (Reel(), 0, 0, true)
+  take_over(@chosen_pace, @run.machine, edit @pace, edit @slowest_pace)
   true
 }
 
@@ -245,7 +264,10 @@ pub fn Game.choose_pace(edit self, pace: Pace) {
 
   // The alarm may have rung for longer than the new pace would have counted.
   count = @run.machine.offers().size
-  if count > 0 { @waited_ms = min(@waited_ms, pace.allowed_ms(count) * 2 / 3) }
+  if count > 0 {
+    @waited_ms = min(@waited_ms, waiting_point_ms(pace.allowed_ms(count)))
+  }
+
   @reel.restart_flick()
   (@pace, @slowest_pace) = (pace, pace)
 }
@@ -278,6 +300,6 @@ pub fn Game.back_up(edit self, size: Int) {
 
   @run.rewind(size)
   @helps += 1
-  (@reel, @waited_ms, @pace) = (Reel(), 0, @chosen_pace)
-  if not @run.machine.serves_breakfast() { @slowest_pace = slower(@slowest_pace, @pace) }
+  (@reel, @waited_ms) = (Reel(), 0)
+  take_over(@chosen_pace, @run.machine, edit @pace, edit @slowest_pace)
 }
