@@ -3,10 +3,11 @@ import widgets/dialog
 import widgets/toasts
 import ./keys
 import ./panels/masthead { Masthead }
+import ./panels/pause_card { PauseCard }
 import ./panels/stockroom { Stockroom }
 import ./panels/story { Story, Subtitles }
 import ./panels/verdict { Verdict }
-import ./panels/welcome { Instructions, Paces, Setup }
+import ./panels/welcome { Instructions, Setup }
 import ./panels/workbench { Workbench }
 import ./rules/game { Game }
 import ./rules/run { Run }
@@ -45,7 +46,7 @@ view Page() {
         advised={session.advised}
         is_hidden={session.is_hidden}
       />
-      if session.is_paused { <Curtain/> }
+      if session.is_paused { <PauseCard/> }
     </div>
     match session.screen {
       :title => <Setup/>
@@ -61,19 +62,4 @@ view Page() {
     <dialog.ConfirmDialog/>
     <toasts.ToastList/>
   </main>
-}
-
-view Curtain() {
-  <div class="curtain">
-    <h2>"Paused"</h2>
-    <Paces/>
-    <p role="status">
-      if session.game.chosen_pace != session.game.pace {
-        "{session.game.chosen_pace.label} from the next step."
-      }
-    </p>
-    <button class="primary" autofocus on.click={session.toggle_pause()}>"Carry on"</button>
-    <button on.click={session.start()}>"Start over"</button>
-    <button on.click={session.go_to_title()}>"Change room"</button>
-  </div>
 }

@@ -5,6 +5,8 @@ import ./session
 
 pub type Order = bolt | previous | next | unbolt | ask_hen | pause
 
+// This never changes, but as a `const` it would stop app.stet's claim from being proved: the prover
+// can't tell that a constant's keys meet the conditions on a `Command`.
 pub live commands: List<Command<Order>> = [
   Command { id: :bolt, label: "Bolt it on", keys: "space" },
   Command { id: :previous, label: "Previous offer", keys: "left" },

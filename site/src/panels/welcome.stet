@@ -4,11 +4,11 @@ import ../art/tokens { ActionChip }
 import ../captions { help_taken, no_such_room }
 import ../keys
 import ../rules/calendar
-import ../rules/game { Pace }
 import ../rules/machine { steps_to_breakfast }
 import ../rules/outlook { home_stretch }
 import ../rules/rooms { Room, Venue, homes }
 import ../session
+import ./choices { Choice, Paces }
 
 pub view Instructions() {
   <aside class="aside instructions" aria-label="How to play">
@@ -60,21 +60,6 @@ pub view Setup() {
   </form>
 }
 
-pub view Paces() {
-  <fieldset>
-    <legend>"Pace"</legend>
-    for pace in Pace.all {
-      <Choice
-        group="pace"
-        label={pace.label}
-        blurb={pace.blurb}
-        is_chosen={pace == session.pace}
-        on.choose={session.choose_pace(pace)}
-      />
-    }
-  </fieldset>
-}
-
 view Reception() {
   live broken = session.room.out_of_order().map(device => device.label).join(", ")
 
@@ -113,18 +98,4 @@ fn hotel_blurb() -> Text {
 fn room_blurb(room: Room) -> Text {
   helps = session.records.best(room, session.pace) else return room.venue().blurb
   "{if helps == 0 { "★" } else { "✓" }} Served {help_taken(helps)}"
-}
-
-view Choice(group: Literal, label: Str, blurb: Str, is_chosen: Bool, on.choose) {
-  <label class="choice">
-    <input
-      type="radio"
-      name={group}
-      aria-label={label}
-      checked={is_chosen}
-      on.change={on.choose()}
-    />
-    <strong>{label}</strong>
-    <small>{blurb}</small>
-  </label>
 }
