@@ -50,7 +50,7 @@ pub fn press(event: KeyEvent) {
   order = @listener.press(event, live_commands) else return
   if event.repeat and order is not :previous | :next { return }
   match order {
-    :bolt => session.bolt()
+    :bolt => session.bolt_lit_offer()
     :previous => steer(-1)
     :next => steer(1)
     :unbolt => session.unbolt()

@@ -217,27 +217,19 @@ pub fn toggle_pause() {
   if @screen == :building { @is_paused = not @is_paused }
 }
 
-pub fn bolt() {
+pub fn bolt_lit_offer() {
   if @is_choosing and @game.press() { sound.play(sound.ratchet) }
 }
 
-pub fn steer(slots: Int) {
-  if @is_choosing { @game.hold_at(@game.reel.lit_slot() + slots) }
+pub fn steer(slots: Int) { hold_at(@game.reel.lit_slot() + slots) }
+
+pub fn hold_at(slot: Int) {
+  if @is_choosing { @game.hold_at(slot) }
 }
 
 // The hen's question takes the pointer off the reel, which mustn't put out the card that's lit.
 pub fn point_at(slot: Int?) {
   if @is_choosing or (slot is none and not ask_hen.running) { @game.point_at(slot) }
-}
-
-pub fn bolt_from(slot: Int) {
-  point_at(slot)
-  bolt()
-}
-
-// A finger can't hover, so a tap on a card that isn't lit only lights it.
-pub fn pick(slot: Int) {
-  if slot == @game.reel.lit_slot() { bolt() } else if @is_choosing { @game.hold_at(slot) }
 }
 
 pub fn unbolt() {

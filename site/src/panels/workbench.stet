@@ -1,6 +1,7 @@
 // The panel for building: the device that's running, the reel of offers, and the button.
 import icons { Icon }
 import ../art/tokens { ActionChip }
+import ../pointer { MousePress }
 import ../rules/outlook { Outlook, outlook }
 import ../rules/parts { Part }
 import ../scene/ghost { ExitArrow }
@@ -67,7 +68,7 @@ pub view Workbench() {
         class="primary bolt"
         aria-keyshortcuts="Space"
         aria-disabled={not session.can_choose}
-        on.click={session.bolt()}
+        on.click={session.bolt_lit_offer()}
         autofocus
       >
         <Icon name={icons.wrench}/>
@@ -143,19 +144,7 @@ view Card(slot: Int, offer: Offer, offset: Int, is_lit: Bool) {
   live device = @part.device
   live left = session.machine.stock_left(@device)
 
-  // Where a mouse's button went down, and on which part. The card then gets the click even if it
-  // slides away, or shows another part.
-  var mouse_down: (PointerEvent, Part)? = none
-
-  fn note_press(event: PointerEvent) {
-    @mouse_down = if event.touch or event.pen or event.button != 0 { none } else { (event, @part) }
-    if @mouse_down is not none { session.point_at(slot) }
-  }
-
-  fn click(event: PointerEvent) {
-    (down, pressed) = @mouse_down.take() else return session.pick(slot)
-    if pressed == @part and not is_dragged_off(down, event) { session.bolt_from(slot) }
-  }
+  var mouse_press: MousePress? = none
 
   <button
     class="plain offer outlook-{offer.prospect.name}"
@@ -164,9 +153,9 @@ view Card(slot: Int, offer: Offer, offset: Int, is_lit: Bool) {
     tabindex="-1"
     aria-current={is_lit}
     aria-label={with_flag(description(@part, @left), offer)}
-    on.pointerdown={note_press(event)}
-    on.pointermove={if not event.touch { session.point_at(slot) }}
-    on.click={click(event)}
+    on.pointerdown={@mouse_press = pointer.press(event, slot, @part)}
+    on.pointermove={pointer.hover(event, slot)}
+    on.click={pointer.click(event, slot, @part, @mouse_press.take())}
   >
     <svg class="drawing" viewBox={framing(@part.area(), arrow: @part.exit())} aria-hidden="true">
       <Mounted part={@part}/>
@@ -178,15 +167,6 @@ view Card(slot: Int, offer: Offer, offset: Int, is_lit: Bool) {
     <strong>{@device.label}</strong>
     <span class="details"><ActionChip action={@device.makes}/><small>"{@left} left"</small></span>
   </button>
-}
-
-// How many pixels a mouse may slip during a click.
-const longest_slip = 8.0
-
-// Whether it's the mouse that has left the card, and not the card that has left the mouse.
-fn is_dragged_off(down: PointerEvent, up: PointerEvent) -> Bool {
-  slip = max((up.client_x - down.client_x).abs(), (up.client_y - down.client_y).abs())
-  slip > longest_slip and not (0.0 <= up.x <= up.width and 0.0 <= up.y <= up.height)
 }
 
 // The reel may not have room for every card, so this has a mark for each.
