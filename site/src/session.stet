@@ -240,12 +240,26 @@ pub action ask_hen() {
   skip if running
 
   if @screen != :building or @is_paused or @game.offers().is_empty() { return }
-  answer = advise(@machine, @advice)
-  if answer.kept == @machine.parts.size or await agrees_to_back_up(answer.kept) {
-    follow(answer)
-  } else {
-    @game.decline_advice()
-  }
+  if not await takes_advice() { @game.decline_advice() }
+}
+
+// Picks up a game that was lost.
+pub action recover() {
+  skip if running
+
+  if not await takes_advice() { @game.back_up(@game.last_step_with_offers()) }
+  @screen = :building
+  toasts.show("The hen has set it going again from step {@game.run.steps()}.")
+}
+
+// Gets the hen's route and follows it, but asks first if it goes back past the last choice, which
+// in a running game is the one in hand. Returns false if the player says no.
+fn takes_advice() -> Bool {
+  answer = advise(@game.run.machine, @advice)
+  goes_back = answer.kept < @game.last_step_with_offers()
+  if goes_back and not await agrees_to_back_up(answer.kept) { return false }
+  follow(answer)
+  true
 }
 
 fn agrees_to_back_up(step: Int) -> Bool {
@@ -255,21 +269,6 @@ fn agrees_to_back_up(step: Int) -> Bool {
     accept: "Back up to step {step}",
     decline: "Carry on regardless",
   )
-}
-
-// Picks up a game that was lost. The hen asks before she goes back past the last choice.
-pub action recover() {
-  skip if running
-
-  answer = advise(@game.run.machine, @advice)
-  if answer.kept >= @game.last_step_with_offers() or await agrees_to_back_up(answer.kept) {
-    follow(answer)
-  } else {
-    @game.back_up(@game.last_step_with_offers())
-  }
-
-  @screen = :building
-  toasts.show("The hen has set it going again from step {@game.run.steps()}.")
 }
 
 fn follow(answer: Advice) {
