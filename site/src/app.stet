@@ -28,12 +28,12 @@ claim never uses Run.rewind except [Game.back_up]
 
 live ghost = if session.screen == :building { session.game.lit() } else { none }
 
-live is_filming = session.screen == :replay and not session.is_motion_reduced
+live is_filming = session.is_replaying and not session.is_motion_reduced
 live shot = if @is_filming { shot_of(session.replay) } else { wide_shot }
 
 view Page() {
   <main
-    class="page light screen-{session.screen.name}"
+    class="page light screen-{session.screen.style}"
     on.keydown={keys.press(event)}
     on.keyup={keys.note_tab(event)}
   >
@@ -51,13 +51,13 @@ view Page() {
     match session.screen {
       :title => <Setup/>
       :building => <Workbench/>
-      :replay => <Subtitles/>
+      :replay | :guest_replay => <Subtitles/>
       :result => if session.shown.outcome() is some(outcome) { <Verdict outcome={outcome}/> }
     }
     match session.screen {
       :title => <Instructions/>
       :building => <Stockroom/>
-      :replay | :result => <Story/>
+      :replay | :guest_replay | :result => <Story/>
     }
     <dialog.ConfirmDialog/>
     <toasts.ToastList/>

@@ -1,59 +1,58 @@
 // What the page is doing, and the things that a player can do to it.
-import locale
 import router
 import storage
-import time
 import widgets/dialog
 import widgets/toasts
 import ./rules/advice { Advice, advise }
-import ./rules/calendar
 import ./rules/game { Game, Pace }
-import ./rules/hotel
 import ./rules/machine { Machine }
 import ./rules/mornings { Mornings }
 import ./rules/parts { Part }
 import ./rules/records { Records }
 import ./rules/replay { Replay }
-import ./rules/rooms { Room }
 import ./sharing
-import ./showpieces { showpiece }
 import ./sound
+import ./state/title
+import ./state/today
 
-pub type Screen = title | building | replay | result
+// A guest replay is of a machine that came in a link. It looks like any other.
+pub table Screen | style: Literal {
+  title          | "title"
+  building       | "building"
+  replay         | "replay"
+  guest_replay   | "replay"
+  result         | "result"
+}
 
 pub var screen = Screen.title
-pub var room = Room.cottage
-pub var pace = Pace.weekday
-pub var game = Game(@room, @pace)
-pub var replay = Replay(showpiece(@room))
+pub var game = Game(title.room, title.pace)
+pub var replay = Replay(Machine(title.room))
 pub var is_paused = false
 pub var is_motion_reduced = asks_for_less_motion()
 
-// What's in the "Room number" field. While that isn't a room, `room` is the last one that was.
-pub var room_entry = ""
-pub live is_entry_wrong = @room is :hotel(_) and hotel.read_number(@room_entry.trim()) is none
-
-// The day that the title screen goes by.
-pub var today = current_day()
-
 // The day on which this game's alarm was set off.
-var alarm_day = @today
+var alarm_day = today.day
 
-// Whether the replay is of a machine that came in a link.
-pub var is_guest = false
 var advice: Advice? = none
 
 live saved = storage.slot("records", Records())
 pub live records = @saved.value
 
 live saved_mornings = storage.slot("mornings", Mornings())
-pub live mornings_in_a_row = @saved_mornings.value.in_a_row(@today)
+pub live mornings_in_a_row = @saved_mornings.value.in_a_row(today.day)
+
+pub live is_replaying = @screen is :replay | :guest_replay
 
 // The machine as it's drawn now.
-pub live shown = if @screen is :title | :replay { @replay.run } else { @game.run }
+pub live shown = match @screen {
+  :title => title.on_show.run
+  :replay | :guest_replay => @replay.run
+  :building | :result => @game.run
+}
+
 pub live machine = @shown.machine
 
-live has_built_something = @screen != :title and not @is_guest and @machine.parts.size > 1
+live has_built_something = @screen is :building | :replay | :result and @machine.parts.size > 1
 
 pub live is_choosing = @screen == :building and not @is_paused and not ask_hen.running
 pub live can_choose = @is_choosing and not @game.offers().is_empty()
@@ -76,7 +75,7 @@ const longest_frame_ms = 100
 const noise_tick = 470
 
 task keep_time {
-  run while @is_choosing or @screen == :replay or (@screen == :title and not @is_motion_reduced)
+  run while @is_choosing or @is_replaying or (@screen == :title and not @is_motion_reduced)
 
   var last_frame = await Window.next_frame()
   loop {
@@ -86,34 +85,22 @@ task keep_time {
   }
 }
 
-// This keeps looking, since a timer that's set for midnight is late if the device has slept.
-task watch_calendar {
-  run while @screen == :title
-
-  loop {
-    @today = current_day()
-    await sleep(1s)
-  }
-}
-
-fn current_day() -> Int {
-  now = Clock.now()
-  (locale.local_date(now) else time.date(now)).day_number()
-}
-
 fn advance(ms: u16) {
   (index, was_before_noise) = (@shown.current(), @shown.progress(@shown.current()) < noise_tick)
-  if @screen == :building { advance_game(ms) } else { advance_replay(ms) }
+  match @screen {
+    :title => title.tick(ms)
+    :replay | :guest_replay => advance_replay(ms)
+    :building | :result => advance_game(ms)
+  }
+
   if was_before_noise and @shown.progress(index) >= noise_tick and @screen != :title {
     sound.play(sound.noise_of(@machine.parts[index].device.makes, index + 1))
   }
 }
 
-// The title screen shows its machine over and over.
 fn advance_replay(ms: u16) {
   @replay.tick(ms)
-  if not @replay.is_over() { return }
-  if @screen == :title { @replay = Replay(@machine) } else { end_replay() }
+  if @replay.is_over() { end_replay() }
 }
 
 fn advance_game(ms: u16) {
@@ -131,45 +118,36 @@ fn celebrate() {
 }
 
 task open_link {
-  if sharing.linked_room() is some(number) { choose_room(:hotel(number)) }
+  if sharing.linked_room() is some(number) { title.choose_room(:hotel(number)) }
   linked = sharing.linked_machine() else return
-  choose_room(linked.room)
-  @is_guest = true
+  title.choose_room(linked.room)
   roll_film(linked)
+  @screen = :guest_replay
 }
 
-pub fn watch_replay() { roll_film(@game.run.machine) }
+pub fn watch_replay() {
+  roll_film(@game.run.machine)
+  @screen = :replay
+}
 
 fn roll_film(machine: Machine) {
   @replay = Replay(machine)
   @is_motion_reduced = asks_for_less_motion()
-  @screen = :replay
 }
 
 pub fn end_replay() {
-  // A hotel room's machine doesn't stay on the title screen, as any other does.
-  if @is_guest and @room is :hotel(_) { choose_room(@room) }
-  @screen = if @is_guest { :title } else { :result }
-  @is_guest = false
+  if @screen == :guest_replay {
+    title.replace_showpiece(@replay)
+    @screen = :title
+  } else {
+    @screen = :result
+  }
 }
 
 fn asks_for_less_motion() -> Bool { Window.matches_media("(prefers-reduced-motion: reduce)") }
 
-pub fn choose_room(room: Room) {
-  @room = room
-  @replay = Replay(showpiece(room))
-  if room is :hotel(number) { @room_entry = "{number}" }
-}
-
-pub fn choose_todays_room() { choose_room(:hotel(calendar.number_for(current_day()))) }
-
-pub fn enter_room_number(entry: Str) {
-  if hotel.read_number(entry.trim()) is some(number) { choose_room(:hotel(number)) }
-  @room_entry = entry
-}
-
 pub fn choose_pace(pace: Pace) {
-  @pace = pace
+  title.choose_pace(pace)
   if @is_paused { @game.choose_pace(pace) }
 }
 
@@ -177,7 +155,7 @@ pub action go_to_title() {
   skip if running
 
   if not await may_clear_room() { return }
-  choose_room(@room)
+  title.choose_room(title.room)
   @is_paused = false
   @screen = :title
 }
@@ -185,11 +163,11 @@ pub action go_to_title() {
 pub action start() {
   skip if running
 
-  if @is_entry_wrong { return Window.focus("room-number") }
+  if title.is_entry_wrong { return Window.focus("room-number") }
   if not await may_clear_room() { return }
   sound.wake()
-  @game = Game(@room, @pace)
-  @alarm_day = current_day()
+  @game = Game(title.room, title.pace)
+  @alarm_day = today.current_day()
   @advice = none
   @is_paused = false
   @screen = :building

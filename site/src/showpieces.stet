@@ -11,6 +11,8 @@ pub table showpiece_code(room: Room) -> Str? {
   :hotel(_)  => none
 }
 
+pub fn has_showpiece(room: Room) -> Bool { showpiece_code(room) is not none }
+
 pub fn showpiece(room: Room) -> Machine {
   code = showpiece_code(room) else return Machine(room)
   codes.decode(code) else panic("the showpiece no longer fits the catalog")

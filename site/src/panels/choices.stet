@@ -1,6 +1,7 @@
 // The radio buttons that the title screen and the pause card share.
 import ../rules/game { Pace }
 import ../session
+import ../state/title
 
 pub view Paces() {
   <fieldset>
@@ -10,7 +11,7 @@ pub view Paces() {
         group="pace"
         label={pace.label}
         blurb={pace.blurb}
-        is_chosen={pace == session.pace}
+        is_chosen={pace == title.pace}
         on.choose={session.choose_pace(pace)}
       />
     }

@@ -19,6 +19,7 @@ pub view Story() {
 
 pub view Subtitles() {
   live steps = session.shown.steps()
+  live is_guest = session.screen == :guest_replay
 
   <section class="dock subtitles" aria-label="Replay">
     <div tabindex="-1" autofocus>
@@ -27,14 +28,14 @@ pub view Subtitles() {
         <p class="exchange">
           <ActionChip action={part.device.takes}/> "→" <ActionChip action={part.device.makes}/>
         </p>
-      } else if session.is_guest {
+      } else if @is_guest {
         <p class="subtitle">"Someone has built you a machine."</p>
       } else {
         <p class="subtitle">"And now the whole thing, in one shot."</p>
       }
     </div>
     <button on.click={session.end_replay()}>
-      if session.is_guest { "Build my own" } else { "Skip" }
+      if @is_guest { "Build my own" } else { "Skip" }
     </button>
   </section>
 }

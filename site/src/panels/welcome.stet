@@ -8,6 +8,8 @@ import ../rules/machine { steps_to_breakfast }
 import ../rules/outlook { home_stretch }
 import ../rules/rooms { Room, Venue, homes }
 import ../session
+import ../state/title
+import ../state/today
 import ./choices { Choice, Paces }
 
 pub view Instructions() {
@@ -42,26 +44,26 @@ pub view Setup() {
           group="room"
           label={room.venue().label}
           blurb={room_blurb(room)}
-          is_chosen={room == session.room}
-          on.choose={session.choose_room(room)}
+          is_chosen={room == title.room}
+          on.choose={title.choose_room(room)}
         />
       }
       <Choice
         group="room"
         label={Venue.hotel.label}
         blurb={hotel_blurb()}
-        is_chosen={session.room is :hotel(_)}
-        on.choose={session.choose_todays_room()}
+        is_chosen={title.room is :hotel(_)}
+        on.choose={title.choose_todays_room()}
       />
     </fieldset>
-    if session.room is :hotel(_) { <Reception/> }
+    if title.room is :hotel(_) { <Reception/> }
     <Paces/>
     <button class="primary start" autofocus>"Set off the alarm"</button>
   </form>
 }
 
 view Reception() {
-  live broken = session.room.out_of_order().map(device => device.label).join(", ")
+  live broken = title.room.out_of_order().map(device => device.label).join(", ")
 
   <div class="reception">
     <label>
@@ -70,32 +72,32 @@ view Reception() {
         id="room-number"
         inputmode="numeric"
         autocomplete="off"
-        aria-invalid={session.is_entry_wrong}
+        aria-invalid={title.is_entry_wrong}
         aria-describedby="room-notice"
-        value={session.room_entry}
-        on.input={session.enter_room_number(value)}
+        value={title.room_entry}
+        on.input={title.enter_room_number(value)}
       />
     </label>
-    <button type="button" on.click={session.choose_todays_room()}>"Today's room"</button>
-    <p id="room-notice" role="status" class.danger={session.is_entry_wrong}>
-      if session.is_entry_wrong { {no_such_room} } else { <b>"Out of order:"</b> " {@broken}" }
+    <button type="button" on.click={title.choose_todays_room()}>"Today's room"</button>
+    <p id="room-notice" role="status" class.danger={title.is_entry_wrong}>
+      if title.is_entry_wrong { {no_such_room} } else { <b>"Out of order:"</b> " {@broken}" }
     </p>
   </div>
 }
 
 // Until the hotel is chosen, its card is for the room that choosing it would pick.
 fn hotel_blurb() -> Text {
-  if session.is_entry_wrong { return Venue.hotel.blurb }
+  if title.is_entry_wrong { return Venue.hotel.blurb }
   room_blurb(
-    if session.room is :hotel(_) {
-      session.room
+    if title.room is :hotel(_) {
+      title.room
     } else {
-      :hotel(calendar.number_for(session.today))
+      :hotel(calendar.number_for(today.day))
     }
   )
 }
 
 fn room_blurb(room: Room) -> Text {
-  helps = session.records.best(room, session.pace) else return room.venue().blurb
+  helps = session.records.best(room, title.pace) else return room.venue().blurb
   "{if helps == 0 { "★" } else { "✓" }} Served {help_taken(helps)}"
 }
