@@ -13,48 +13,57 @@ import ./rules/game { Game }
 import ./rules/run { Run }
 import ./scene/camera { shot_of, wide_shot }
 import ./scene/stage { Stage }
-import ./session
 import ./sharing { BrowserCopier, Copier }
+import ./state/film
+import ./state/frames
+import ./state/moves
+import ./state/screens
 
 with Copier = BrowserCopier {}
 
 // No more than one device comes off a machine, unless its builder has agreed to that very step.
 claim before Game.back_up(game, size) {
   size >= game.run.machine.parts.size - 1
-    or (session.agrees_to_back_up(size) returned true and dialog.confirm returned true)
+    or (moves.agrees_to_back_up(size) returned true and dialog.confirm returned true)
 }
 
 claim never uses Run.rewind except [Game.back_up]
 
-live ghost = if session.screen == :building { session.game.lit() } else { none }
+task keep_time {
+  run while frames.is_running
 
-live is_filming = session.is_replaying and not session.is_motion_reduced
-live shot = if @is_filming { shot_of(session.replay) } else { wide_shot }
+  await frames.keep_time()
+}
+
+live ghost = if screens.current == :building { moves.game.lit() } else { none }
+
+live is_filming = screens.is_replaying and not film.is_motion_reduced
+live shot = if @is_filming { shot_of(film.replay) } else { wide_shot }
 
 view Page() {
   <main
-    class="page light screen-{session.screen.style}"
+    class="page light screen-{screens.current.style}"
     on.keydown={keys.press(event)}
     on.keyup={keys.note_tab(event)}
   >
     <Masthead/>
     <div class="theater">
       <Stage
-        run={session.shown}
+        run={screens.shown}
         shot={@shot}
         ghost={@ghost}
-        advised={session.advised}
-        is_hidden={session.is_hidden}
+        advised={moves.advised}
+        is_hidden={moves.is_hidden}
       />
-      if session.is_paused { <PauseCard/> }
+      if moves.is_paused { <PauseCard/> }
     </div>
-    match session.screen {
+    match screens.current {
       :title => <Setup/>
       :building => <Workbench/>
       :replay | :guest_replay => <Subtitles/>
-      :result => if session.shown.outcome() is some(outcome) { <Verdict outcome={outcome}/> }
+      :result => if screens.shown.outcome() is some(outcome) { <Verdict outcome={outcome}/> }
     }
-    match session.screen {
+    match screens.current {
       :title => <Instructions/>
       :building => <Stockroom/>
       :replay | :guest_replay | :result => <Story/>

@@ -1,7 +1,8 @@
 // The keys that work while a machine is being built.
 import browser
 import widgets/shortcuts { Command }
-import ./session
+import ./state/moves
+import ./state/screens
 
 pub type Order = bolt | previous | next | unbolt | ask_hen | pause
 
@@ -44,28 +45,28 @@ pub fn note_tab(event: KeyEvent) {
 
 pub fn press(event: KeyEvent) {
   note_tab(event)
-  if session.screen != :building { return }
+  if screens.current != :building { return }
 
   live_commands = @commands.filter(command => is_live(command.id))
   order = @listener.press(event, live_commands) else return
   if event.repeat and order is not :previous | :next { return }
   match order {
-    :bolt => session.bolt_lit_offer()
+    :bolt => moves.bolt_lit_offer()
     :previous => steer(-1)
     :next => steer(1)
-    :unbolt => session.unbolt()
-    :ask_hen => session.ask_hen()
-    :pause => session.toggle_pause()
+    :unbolt => moves.unbolt()
+    :ask_hen => moves.ask_hen()
+    :pause => moves.toggle_pause()
   }
 }
 
 // When Space isn't a command, it's left for the button that has the focus.
 fn is_live(order: Order) -> Bool {
-  if session.is_paused { return order == :pause }
+  if moves.is_paused { return order == :pause }
   order != :bolt or not (@is_tabbing and has_focus("button:not(#bolt)"))
 }
 
 fn steer(slots: Int) {
-  session.steer(slots)
+  moves.steer(slots)
   Window.focus("bolt")
 }

@@ -1,6 +1,6 @@
 // What a mouse or a finger does to a card on the reel.
 import ./rules/parts { Part }
-import ./session
+import ./state/moves
 
 // Where a mouse's button went down on a card, and the part that the card showed then. The card gets
 // the click even if it slides away meanwhile, or shows another part.
@@ -10,13 +10,13 @@ pub type MousePress { down: PointerEvent, part: Part }
 const longest_slip = 8.0
 
 pub fn hover(event: PointerEvent, slot: Int) {
-  if not event.touch { session.point_at(slot) }
+  if not event.touch { moves.point_at(slot) }
 }
 
 // It's none for a finger, a pen, or any button of a mouse but the main one.
 pub fn press(event: PointerEvent, slot: Int, part: Part) -> MousePress? {
   if event.touch or event.pen or event.button != 0 { return none }
-  session.point_at(slot)
+  moves.point_at(slot)
   MousePress { down: event, part }
 }
 
@@ -27,13 +27,13 @@ pub fn click(event: PointerEvent, slot: Int, part: Part, mouse_press: MousePress
 }
 
 fn click_with_mouse(slot: Int) {
-  session.point_at(slot)
-  session.bolt_lit_offer()
+  moves.point_at(slot)
+  moves.bolt_lit_offer()
 }
 
 // A finger can't hover, so a tap on a card that isn't lit only lights it.
 fn tap_with_finger(slot: Int) {
-  if slot == session.game.reel.lit_slot() { session.bolt_lit_offer() } else { session.hold_at(slot) }
+  if slot == moves.game.reel.lit_slot() { moves.bolt_lit_offer() } else { moves.hold_at(slot) }
 }
 
 // Whether it's the mouse that has left the card, and not the card that has left the mouse.

@@ -6,9 +6,16 @@ import ./captions { no_such_room }
 import ./rules/codes
 import ./rules/hotel { RoomNumber, read_number }
 import ./rules/machine { Machine }
+import ./state/screens
+import ./state/title
+
+task open_link {
+  if linked_room() is some(number) { title.choose_room(:hotel(number)) }
+  if linked_machine() is some(machine) { screens.watch_as_guest(machine) }
+}
 
 // The machine that this page was opened to show, if it was.
-pub fn linked_machine() -> Machine? {
+fn linked_machine() -> Machine? {
   machine = codes.decode(try router.query("machine"))
   if machine is none {
     toasts.show("That link's machine has a screw loose, and won't run.")
@@ -18,7 +25,7 @@ pub fn linked_machine() -> Machine? {
 }
 
 // The room that this page was opened with an invitation to. If there's a machine, only that counts.
-pub fn linked_room() -> RoomNumber? {
+fn linked_room() -> RoomNumber? {
   if router.query("machine") is not none { return none }
   number = read_number(try router.query("room"))
   if number is none { toasts.show("That link's room isn't there. {no_such_room}") }

@@ -1,6 +1,6 @@
 // The radio buttons that the title screen and the pause card share.
 import ../rules/game { Pace }
-import ../session
+import ../state/moves
 import ../state/title
 
 pub view Paces() {
@@ -12,7 +12,7 @@ pub view Paces() {
         label={pace.label}
         blurb={pace.blurb}
         is_chosen={pace == title.pace}
-        on.choose={session.choose_pace(pace)}
+        on.choose={moves.choose_pace(pace)}
       />
     }
   </fieldset>

@@ -1,5 +1,6 @@
 // The card that lies over the room during a pause.
-import ../session
+import ../state/moves
+import ../state/screens
 import ./choices { Paces }
 
 pub view PauseCard() {
@@ -7,12 +8,12 @@ pub view PauseCard() {
     <h2>"Paused"</h2>
     <Paces/>
     <p role="status">
-      if session.game.chosen_pace != session.game.pace {
-        "{session.game.chosen_pace.label} from the next step."
+      if moves.game.chosen_pace != moves.game.pace {
+        "{moves.game.chosen_pace.label} from the next step."
       }
     </p>
-    <button class="primary" autofocus on.click={session.toggle_pause()}>"Carry on"</button>
-    <button on.click={session.start()}>"Start over"</button>
-    <button on.click={session.go_to_title()}>"Change room"</button>
+    <button class="primary" autofocus on.click={moves.toggle_pause()}>"Carry on"</button>
+    <button on.click={screens.start()}>"Start over"</button>
+    <button on.click={screens.go_to_title()}>"Change room"</button>
   </div>
 }

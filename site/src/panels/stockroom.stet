@@ -6,19 +6,20 @@ import ../captions { caption }
 import ../rules/devices { Device, handed_on, successors }
 import ../rules/grid { Area }
 import ../scene/layout { framing }
-import ../session
+import ../state/moves
+import ../state/screens
 
 pub view Stockroom() {
-  live wanted = session.machine.last().device.makes
-  live wanted_next = session.game.lit().map(part => part.device.makes)
+  live wanted = screens.machine.last().device.makes
+  live wanted_next = moves.game.lit().map(part => part.device.makes)
 
   <aside class="aside stockroom" aria-label="Stockroom">
     <header><h2>"Stockroom"</h2> <small>"what each takes, makes and has left"</small></header>
     for action in handed_on {
       <div
         class="rack action-{action.name}"
-        class.wanted={action == @wanted and not session.is_hidden}
-        class.next={action == @wanted_next and not session.is_hidden}
+        class.wanted={action == @wanted and not moves.is_hidden}
+        class.next={action == @wanted_next and not moves.is_hidden}
       >
         <ActionChip action={action}/>
         <ul aria-label="Takes a {action.name}">
@@ -31,8 +32,8 @@ pub view Stockroom() {
 }
 
 view Bin(device: Device) {
-  live left = session.machine.stock_left(device)
-  live is_out_of_order = session.machine.room.out_of_order().has(device)
+  live left = screens.machine.stock_left(device)
+  live is_out_of_order = screens.machine.room.out_of_order().has(device)
   live area = Area { x: 0, y: 0, width: device.shape.width, height: device.shape.height }
   live habits = "Makes a {device.makes.name}, and sends it ahead or {device.turn.name}."
 

@@ -1,7 +1,7 @@
 // The panels that tell what a machine does, step by step.
 import ../art/tokens { ActionChip }
 import ../captions { caption }
-import ../session
+import ../state/screens
 
 // The steps that have fired so far.
 pub view Story() {
@@ -9,7 +9,7 @@ pub view Story() {
     <h2>"How to make breakfast"</h2>
     <div class="scroll" tabindex="0" role="region" aria-label="Steps">
       <ol>
-        for i, part in session.shown.fired() key i {
+        for i, part in screens.shown.fired() key i {
           <li class="action-{part.device.makes.name}">{caption(part.device)}</li>
         }
       </ol>
@@ -18,12 +18,12 @@ pub view Story() {
 }
 
 pub view Subtitles() {
-  live steps = session.shown.steps()
-  live is_guest = session.screen == :guest_replay
+  live steps = screens.shown.steps()
+  live is_guest = screens.current == :guest_replay
 
   <section class="dock subtitles" aria-label="Replay">
     <div tabindex="-1" autofocus>
-      if session.shown.fired().last() is some(part) {
+      if screens.shown.fired().last() is some(part) {
         <p class="subtitle"><b>"{@steps}"</b> " {caption(part.device)}"</p>
         <p class="exchange">
           <ActionChip action={part.device.takes}/> "→" <ActionChip action={part.device.makes}/>
@@ -34,7 +34,7 @@ pub view Subtitles() {
         <p class="subtitle">"And now the whole thing, in one shot."</p>
       }
     </div>
-    <button on.click={session.end_replay()}>
+    <button on.click={screens.end_replay()}>
       if @is_guest { "Build my own" } else { "Skip" }
     </button>
   </section>

@@ -1,8 +1,9 @@
 // The panel that says how a game ended.
 import ../captions { help_taken }
 import ../rules/run { Outcome }
-import ../session
 import ../sharing
+import ../state/moves
+import ../state/screens
 
 table headline(outcome: Outcome) -> Str {
   :breakfast => "Breakfast is served!"
@@ -13,10 +14,10 @@ table headline(outcome: Outcome) -> Str {
 }
 
 fn explanation(outcome: Outcome) -> Text {
-  steps = session.shown.steps()
-  sent = session.machine.last().device.makes.name
+  steps = screens.shown.steps()
+  sent = screens.machine.last().device.makes.name
   match outcome {
-    :breakfast => "The egg cracked on exactly the fortieth step, {help_taken(session.game.helps)}."
+    :breakfast => "The egg cracked on exactly the fortieth step, {help_taken(moves.game.helps)}."
     :too_soon => "The egg cracked on step {steps}, and will be cold by the time anyone's up."
     :too_late => "The fortieth step had to be the mallet."
     :dead_end => "After step {steps}, nothing in stock that takes a {sent} would fit."
@@ -33,16 +34,16 @@ pub view Verdict(outcome: Outcome) {
     </div>
     <div class="choices">
       if outcome != :breakfast {
-        <button class="primary" on.click={session.recover()}>"Back up and carry on"</button>
+        <button class="primary" on.click={moves.recover()}>"Back up and carry on"</button>
       } else {
-        <button class="primary" on.click={sharing.copy_link(session.machine)}>
+        <button class="primary" on.click={sharing.copy_link(screens.machine)}>
           "Copy a link to it"
         </button>
       }
-      <button on.click={session.watch_replay()}>"Watch the replay"</button>
-      <button on.click={session.start()}>"Start over"</button>
-      <button on.click={session.go_to_title()}>"Change room or pace"</button>
-      if session.machine.room is :hotel(number) {
+      <button on.click={screens.watch_replay()}>"Watch the replay"</button>
+      <button on.click={screens.start()}>"Start over"</button>
+      <button on.click={screens.go_to_title()}>"Change room or pace"</button>
+      if screens.machine.room is :hotel(number) {
         <button class="invite" on.click={sharing.invite(number)}>"Invite a friend"</button>
       }
     </div>

@@ -7,7 +7,8 @@ import ../rules/calendar
 import ../rules/machine { steps_to_breakfast }
 import ../rules/outlook { home_stretch }
 import ../rules/rooms { Room, Venue, homes }
-import ../session
+import ../state/saves
+import ../state/screens
 import ../state/title
 import ../state/today
 import ./choices { Choice, Paces }
@@ -36,7 +37,7 @@ pub view Instructions() {
 }
 
 pub view Setup() {
-  <form class="dock setup" aria-label="New game" on.submit={session.start()}>
+  <form class="dock setup" aria-label="New game" on.submit={screens.start()}>
     <fieldset class="venues">
       <legend>"Room"</legend>
       for room in homes key room.name() {
@@ -89,15 +90,11 @@ view Reception() {
 fn hotel_blurb() -> Text {
   if title.is_entry_wrong { return Venue.hotel.blurb }
   room_blurb(
-    if title.room is :hotel(_) {
-      title.room
-    } else {
-      :hotel(calendar.number_for(today.day))
-    }
+    if title.room is :hotel(_) { title.room } else { :hotel(calendar.number_for(today.day)) }
   )
 }
 
 fn room_blurb(room: Room) -> Text {
-  helps = session.records.best(room, title.pace) else return room.venue().blurb
+  helps = saves.records.best(room, title.pace) else return room.venue().blurb
   "{if helps == 0 { "★" } else { "✓" }} Served {help_taken(helps)}"
 }

@@ -7,7 +7,8 @@ import ../rules/parts { Part }
 import ../scene/ghost { ExitArrow }
 import ../scene/layout { framing }
 import ../scene/mounted { Mounted }
-import ../session
+import ../state/moves
+import ../state/screens
 
 table Flag  | words: Str   | icon: icons.Drawing {
   on_time   | "On time!"   | icons.check
@@ -30,12 +31,12 @@ table flag_for(prospect: Outlook, is_advised: Bool) -> Flag? {
 fn Offer.flag(self) -> Flag? { flag_for(@prospect, @is_advised) }
 
 // This is apart from `offers` so that the outlooks aren't worked out again at every frame.
-live parts: List<Part> = if session.is_hidden { [] } else { session.game.offers() }
+live parts: List<Part> = if moves.is_hidden { [] } else { moves.game.offers() }
 
 live offers = @parts.map(part => Offer {
   part,
-  prospect: outlook(session.machine, part),
-  is_advised: session.advised.first() == part,
+  prospect: outlook(screens.machine, part),
+  is_advised: moves.advised.first() == part,
 })
 
 pub view Workbench() {
@@ -46,8 +47,8 @@ pub view Workbench() {
       <button
         class="steer"
         aria-label="Previous offer"
-        disabled={not session.can_choose}
-        on.click={session.steer(-1)}
+        disabled={not moves.can_choose}
+        on.click={moves.steer(-1)}
       >
         <Icon name={icons.chevron_left}/>
       </button>
@@ -55,8 +56,8 @@ pub view Workbench() {
       <button
         class="steer"
         aria-label="Next offer"
-        disabled={not session.can_choose}
-        on.click={session.steer(1)}
+        disabled={not moves.can_choose}
+        on.click={moves.steer(1)}
       >
         <Icon name={icons.chevron_right}/>
       </button>
@@ -67,32 +68,30 @@ pub view Workbench() {
         id="bolt"
         class="primary bolt"
         aria-keyshortcuts="Space"
-        aria-disabled={not session.can_choose}
-        on.click={session.bolt_lit_offer()}
+        aria-disabled={not moves.can_choose}
+        on.click={moves.bolt_lit_offer()}
         autofocus
       >
         <Icon name={icons.wrench}/>
         "Bolt it on"
       </button>
-      <button aria-disabled={not session.can_unbolt} on.click={session.unbolt()}>"Unbolt"</button>
-      <button aria-disabled={not session.can_choose} on.click={session.ask_hen()}>
-        "Ask the hen"
-      </button>
+      <button aria-disabled={not moves.can_unbolt} on.click={moves.unbolt()}>"Unbolt"</button>
+      <button aria-disabled={not moves.can_choose} on.click={moves.ask_hen()}>"Ask the hen"</button>
     </div>
   </section>
 }
 
 view NowRunning() {
-  live index = session.shown.current()
-  live part = session.machine.parts[@index]
+  live index = screens.shown.current()
+  live part = screens.machine.parts[@index]
 
   <figure class="now-running">
-    if not session.is_hidden {
+    if not moves.is_hidden {
       <svg class="drawing" viewBox={framing(@part.area())} aria-hidden="true">
         <Mounted
           part={@part}
-          before={session.machine.parts.get(@index - 1)}
-          progress={session.shown.progress(@index)}
+          before={screens.machine.parts.get(@index - 1)}
+          progress={screens.shown.progress(@index)}
         />
       </svg>
       <figcaption role="status">
@@ -103,7 +102,7 @@ view NowRunning() {
 }
 
 view TimeLeft() {
-  live percent = session.game.percent_left()
+  live percent = moves.game.percent_left()
 
   <div class="time-left">
     if @percent is some(percent) {
@@ -123,11 +122,11 @@ view TimeLeft() {
 }
 
 view Reel() {
-  live reel = session.game.reel
+  live reel = moves.game.reel
 
-  <div class="reel" role="group" aria-label="Offers" on.pointerleave={session.point_at(none)}>
+  <div class="reel" role="group" aria-label="Offers" on.pointerleave={moves.point_at(none)}>
     for slot in @reel.slots(@offers.size) {
-      part = session.game.offer_in(slot)
+      part = moves.game.offer_in(slot)
       offer = @offers.first_where(other => other.part == part) else continue
       <Card
         slot={slot}
@@ -142,7 +141,7 @@ view Reel() {
 view Card(slot: Int, offer: Offer, offset: Int, is_lit: Bool) {
   live part = offer.part
   live device = @part.device
-  live left = session.machine.stock_left(@device)
+  live left = screens.machine.stock_left(@device)
 
   var mouse_press: MousePress? = none
 
@@ -171,7 +170,7 @@ view Card(slot: Int, offer: Offer, offset: Int, is_lit: Bool) {
 
 // The reel may not have room for every card, so this has a mark for each.
 view Marks() {
-  live lit = session.game.lit()
+  live lit = moves.game.lit()
 
   <ol class="marks" aria-label="Flags">
     for offer in @offers {

@@ -21,7 +21,9 @@ pub fn choose_room(room: Room) {
   if room is :hotel(number) { @room_entry = "{number}" }
 }
 
-pub fn choose_todays_room() { choose_room(:hotel(calendar.number_for(today.current_day()))) }
+pub fn choose_todays_room() {
+  choose_room(:hotel(calendar.number_for(today.current_day())))
+}
 
 pub fn enter_room_number(entry: Str) {
   if hotel.read_number(entry.trim()) is some(number) { choose_room(:hotel(number)) }
