@@ -2,11 +2,15 @@
 @import "./styles/drawing.css";
 @import "./styles/scene.css";
 @import "./styles/page.css";
+@import "./styles/masthead.css";
+@import "./styles/choices.css";
+@import "./styles/welcome.css";
 @import "./styles/workbench.css";
 @import "./styles/stockroom.css";
+@import "./styles/pause-card.css";
+@import "./styles/verdict.css";
 @import "./styles/story.css";
-@import "./styles/welcome.css";
-@import "./styles/small-screens.css";
+@import "./styles/notices.css";
 @import "./styles/high-contrast.css";
 
 @palette { color: #c8432f; gray: warm }
@@ -28,3 +32,6 @@
 .action-spark { --action: #f28a2e }
 .action-ring { --action: #9a6bc9 }
 .action-crack, .action-sunrise { --action: var(--yolk) }
+
+.action { display: inline-flex; align-items: center; gap: 0.1em; font-weight: 600; color: color-mix(in oklab, var(--action) 62%, black) }
+.action svg { width: 1.35em; height: 1.35em }

@@ -28,3 +28,8 @@
 .bin.sold-out { background: none }
 .bin:is(.sold-out, .out-of-order) > :not(b, strong) { opacity: 0.25; filter: grayscale(1) }
 .bin.out-of-order strong { position: absolute; inset: auto 0 0; padding: 0.1rem; border-radius: 0 0 7px 7px; background: #a3291a; color: white; font-size: 0.68rem; line-height: 1; text-align: center }
+
+/* Upright, or on its side: the page scrolls, so the racks have a height of their own. */
+@media (width < 56rem) and (orientation: portrait), (height < 34rem) and (orientation: landscape) {
+  .stockroom { grid-template-rows: auto repeat(6, 4.4rem) }
+}

@@ -8,6 +8,10 @@
 .instructions .shortcuts > div { padding-block: 0.1rem }
 .instructions .shortcuts { margin: 0; gap: 0.15rem 1rem; font-size: 0.82rem }
 
+@media (hover: none) {
+  .instructions .shortcuts { display: none }
+}
+
 .setup { display: grid; grid-template: auto auto / minmax(0, 1fr) clamp(8rem, 30vw - 7rem, 17rem); gap: 0.6rem 1.2rem; max-width: none; padding: 0.9rem }
 .setup fieldset { grid-column: 1; display: flex; flex-direction: row; gap: 0.6rem; margin: 0; padding: 0; border: 0 }
 .setup legend { float: left; align-self: center; width: 3.6rem; margin: 0; font: 700 1.15rem var(--font-heading) }
@@ -19,9 +23,33 @@
 .reception input { width: 4rem; text-align: center }
 .reception p { flex: 1 1 12rem; line-height: 1.2 }
 
-.choice { flex: 1; position: relative; display: flex; flex-direction: column; align-items: start; justify-content: center; gap: 0; padding: 0.3rem min(0.9rem, 1vw); border: 2px solid transparent; border-radius: 10px; background: var(--paper); cursor: pointer }
-.choice input { position: absolute; inset: 0; width: 100%; height: 100%; margin: 0; opacity: 0; cursor: inherit }
-.choice strong { font-size: 1.05rem }
-.choice:hover { border-color: #dcc59b }
-.choice:has(:checked) { border-color: var(--ink); background: #ffe08a }
-.choice:has(:focus-visible) { outline: 2px solid var(--ink); outline-offset: 2px }
+/* Short laptop. */
+@media (width >= 76rem) and (height < 46rem) {
+  .setup { grid-template-columns: minmax(0, 1fr) 14rem }
+}
+
+/* Upright: the button goes under the choices. */
+@media (width < 56rem) and (orientation: portrait) {
+  .setup { grid-template: none / minmax(0, 1fr); padding: 0.6rem }
+  .setup fieldset { gap: 0.3rem }
+  .setup legend { width: 2.8rem; flex: none; font-size: 1rem }
+  .setup .start { grid-area: auto; height: 3rem }
+}
+
+/* On its side: the button takes what height is left. */
+@media (height < 34rem) and (orientation: landscape) {
+  .setup { display: flex; flex-direction: column }
+  .setup legend { flex: none; font-size: 0.95rem }
+  .setup .start { flex: 1 0 2.2rem }
+}
+
+/* Phone: there's no width for four rooms in a row, and all the height is needed for the rest. */
+@media (width < 34rem), (height < 34rem) and (orientation: landscape) {
+  .setup, .setup:has(.reception) { gap: 0.25rem; padding: 0.4rem }
+  .setup fieldset { gap: 0.25rem }
+  .setup legend { width: auto; line-height: 1; writing-mode: vertical-rl; rotate: 180deg }
+  .setup .venues { display: grid; grid-template-columns: auto 1fr 1fr }
+  .venues legend { grid-row: span 2 }
+  .reception { justify-content: space-between; gap: 0.1rem; padding: 0 }
+  .reception p { flex-basis: 100%; font-size: 0.75rem }
+}

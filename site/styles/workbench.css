@@ -1,5 +1,5 @@
 /* The dock while a machine is being built. */
-.workbench { display: grid; grid-template: minmax(0, 1fr) / 10.5rem minmax(0, 1fr) 12rem; gap: 0.9rem }
+.workbench { display: grid; grid-template: minmax(0, 1fr) / 10.5rem minmax(0, 1fr) 12rem; gap: 0.9rem; padding: 0.6rem 0.9rem }
 
 .now-running { display: grid; grid-template-rows: minmax(0, 1fr) auto; gap: 0.2rem }
 .now-running > svg { width: 100%; height: 100% }
@@ -65,3 +65,31 @@
 .controls { display: grid; grid-template: 1fr auto / auto auto; gap: 0.4rem }
 .controls button:not(.bolt) { padding-inline: 0.5rem }
 .bolt { grid-column: 1 / -1; height: auto; font-size: 1.25rem; touch-action: manipulation }
+
+/* Short laptop, but not so short as to be on its side. */
+@media (width >= 76rem) and (34rem <= height < 46rem) {
+  .workbench { grid-template-columns: 8.5rem minmax(0, 1fr) 11.5rem }
+}
+
+/* Upright: the reel has a row to itself. */
+@media (width < 56rem) and (orientation: portrait) {
+  .workbench { grid-template: "chooser chooser" 10.8rem "running controls" 7rem / 7.5rem minmax(0, 1fr); gap: 0.6rem; padding: 0.6rem }
+  .chooser { grid-area: chooser }
+  .now-running { grid-area: running }
+  .now-running figcaption { flex-wrap: wrap; gap: 0 0.4em; font-size: 0.75rem }
+  .controls { grid-area: controls }
+}
+
+/* On its side: there's room only for the reel and the buttons. */
+@media (height < 34rem) and (orientation: landscape) {
+  .workbench { grid-template: minmax(0, 2fr) minmax(0, 1fr) / minmax(0, 1fr); gap: 0.5rem; padding: 0.5rem }
+  .now-running { display: none }
+}
+
+/* On its side and lower still: the buttons share a row. If even that doesn't fit, the dock scrolls. */
+@media (height < 23rem) and (orientation: landscape) {
+  .workbench { grid-template-rows: minmax(7.5rem, 1fr) auto }
+  .controls { grid-template: auto / 1fr auto auto }
+  .controls button:not(.bolt) { padding-inline: 0.4rem; font-size: 0.875rem }
+  .bolt { grid-column: auto; padding-inline: 0.4rem; font-size: 1rem }
+}
