@@ -8,7 +8,6 @@
 
 /* Upright, or on its side. */
 @media (width < 56rem) and (orientation: portrait), (height < 34rem) and (orientation: landscape) {
-  .choice { min-width: 0 }
   .choice small { font-size: 0.72rem; line-height: 1.2 }
 }
 

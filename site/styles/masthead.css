@@ -5,7 +5,7 @@
 .masthead:has(.room-number) { position: sticky; top: 0; z-index: 1; background: var(--cocoa) }
 :root:has(.room-number) { scroll-padding-top: 3.5rem }
 
-.masthead h1 { margin: 0; font-size: 1.5rem; color: inherit; white-space: nowrap }
+.masthead h1 { margin: 0; font-size: 1.5rem; white-space: nowrap }
 .masthead em { color: var(--yolk) }
 .masthead .tools { display: flex; gap: 0.4rem; margin-inline-start: auto }
 .masthead .tools button { background: #ffffff1a; border-color: transparent; color: inherit }

@@ -1,7 +1,7 @@
 /* The card that lies over the room during a pause. It goes by the size of the room. */
 .curtain { position: absolute; inset: 0; display: grid; grid-template-columns: 1fr 1fr; gap: 0.4rem; width: min(23rem, 100% - 0.5rem); height: fit-content; max-height: 100%; overflow-y: auto; margin: auto; padding: 0.8rem 1.2rem 1.1rem; border-radius: 14px; background: var(--cream); text-align: center; box-shadow: 0 0 0 100vmax #33241f66 }
 .curtain > :is(h2, fieldset, p, .primary) { grid-column: 1 / -1; margin: 0 }
-.curtain fieldset { display: flex; flex-direction: row; gap: 0.3rem; padding: 0; border: 0 }
+.curtain fieldset { display: flex; gap: 0.3rem }
 .curtain legend { position: absolute; clip-path: inset(50%) }
 .curtain small { display: none }
 .curtain .choice { flex: auto; align-items: center; min-height: 2.4rem; padding: 0 0.2rem }

@@ -1,6 +1,4 @@
 /* The room. */
-.stage { display: block }
-
 .room-cottage { --wall: #f3dfb4; --motif: #e3c78e }
 .room-bookshop { --wall: #cfe0c3; --motif: #b5cca6 }
 .room-houseboat { --wall: #cbe1e8; --motif: #aecdd8 }

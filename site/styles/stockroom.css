@@ -8,13 +8,12 @@
 .rack.next { border-color: var(--action) }
 .rack > .action { flex-direction: column; justify-content: center; font-size: 0.75rem }
 .rack > .action svg { width: 1.5rem; height: 1.5rem }
-.rack ul { display: grid; grid-template: minmax(0, 1fr) / repeat(4, minmax(0, 1fr)); gap: 0.2rem; margin: 0; padding: 0; list-style: none }
+.rack ul { display: grid; grid-template: minmax(0, 1fr) / repeat(4, minmax(0, 1fr)); gap: 0.2rem; padding: 0; list-style: none }
 
 .bin {
   position: relative;
   display: grid;
   grid-template: minmax(0, 1fr) auto / 1fr auto;
-  margin: 0;
   padding: 0.1rem 0.25rem;
   border-radius: 7px;
   background: var(--paper);

@@ -3,8 +3,8 @@
 
 /* A reversed column stays scrolled to its end as steps are added. */
 .story .scroll { display: flex; flex-direction: column-reverse; overflow-y: auto }
-.story ol { flex: 1; margin: 0; padding: 0; list-style: none; counter-reset: step }
-.story li { display: flex; align-items: baseline; gap: 0.5rem; margin: 0; padding: 0.22rem 0.3rem; border-radius: 7px; font-size: 0.85rem; line-height: 1.25; counter-increment: step }
+.story ol { flex: 1; padding: 0; list-style: none; counter-reset: step }
+.story li { display: flex; align-items: baseline; gap: 0.5rem; padding: 0.22rem 0.3rem; border-radius: 7px; font-size: 0.85rem; line-height: 1.25; counter-increment: step }
 .story li::before { content: counter(step); flex: 0 0 1.5rem; border-radius: 1rem; background: color-mix(in oklab, var(--action) 45%, white); font-size: 0.75rem; font-weight: 700; line-height: 1.5; text-align: center }
 .screen-replay .story li:last-child { background: white }
 

@@ -6,17 +6,17 @@
 .instructions li::marker { color: #c8432f; font-weight: 700 }
 .instructions .action { vertical-align: bottom }
 .instructions .shortcuts > div { padding-block: 0.1rem }
-.instructions .shortcuts { margin: 0; gap: 0.15rem 1rem; font-size: 0.82rem }
+.instructions .shortcuts { gap: 0.15rem 1rem; font-size: 0.82rem }
 
 @media (hover: none) {
   .instructions .shortcuts { display: none }
 }
 
-.setup { display: grid; grid-template: auto auto / minmax(0, 1fr) clamp(8rem, 30vw - 7rem, 17rem); gap: 0.6rem 1.2rem; max-width: none; padding: 0.9rem }
-.setup fieldset { grid-column: 1; display: flex; flex-direction: row; gap: 0.6rem; margin: 0; padding: 0; border: 0 }
-.setup legend { float: left; align-self: center; width: 3.6rem; margin: 0; font: 700 1.15rem var(--font-heading) }
+.setup { display: grid; grid-template: auto auto / minmax(0, 1fr) clamp(8rem, 30vw - 7rem, 17rem); gap: 0.6rem 1.2rem; padding: 0.9rem }
+.setup fieldset { grid-column: 1; display: flex; gap: 0.6rem }
+.setup legend { float: left; align-self: center; width: 3.6rem; font: 700 1.15rem var(--font-heading) }
 .setup:has(.reception) { --rows: 3; row-gap: 0.4rem }
-.setup .start { grid-area: 1 / 2 / span var(--rows, 2); align-self: stretch; width: 100%; height: auto; font-size: 1.4rem; white-space: normal }
+.setup .start { grid-area: 1 / 2 / span var(--rows, 2); align-self: stretch; width: 100%; font-size: 1.4rem; white-space: normal }
 
 .reception { grid-column: 1; display: flex; flex-wrap: wrap; align-items: center; gap: 0.2rem 0.6rem; padding-inline-start: 4.2rem }
 .reception label { display: flex; align-items: center; gap: 0.5rem; white-space: nowrap }

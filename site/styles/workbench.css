@@ -3,13 +3,13 @@
 
 .now-running { display: grid; grid-template-rows: minmax(0, 1fr) auto; gap: 0.2rem }
 .now-running > svg { width: 100%; height: 100% }
-.now-running figcaption { display: flex; justify-content: center; gap: 0.4em; font-size: 0.85rem; font-weight: 600; color: inherit; white-space: nowrap }
+.now-running figcaption { display: flex; justify-content: center; gap: 0.4em; font-size: 0.85rem; font-weight: 600; white-space: nowrap }
 
 .chooser { display: grid; grid-template: 1rem minmax(0, 1fr) 1.25rem / auto minmax(0, 1fr) auto; gap: 0.25rem 0.3rem }
 .steer { height: 100%; width: 2rem; padding: 0 }
 
 .time-left { grid-column: 1 / -1; display: grid; align-items: center; text-align: center; font-size: 0.8rem; line-height: 1 }
-.time-left meter { width: 100%; height: 0.7rem }
+.time-left meter { height: 0.7rem }
 .time-left meter::-webkit-meter-bar { top: 0; height: 0.7rem }
 .time-left meter::-webkit-meter-optimum-value { background: #2f8f3a }
 .time-left meter::-webkit-meter-suboptimum-value { background: #c8281a }
@@ -27,7 +27,6 @@
   grid-template: minmax(0, 1fr) auto auto / minmax(0, 1fr);
   gap: 0;
   width: var(--width);
-  height: auto;
   padding: 0.3rem 0.35rem;
   border: 2px solid transparent;
   border-radius: 9px;
@@ -50,8 +49,8 @@
 .flag svg { width: 1.1em; height: 1.1em; margin-inline-end: 0.2em; stroke-width: 3 }
 :is(.outlook-dead_end, .outlook-too_soon) > svg { opacity: 0.45 }
 
-.marks { grid-column: 1 / -1; display: flex; justify-content: center; align-items: center; gap: 4px; margin: 0; padding: 0; list-style: none }
-.mark { position: relative; flex: 0 1 1.15rem; display: grid; place-items: center; min-width: 0; height: 1.15rem; margin: 0; border-radius: 50% }
+.marks { grid-column: 1 / -1; display: flex; justify-content: center; align-items: center; gap: 4px; padding: 0; list-style: none }
+.mark { position: relative; flex: 0 1 1.15rem; display: grid; place-items: center; min-width: 0; height: 1.15rem; border-radius: 50% }
 .mark svg { width: 75%; height: 75%; stroke-width: 3 }
 .mark[aria-current="true"] { border-radius: 4px; outline: 2px solid var(--ink); outline-offset: 1px }
 
@@ -64,7 +63,7 @@
 
 .controls { display: grid; grid-template: 1fr auto / auto auto; gap: 0.4rem }
 .controls button:not(.bolt) { padding-inline: 0.5rem }
-.bolt { grid-column: 1 / -1; height: auto; font-size: 1.25rem; touch-action: manipulation }
+.bolt { grid-column: 1 / -1; font-size: 1.25rem; touch-action: manipulation }
 
 /* Short laptop, but not so short as to be on its side. */
 @media (width >= 76rem) and (34rem <= height < 46rem) {
