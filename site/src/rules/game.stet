@@ -169,11 +169,8 @@ pub fn Game.tick(edit self, ms: u16) {
   claim @run.machine == old @run.machine and @run.playhead >= old @run.playhead
   claim @helps == old @helps and @pace == old @pace and @chosen_pace == old @chosen_pace
   claim @has_bolted == old @has_bolted
-  claim if old @is_handing_over() {
-    is_fair_handover(old self, self, ms)
-  } else {
-    is_fair_choice(old self, self, ms)
-  }
+  claim if old @is_handing_over() { is_fair_handover(old self, self, ms) }
+  claim if not old @is_handing_over() { is_fair_choice(old self, self, ms) }
 
   if @is_handing_over() { @tick_handover(ms) } else { @tick_choice(ms) }
 }
