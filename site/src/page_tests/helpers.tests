@@ -161,7 +161,7 @@ pub fn expect_counts_in_full(tab: BrowserTab, width: Int) {
 pub fn expect_chosen(tab: BrowserTab, number: Int) {
   expect tab.is_checked("Hotel") and tab.value("Room number") == "{number}"
   expect tab.name_of(css(".stage")) == "Hotel room {number}, with a machine of 1 device"
-  expect tab.count(css(".stage .part")) == 1
+  expect devices(tab) == 1
   expect tab.attribute(css(".stage .part"), "data-device") == "alarm_clock"
 }
 

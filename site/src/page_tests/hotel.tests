@@ -1,6 +1,8 @@
 // Choosing a room in the hotel, and playing there.
 import test_tabs { css, open_blank_tab, open_tab, wait }
-import ./helpers { clock_at, expect_chosen, new_game, offers, play, step_count, title_screen }
+import ./helpers {
+  clock_at, devices, expect_chosen, new_game, offers, play, step_count, title_screen,
+}
 
 with test_tabs
 with Clock = clock_at("2027-01-09T12:00:00Z")
@@ -19,7 +21,7 @@ test "switching to the hotel picks today's room, shows only its alarm and names 
   tab.type("Room number", "500")
   expect_chosen(tab, 500)
   tab.click("Cottage")
-  expect not tab.is_visible("Room number") and tab.count(css(".stage .part")) == 40
+  expect not tab.is_visible("Room number") and devices(tab) == 40
   tab.click("Hotel")
   expect_chosen(tab, 9)
 }

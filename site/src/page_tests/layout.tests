@@ -174,13 +174,13 @@ test "a pause brings the whole card into view, however far the page had scrolled
   expect_pause_card_in_full(tab, height)
 }
 
-const sizes = screen_sizes + [(568, 320), (740, 280), (1280, 700), (1280, 800)]
+const reel_sizes = screen_sizes + [(568, 320), (740, 280), (1280, 700), (1280, 800)]
 
 test "thirteen marks are in view at every size, and big enough to read" {
   set_time_limit(120s)
   tab = new_game()
   play(tab, "bc")
-  for (width, height) in sizes {
+  for (width, height) in reel_sizes {
     tab.resize(width, height)
     boxes = tab.bounding_boxes(css(".mark"))
     chooser = tab.bounding_box(css(".chooser"))
@@ -206,7 +206,7 @@ test "whatever its flag, and at every size, nothing on a card is covered or cut 
   expect tab.texts(css("{lit_card} .flag")).join("") == flag
 
   pieces = css("{lit_card} :is(.offer > svg, .flag, strong, .action, small)")
-  for (width, height) in sizes {
+  for (width, height) in reel_sizes {
     tab.resize(width, height)
     (card, boxes) = (tab.bounding_box(css(lit_card)), tab.bounding_boxes(pieces))
     expect boxes.size == if flag == "" { 4 } else { 5 }

@@ -174,7 +174,7 @@ test "a link with a bad number gets a message, and the usual title screen" {
   }
 
   expect tab.count(css(".toast")) == 1 and tab.has_text(css(".toast"), message)
-  expect tab.is_checked("Cottage") and tab.count(css(".room-cottage .part")) == 40
+  expect tab.is_checked("Cottage") and tab.count(css(".room-cottage")) == 1 and devices(tab) == 40
 }
 
 test "if a link has a machine and a room, only the machine counts" {

@@ -21,10 +21,10 @@ test "a game is played in the room and at the pace that were chosen" {
   tab = open_tab("/")
   tab.set_frame_rate(10)
   tab.click("Houseboat")
-  expect tab.count(css(".stage.room-houseboat .part")) == 40
+  expect tab.count(css(".stage.room-houseboat")) == 1 and devices(tab) == 40
   tab.click("Lazy Sunday")
   tab.click("Set off the alarm")
-  expect tab.count(css(".stage.room-houseboat .machine .part")) == 1
+  expect tab.count(css(".stage.room-houseboat")) == 1 and devices(tab) == 1
   expect tab.texts(css(".free-squares")) == ["90 squares free"]
   play(tab, "a")
   wait(40s)
